@@ -1,0 +1,40 @@
+const cold_night = Climate { air: 10 * celsius, mother: 38 * celsius }
+
+fn kept(hours: Int, cover: Cover) -> Egg {
+  var egg = Egg(0)
+  for now in 0..hours * hour { egg.pass_minute(cover, cold_night, now) }
+  egg
+}
+
+expect surroundings(25, cold_night) == 17 * celsius
+expect warmed(22 * celsius, 0, cold_night) == 21_900
+
+test "an egg settles at the warmth that its cover gives it" {
+  expect calendar.whole_degrees(kept(14, 100).warmth) == 38
+  expect calendar.whole_degrees(kept(14, 50).warmth) == 24
+}
+
+test "a covered egg hatches in about 58 hours, which is 800 degree-hours at 14 degrees" {
+  expect kept(57, 100).is_waiting() and kept(57, 100).percent_grown() == 98
+  expect kept(59, 100).fate is :hatched(_)
+}
+
+test "a bare egg outlasts eight cold hours, but not twelve" {
+  expect kept(8, 0).is_waiting()
+  expect kept(12, 0).fate is :lost(_, :chilled)
+}
+
+test "a chilled egg recovers under her feathers" {
+  var egg = kept(8, 0)
+  expect egg.chill > 0
+  for now in 0..24 * hour { egg.pass_minute(100, cold_night, now) }
+  expect egg.chill == 0 and egg.is_waiting()
+}
+
+test "it takes two careless steps to lose an egg" {
+  var egg = Egg(0)
+  egg.tread_on(5)
+  expect egg.is_cracked and egg.is_waiting()
+  egg.tread_on(9)
+  expect egg.fate == :lost(9, :trampled)
+}
