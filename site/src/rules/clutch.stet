@@ -1,0 +1,71 @@
+// All the eggs that she laid, and what has become of them.
+import ./calendar { Minute }
+import ./egg { Climate, Egg, Loss, follows_cover }
+import ./feathers { Covers }
+import ./ring { Slot, laid }
+
+// An egg keeps its slot whatever becomes of it.
+pub type Clutch { pub readonly eggs: List<Egg> }
+  claim @eggs.size == laid
+
+pub data Tally { hatched: Int, waiting: Int, lost: Int }
+
+// She laid a pair at a time, clockwise, so the first pairs have a head start.
+pub fn Clutch.new() -> Clutch {
+  Clutch { eggs: List.filled_by(laid, slot => Egg(egg.full_growth * (5 - slot / 2) * 7 / 100)) }
+}
+
+pub fn Clutch.tally(self) -> Tally {
+  claim result.hatched + result.waiting + result.lost == laid
+  claim result.hatched == @eggs.count(one => one.fate is :hatched(_))
+  claim result.waiting == @eggs.count(one => one.fate is :waiting)
+  claim result.lost == @eggs.count(one => one.fate is :lost(_, _))
+
+  var hatched = 0, waiting = 0, lost = 0
+  for one in @eggs {
+    match one.fate {
+      :hatched(_) => hatched += 1
+      :waiting => waiting += 1
+      :lost(_, _) => lost += 1
+    }
+  }
+
+  Tally { hatched, waiting, lost }
+}
+
+// Whether every egg that had hatched or been lost is just as it was.
+pub spec fn keeps_fates(before: Clutch, after: Clutch) -> Bool {
+  every slot in 0..laid {
+    before.eggs[slot].is_waiting() or after.eggs[slot] == before.eggs[slot]
+  }
+}
+
+pub fn Clutch.pass_minute(edit self, covers: Covers, climate: Climate, now: Minute) {
+  claim every slot in 0..laid {
+    follows_cover(old @eggs[slot], @eggs[slot], covers[slot], climate)
+  }
+
+  for slot in 0..laid { @eggs[slot].pass_minute(covers[slot], climate, now) }
+}
+
+pub fn Clutch.tread_on(edit self, slot: Slot, now: Minute) {
+  claim keeps_fates(old self, self)
+  claim every other in 0..laid { other == slot or @eggs[other] == old @eggs[other] }
+
+  @eggs[slot].tread_on(now)
+}
+
+pub fn Clutch.lose(edit self, slot: Slot, cause: Loss, now: Minute) {
+  claim keeps_fates(old self, self)
+  claim every other in 0..laid { other == slot or @eggs[other] == old @eggs[other] }
+
+  @eggs[slot].lose(cause, now)
+}
+
+// The rains end the season, and take any egg that's still waiting.
+pub fn Clutch.flood(edit self, now: Minute) {
+  claim keeps_fates(old self, self)
+  claim every one in @eggs { not one.is_waiting() }
+
+  for edit one in @eggs { one.lose(:too_late, now) }
+}
