@@ -1,0 +1,198 @@
+// A whole season, which moves on a tick at a time. The same seed and controls give the same season.
+import random { Rng }
+import ./balance { keeps_spin, turns_against_tail }
+import ./calendar { Minute, celsius, day, hour, season_length }
+import ./clutch { Clutch, keeps_fates }
+import ./diary { Diary }
+import ./egg { Climate, follows_cover }
+import ./feathers { Covers }
+import ./plane { Point }
+import ./prey { Prey }
+import ./ring { Slot, laid }
+import ./runner { Controls, Going, Runner }
+import ./scrub { Scrub }
+
+// Her belly is measured in the minutes that it will keep her going.
+pub const full_belly = 22 * hour
+pub type Belly = Int where 0 <= it <= full_belly
+
+const fed_warmth = 38 * celsius
+const hungry_warmth = 24 * celsius
+
+// While she sits, a minute passes in every tick. While she's up, it takes this many.
+const ticks_per_running_minute = 4
+
+const body_radius = 15.0
+const hardest_push = 7.0
+
+// Things that the page may want to show or sound.
+pub type Event =
+  | leaped
+  | landed
+  | sat
+  | ate(kind: prey.Kind, place: Point)
+  | cracked(slot: Slot)
+  | hatched(slot: Slot)
+  | lost(slot: Slot)
+
+pub type Season {
+  pub readonly land: Scrub,
+  pub readonly mother: Runner,
+  pub readonly belly: Belly,
+  pub readonly prey: List<Prey>,
+  pub readonly clutch: Clutch,
+  pub readonly diaries: List<Diary>,
+  pub readonly now: Minute,
+  pub readonly has_begun: Bool,  // The clock waits until she first gets up.
+  pub readonly meals: Int,
+  pub readonly returns: Int,
+  ticks_into_minute: Int,
+  rng: Rng,
+}
+
+pub fn Season.new(seed: Int) -> Season {
+  var rng = random.new(seed), stock = List<Prey>()
+  land = Scrub(edit rng)
+  prey.restock(edit stock, land, edit rng)
+  eggs = Clutch()
+  Season {
+    land,
+    mother: Runner(plane.origin, 0, stance: :sitting),
+    belly: 9 * hour,
+    prey: stock,
+    diaries: eggs.eggs.map(one => Diary(one.warmth)),
+    clutch: eggs,
+    now: 0,
+    has_begun: false,
+    meals: 0,
+    returns: 0,
+    ticks_into_minute: 0,
+    rng,
+  }
+}
+
+pub fn Season.is_over(self) -> Bool { @clutch.eggs.all(one => not one.is_waiting()) }
+pub fn Season.is_hungry(self) -> Bool { @belly == 0 }
+
+// Only a sitting mother covers anything.
+pub fn Season.covers(self) -> Covers {
+  if @mother.is_sitting() { @mother.pose().covers() } else { feathers.uncovered }
+}
+
+pub fn Season.climate(self) -> Climate {
+  Climate { air: calendar.air(@now), mother: if @is_hungry() { hungry_warmth } else { fed_warmth } }
+}
+
+pub fn Season.tick(edit self, controls: Controls) -> List<Event> {
+  // Nothing else that happens in a tick can add to her spin in midair.
+  claim if old @mother.is_airborne() and not old @is_over() {
+    keeps_spin(old @mother.balance, @mother.balance)
+      and turns_against_tail(old @mother.balance, @mother.balance)
+  }
+
+  claim keeps_fates(old @clutch, @clutch)
+
+  if @is_over() { return [] }
+  (stance, earlier) = (@mother.stance, copy @clutch)
+  var events = List<Event>()
+  @move_mother(controls, edit events)
+  @hunt(edit events)
+  @run_clock()
+  if stance_change(stance, @mother.stance) is some(event) { events.push(event) }
+  events + fate_changes(earlier, @clutch)
+}
+
+fn Season.move_mother(edit self, controls: Controls, edit events: List<Event>) {
+  was_sitting = @mother.is_sitting()
+  going = Going { is_in_thicket: @land.has_thicket_at(@mother.place), is_hungry: @is_hungry() }
+  @mother.tick(controls, going)
+  if @mother.is_sitting() {
+    if not was_sitting { @returns += 1 }
+    return
+  }
+
+  @has_begun = true
+  if @obstacle_push() is some(push) {
+    // If she lands on top of a boulder, she slides off over a few ticks.
+    @mother.push_back(push * min(hardest_push / max(push.length(), 0.001), 1.0))
+  }
+
+  if @mother.careless_step() is some(slot) and @clutch.eggs[slot].is_waiting() {
+    @mother.stumble()
+    @clutch.tread_on(slot, @now)
+    if @clutch.eggs[slot].is_waiting() { events.push(:cracked(slot)) }
+  }
+}
+
+// A leap clears a boulder, but not the cliffs.
+fn Season.obstacle_push(self) -> Point? {
+  if @mother.is_airborne() { return scrub.cliff_push(@mother.place, body_radius) }
+  @land.push_on(@mother.place, body_radius)
+}
+
+fn Season.hunt(edit self, edit events: List<Event>) {
+  for edit one in @prey { one.tick(@mother, @land) }
+  index = @prey.find_where(one => one.is_caught_by(@mother)) else return
+  meal = @prey.remove(index)
+  @belly = min(@belly + meal.kind.hours * hour, full_belly)
+  @meals += 1
+  events.push(:ate(meal.kind, meal.place))
+}
+
+fn Season.run_clock(edit self) {
+  if not @has_begun or @now == season_length { return }
+  @ticks_into_minute += 1
+  if not @mother.is_sitting() and @ticks_into_minute < ticks_per_running_minute { return }
+  @ticks_into_minute = 0
+  @now += 1
+  @warm_eggs()
+  @belly = max(@belly - 1, 0)
+  if @now == season_length {
+    @clutch.flood(@now)
+  } else if @now % day == 0 {
+    prey.restock(edit @prey, @land, edit @rng)
+  }
+}
+
+fn Season.warm_eggs(edit self) {
+  // Each egg gets the cover that its own slot has, in the pose that she's in at this moment.
+  spec actual = if old @mother.is_sitting() {
+    old @mother.pose().covers()
+  } else {
+    feathers.uncovered
+  }
+
+  claim every slot in 0..laid {
+    follows_cover(old @clutch.eggs[slot], @clutch.eggs[slot], actual[slot], old @climate())
+  }
+
+  covers = @covers()
+  were_waiting = @clutch.eggs.map(one => one.is_waiting())
+  @clutch.pass_minute(covers, @climate(), @now)
+  for slot, one in @clutch.eggs {
+    if were_waiting[slot] { @diaries[slot].note_minute(one.warmth, covers[slot]) }
+  }
+}
+
+fn stance_change(before: runner.Stance, after: runner.Stance) -> Event? {
+  match (before, after) {
+    (:standing, :leaping(_)) => :leaped
+    (:leaping(_), :standing) => :landed
+    (:standing, :sitting) => :sat
+    else => none
+  }
+}
+
+fn fate_changes(before: Clutch, after: Clutch) -> List<Event> {
+  var events = List<Event>()
+  for slot in 0..laid {
+    if not before.eggs[slot].is_waiting() { continue }
+    match after.eggs[slot].fate {
+      :hatched(_) => events.push(:hatched(slot))
+      :lost(_, _) => events.push(:lost(slot))
+      :waiting => {}
+    }
+  }
+
+  events
+}

@@ -1,0 +1,103 @@
+import ./clutch { Tally }
+import ./plane { along, point }
+
+// Returns all that happened meanwhile.
+fn hold(edit season: Season, controls: Controls, ticks: Int) -> List<Event> {
+  var events = List<Event>()
+  for _ in 0..ticks { events.append(season.tick(controls)) }
+  events
+}
+
+fn with_mother(mother: Runner) -> Season {
+  Season {
+    ..Season(1),
+    mother,
+    has_begun: true,
+    prey: [],
+    land: Scrub { boulders: [], thickets: [] },
+  }
+}
+
+test "the clock waits until she gets up, and then runs four times as fast while she sits" {
+  var season = Season(1)
+  _ = hold(edit season, Controls {}, 100)
+  expect season.now == 0
+  _ = hold(edit season, Controls { run: true }, 1)
+  _ = hold(edit season, Controls {}, 39)
+  expect season.now == 10
+  expect hold(edit season, Controls { brake: true }, 40) == [:sat]
+  expect season.now == 50 and season.belly == 9 * hour - 50 and season.returns == 1
+}
+
+test "her heading decides which eggs warm, and standing over them warms none" {
+  var north_east = with_mother(Runner(plane.origin, 30, stance: :sitting))
+  var south_west = with_mother(Runner(plane.origin, 210, stance: :sitting))
+  var standing = with_mother(Runner(plane.origin, 30))
+  _ = hold(edit north_east, Controls {}, hour)
+  _ = hold(edit south_west, Controls {}, hour)
+  _ = hold(edit standing, Controls {}, 4 * hour)
+  bare = standing.clutch.eggs[0].warmth
+  expect bare < 30 * celsius and standing.clutch.eggs.all(one => one.warmth == bare)
+  expect north_east.clutch.eggs[0].warmth == bare
+    and north_east.clutch.eggs[6].warmth > 33 * celsius
+  expect south_west.clutch.eggs[6].warmth == bare
+    and south_west.clutch.eggs[0].warmth > 33 * celsius
+}
+
+// She runs straight in over Amber.
+fn charge(edit season: Season) -> List<Event> {
+  season.mother = Runner(along(19.0, 400.0), 199)
+  hold(edit season, Controls { run: true }, 100)
+}
+
+test "sprinting into the ring cracks an egg, and doing it again breaks it" {
+  var season = with_mother(Runner(plane.origin, 0))
+  expect charge(edit season) == [:cracked(0)]
+  expect season.mother.speed < runner.safe_speed
+  expect charge(edit season) == [:lost(0)]
+  expect season.clutch.tally() == Tally { hatched: 0, waiting: 11, lost: 1 }
+}
+
+test "a meal fills her belly, but no further than full" {
+  var season = with_mother(Runner(point(0.0, 500.0), 0))
+  seeds = Prey { kind: :seeds, place: point(0.0, 460.0), heading: 0.0 }
+  season.prey = [seeds]
+  expect season.tick(Controls {}) == [:ate(:seeds, seeds.place)]
+  expect season.belly == 11 * hour and season.prey.is_empty() and season.meals == 1
+  (season.prey, season.belly) = ([seeds], 21 * hour)
+  _ = season.tick(Controls {})
+  expect season.belly == 22 * hour
+}
+
+test "a boulder stops a run, but not a leap" {
+  var season = with_mother(Runner(point(0.0, 1000.0), 0))
+  season.land.boulders = [scrub.Patch { place: point(0.0, 600.0), radius: 30.0, variety: 0 }]
+  _ = hold(edit season, Controls { run: true }, 90)
+  var leaper = copy season
+  _ = hold(edit season, Controls { run: true }, 60)
+  expect season.mother.place.y.is_near(645.0, 0.1)
+  expect leaper.tick(Controls { run: true, leap: true }) == [:leaped]
+  expect hold(edit leaper, Controls { run: true }, 59) == [:landed]
+  expect leaper.mother.place.y < 500.0
+}
+
+test "a mother who never eats hatches nothing, and the season still ends" {
+  var season = with_mother(Runner(plane.origin, 30, stance: :sitting))
+  events = hold(edit season, Controls {}, season_length)
+  expect season.is_over() and season.clutch.tally() == Tally { hatched: 0, waiting: 0, lost: 12 }
+  expect events.size == 12
+  expect season.tick(Controls { run: true }).is_empty() and season.mother.is_sitting()
+}
+
+test "whatever the player does, she stays in the basin and every egg is counted" (
+  seed: u8,
+  moves: [Controls],
+) {
+  var season = Season(seed)
+  for controls in moves[..min(moves.size, 12)] {
+    _ = hold(edit season, controls, 30)
+    tally = season.clutch.tally()
+    expect tally.hatched + tally.waiting + tally.lost == 12
+    expect season.mother.place.length() < scrub.radius
+  }
+}
