@@ -10,7 +10,7 @@ pub const chilling_warmth = 18 * celsius
 
 // Growth and chill are both degrees multiplied by minutes.
 pub const full_growth = 800 * celsius * hour
-pub const fatal_chill = 50 * celsius * hour
+pub const fatal_chill = 60 * celsius * hour
 const recovery_per_minute = 2 * celsius
 
 // Each minute, an egg goes one part in this many of the way to the warmth around it.
