@@ -3,6 +3,7 @@ import ./calendar { day, hour }
 import ./plane { Point, along, bearing_of, distance, turn_between }
 import ./runner { Controls, Runner }
 import ./season { Season }
+import ./thief { Thief }
 
 type Plan = brooding | foraging | lining_up(heading: F64) | docking(heading: F64)
 
@@ -17,11 +18,14 @@ pub fn Autopilot.controls(edit self, game: Season) -> Controls {
   @plan = @next_plan(game)
   match @plan {
     :brooding => Controls {}
+    :foraging if game.thief is some(thief) and is_pressing(thief) => travel(game, thief.place)
     :foraging => forage(game)
     :lining_up(heading) => travel(game, gate(heading))
     :docking(_) => dock(game.mother)
   }
 }
+
+fn is_pressing(thief: Thief) -> Bool { thief.is_a_threat() and thief.place.length() < 330.0 }
 
 fn gate(heading: F64) -> Point { along(heading + 180.0, 170.0) }
 

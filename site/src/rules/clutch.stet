@@ -33,6 +33,15 @@ pub fn Clutch.tally(self) -> Tally {
   Tally { hatched, waiting, lost }
 }
 
+pub fn Clutch.waiting_slots(self) -> List<Slot> {
+  var slots = List<Slot>()
+  for slot in 0..laid {
+    if @eggs[slot].is_waiting() { slots.push(slot) }
+  }
+
+  slots
+}
+
 // Whether every egg that had hatched or been lost is just as it was.
 pub spec fn keeps_fates(before: Clutch, after: Clutch) -> Bool {
   every slot in 0..laid {

@@ -9,7 +9,7 @@ pub const growing_warmth = 24 * celsius
 pub const chilling_warmth = 18 * celsius
 
 // Growth and chill are both degrees multiplied by minutes.
-pub const full_growth = 800 * celsius * hour
+pub const full_growth = 760 * celsius * hour
 pub const fatal_chill = 60 * celsius * hour
 const recovery_per_minute = 2 * celsius
 

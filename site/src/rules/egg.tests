@@ -14,9 +14,9 @@ test "an egg settles at the warmth that its cover gives it" {
   expect calendar.whole_degrees(kept(14, 50).warmth) == 24
 }
 
-test "a covered egg hatches in about 58 hours, which is 800 degree-hours at 14 degrees" {
-  expect kept(57, 100).is_waiting() and kept(57, 100).percent_grown() == 98
-  expect kept(59, 100).fate is :hatched(_)
+test "a covered egg hatches in about 55 hours, which is 760 degree-hours at 14 degrees" {
+  expect kept(54, 100).is_waiting() and kept(54, 100).percent_grown() == 97
+  expect kept(56, 100).fate is :hatched(_)
 }
 
 test "a bare egg outlasts eight cold hours, but not twelve" {

@@ -11,6 +11,7 @@ import ./prey { Prey }
 import ./ring { Slot, laid }
 import ./runner { Controls, Going, Runner }
 import ./scrub { Scrub }
+import ./thief { Thief }
 
 // Her belly is measured in the minutes that it will keep her going.
 pub const full_belly = 22 * hour
@@ -34,18 +35,22 @@ pub type Event =
   | cracked(slot: Slot)
   | hatched(slot: Slot)
   | lost(slot: Slot)
+  | thief_came
+  | thief_fled
 
 pub type Season {
   pub readonly land: Scrub,
   pub readonly mother: Runner,
   pub readonly belly: Belly,
   pub readonly prey: List<Prey>,
+  pub readonly thief: Thief?,
   pub readonly clutch: Clutch,
   pub readonly diaries: List<Diary>,
   pub readonly now: Minute,
   pub readonly has_begun: Bool,  // The clock waits until she first gets up.
   pub readonly meals: Int,
   pub readonly returns: Int,
+  last_raid_day: Int,
   ticks_into_minute: Int,
   rng: Rng,
 }
@@ -60,12 +65,14 @@ pub fn Season.new(seed: Int) -> Season {
     mother: Runner(plane.origin, 0, stance: :sitting),
     belly: 9 * hour,
     prey: stock,
+    thief: none,
     diaries: eggs.eggs.map(one => Diary(one.warmth)),
     clutch: eggs,
     now: 0,
     has_begun: false,
     meals: 0,
     returns: 0,
+    last_raid_day: 0,
     ticks_into_minute: 0,
     rng,
   }
@@ -97,6 +104,8 @@ pub fn Season.tick(edit self, controls: Controls) -> List<Event> {
   var events = List<Event>()
   @move_mother(controls, edit events)
   @hunt(edit events)
+  @tempt_thief(edit events)
+  @move_thief(edit events)
   @run_clock()
   if stance_change(stance, @mother.stance) is some(event) { events.push(event) }
   events + fate_changes(earlier, @clutch)
@@ -137,6 +146,30 @@ fn Season.hunt(edit self, edit events: List<Event>) {
   @belly = min(@belly + meal.kind.hours * hour, full_belly)
   @meals += 1
   events.push(:ate(meal.kind, meal.place))
+}
+
+// The thief goes for the egg that's furthest from her.
+fn Season.tempt_thief(edit self, edit events: List<Event>) {
+  today = calendar.day_number(@now)
+  is_due = thief.raid_days.has(today) and @last_raid_day != today and @thief is none
+  if not is_due or @mother.place.length() < thief.tempting_distance { return }
+  target = @clutch.waiting_slots().max_by(slot => plane.distance(ring.place(slot), @mother.place))
+    else return
+  @thief = Thief(target)
+  @last_raid_day = today
+  events.push(:thief_came)
+}
+
+fn Season.move_thief(edit self, edit events: List<Event>) {
+  var raider = @thief else return
+  was_a_threat = raider.is_a_threat()
+  if raider.tick(@mother.place, @clutch.eggs[raider.target].is_waiting(), @land) {
+    @clutch.lose(raider.target, :stolen, @now)
+  } else if was_a_threat and not raider.is_a_threat() {
+    events.push(:thief_fled)
+  }
+
+  @thief = if raider.is_gone() { none } else { raider }
 }
 
 fn Season.run_clock(edit self) {

@@ -81,6 +81,39 @@ test "a boulder stops a run, but not a leap" {
   expect leaper.mother.place.y < 500.0
 }
 
+// It's the second morning, and she's standing far to the south.
+fn unguarded(seed: Int) -> Season {
+  Season {
+    ..Season(seed),
+    mother: Runner(point(0.0, 1100.0), 0),
+    has_begun: true,
+    prey: [],
+    now: day,
+  }
+}
+
+test "the thief takes one egg from the far side, if she stays away" {
+  var season = unguarded(each(1..=8))
+  expect hold(edit season, Controls {}, 10 * 60) == [:thief_came]
+  events = hold(edit season, Controls {}, 20 * 60)
+  expect events == [:lost(0)] or events == [:lost(11)]
+  expect season.clutch.eggs.count(one => one.fate is :lost(_, :stolen)) == 1
+  expect season.thief is none
+}
+
+test "the thief drops its errand when she comes home" {
+  var season = unguarded(1)
+  _ = hold(edit season, Controls {}, 12 * 60)
+  season.mother = Runner(plane.origin, 0)
+  expect hold(edit season, Controls {}, 10 * 60) == [:thief_fled]
+  expect season.clutch.tally().waiting == 12
+}
+
+test "there's no thief on the first day" {
+  var season = Season { ..unguarded(1), now: 0 }
+  expect hold(edit season, Controls {}, 20 * 60).is_empty()
+}
+
 test "a mother who never eats hatches nothing, and the season still ends" {
   var season = with_mother(Runner(plane.origin, 30, stance: :sitting))
   events = hold(edit season, Controls {}, season_length)
