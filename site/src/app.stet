@@ -1,8 +1,13 @@
 import browser
 import ./game
+import ./input
 
 view Page() {
-  <main>
+  <main
+    on.keydown={input.press_key(event)}
+    on.keyup={input.release(event.code)}
+    on.pointermove={input.point_tail(event)}
+  >
     <canvas
       role="img"
       aria-label="The scrub, from above"

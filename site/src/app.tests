@@ -9,12 +9,17 @@ fn color_on_nest(tab: BrowserTab, place: Point) -> TestColor {
   tab.color_at(css("canvas"), 500.0 + 2.0 * place.x, 330.0 + 2.0 * place.y)
 }
 
-test "twelve blue-green eggs lie in a ring" {
+fn is_egg_colored(color: TestColor) -> Bool { color.g > color.r + 20 and color.g > color.b }
+
+test "her feathers hide the eggs that they cover, until she gets up" {
   tab = open_tab("/")
   tab.resize(1000, 660)
   wait(100ms)
-  for slot in 0..ring.laid {
-    color = color_on_nest(tab, ring.place(slot))
-    expect color.g > color.r
+  showing = List.filled_by(12, slot => is_egg_colored(color_on_nest(tab, ring.place(slot))))
+  expect showing[0] and showing[1] and not showing[2] and not showing[3]
+  tab.press("up")
+  wait(1s)
+  for slot in [1, 2, 3, 4, 7, 8, 9, 10] {
+    expect is_egg_colored(color_on_nest(tab, ring.place(slot)))
   }
 }

@@ -1,7 +1,9 @@
 // The game's state, and the loop that plays and paints it.
 import browser
 import ./draw/picture { Picture }
+import ./input
 import ./rules/plane { point }
+import ./rules/runner { tick_seconds }
 import ./rules/season { Season }
 
 // A hidden tab gets no frames, so a long gap between two counts as a short one.
@@ -9,6 +11,9 @@ const longest_frame = 0.25
 
 pub var season = Season(1)
 var picture = Picture()
+
+// Time that has passed, and that the rules have yet to spend on ticks.
+var unspent_seconds = 0.0
 
 pub fn run_on(canvas: HTMLCanvasElement) {
   pen = canvas.get_context("2d") else return
@@ -21,7 +26,17 @@ pub fn run_on(canvas: HTMLCanvasElement) {
   }
 }
 
-fn advance(seconds: F64) { @picture.advance(@season, seconds) }
+// The picture moves on with the ticks too, so that the camera can't shake against her.
+fn advance(seconds: F64) {
+  @unspent_seconds += seconds
+
+  // Rounding to the nearest tick keeps a screen at the ticks' own rate to one in each frame.
+  while @unspent_seconds > tick_seconds / 2.0 {
+    @unspent_seconds -= tick_seconds
+    _ = @season.tick(input.take_controls())
+    @picture.advance(@season, tick_seconds)
+  }
+}
 
 // The canvas fills the window, with up to two of its own pixels to each of the page's.
 fn paint(canvas: HTMLCanvasElement, pen: CanvasRenderingContext2D) {

@@ -5,17 +5,19 @@ import ../rules/plane { Point, along }
 import ../rules/season { Season }
 import ./camera { Camera, Frame }
 import ./ground
+import ./mother { Posture }
 import ./nest
 import ./shapes { Pen }
 import ./scenery
 
-pub type Picture { camera: Camera = Camera {}, seconds: F64 = 0.0 }
+pub type Picture { camera: Camera = Camera {}, posture: Posture = Posture {}, seconds: F64 = 0.0 }
 
 pub fn Picture.new() -> Picture { Picture {} }
 
 pub fn Picture.advance(edit self, game: Season, seconds: F64) {
   @seconds += seconds
   @camera.follow(game.mother, seconds)
+  @posture.follow(game.mother, seconds)
 }
 
 // The size is the screen's, in CSS pixels.
@@ -44,6 +46,7 @@ fn Picture.draw_world(self, pen: Pen, game: Season, frame: Frame) {
   }
 
   ground.draw_cliffs(pen, frame, shadow)
+  mother.draw_mother(pen, game.mother, @posture, shadow, @seconds)
 }
 
 // Shadows swing round with the sun, and are longest when it's low.

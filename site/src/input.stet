@@ -1,0 +1,79 @@
+// Turns keys, the pointer and fingers into the controls that the rules take.
+import ./rules/balance { Curl, full_curl }
+import ./rules/runner { Controls, Turn }
+
+pub type Move = run | brake | left | right | leap | curl_left | curl_right
+
+// Keys go by where they are, so that W, A, S and D stay together on any keyboard.
+table move_for(code: Str) -> Move? {
+  "ArrowUp" or "KeyW"    => :run
+  "ArrowDown" or "KeyS"  => :brake
+  "ArrowLeft" or "KeyA"  => :left
+  "ArrowRight" or "KeyD" => :right
+  "Space"                => :leap
+  "KeyQ"                 => :curl_left
+  "KeyE"                 => :curl_right
+  else                   => none
+}
+
+// The tail is straight within the first of these of the middle, and fully curled at the second.
+const slack_pixels = 30.0
+const full_curl_pixels = 280.0
+
+// Moves are listed by what's holding them down, since two keys can hold the same one.
+var held = Map<Text, Move>()
+
+// A tap can be over before the next tick, and should still count.
+var tapped = Set<Move>()
+
+var pointer_curl: Curl = 0
+
+pub fn hold(holder: Str, move: Move) {
+  @held[holder] = move
+  @tapped.add(move)
+  if move is :curl_left | :curl_right { @pointer_curl = 0 }
+}
+
+pub fn release(holder: Str) { _ = @held.swap_remove(holder) }
+
+pub fn release_all() {
+  @held = Map()
+  @tapped = Set()
+}
+
+pub fn press_key(event: KeyEvent) {
+  if event.ctrl or event.meta or event.alt { return }
+  move = move_for(event.code) else return
+  event.prevent_default()
+  if not event.repeat { hold(event.code, move) }
+}
+
+pub fn point_tail(event: PointerEvent) {
+  @pointer_curl = curl_for(event.x - event.width / 2.0, min(full_curl_pixels, event.width * 0.4))
+}
+
+fn curl_for(offset: F64, full_offset: F64) -> Curl {
+  share = max(offset.abs() - slack_pixels, 0.0) / max(full_offset - slack_pixels, 1.0)
+  (share.copysign(offset) * F64(full_curl)).round().to_int_clamped(-full_curl, full_curl)
+}
+
+// The controls for the next tick. A leap takes a fresh press each time.
+pub fn take_controls() -> Controls {
+  is_curling = is_down(:curl_left) or is_down(:curl_right)
+  controls = Controls {
+    run: is_down(:run),
+    brake: is_down(:brake),
+    leap: @tapped.has(:leap),
+    turn: axis(:left, :right),
+    curl: if is_curling { axis(:curl_left, :curl_right) * full_curl } else { @pointer_curl },
+  }
+
+  if @tapped.size > 0 { @tapped = Set() }
+  controls
+}
+
+fn is_down(move: Move) -> Bool { @tapped.has(move) or @held.any((_, other) => other == move) }
+
+fn axis(backward: Move, forward: Move) -> Turn {
+  (if is_down(forward) { 1 } else { 0 }) - (if is_down(backward) { 1 } else { 0 })
+}
