@@ -23,3 +23,17 @@ test "her feathers hide the eggs that they cover, until she gets up" {
     expect is_egg_colored(color_on_nest(tab, ring.place(slot)))
   }
 }
+
+test "night falls while she sits, and the sand turns blue" {
+  tab = open_tab("/")
+  tab.resize(1000, 660)
+  tab.set_frame_rate(4)
+  wait(500ms)
+  by_day = color_on_nest(tab, plane.point(-230.0, 0.0))
+  tab.press("up")
+  wait(500ms)
+  tab.press("down")
+  wait(18s)
+  by_night = color_on_nest(tab, plane.point(-230.0, 0.0))
+  expect by_day.r > 200 and by_night.r < 120 and by_night.b * 2 > by_night.r
+}

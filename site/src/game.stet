@@ -33,8 +33,8 @@ fn advance(seconds: F64) {
   // Rounding to the nearest tick keeps a screen at the ticks' own rate to one in each frame.
   while @unspent_seconds > tick_seconds / 2.0 {
     @unspent_seconds -= tick_seconds
-    _ = @season.tick(input.take_controls())
-    @picture.advance(@season, tick_seconds)
+    events = @season.tick(input.take_controls())
+    @picture.advance(@season, events, tick_seconds)
   }
 }
 

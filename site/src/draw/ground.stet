@@ -8,9 +8,8 @@ import ./camera { Cell, Frame }
 import ./shapes { Pen, add_circle, add_line, fill, noise, stroke }
 
 pub fn draw_sand(pen: Pen, frame: Frame) {
-  (corner, size) = (frame.center - frame.reach(), frame.reach() * 2.0)
   pen.fill_style = "#e0a868"
-  pen.fill_rect(corner.x, corner.y, size.x, size.y)
+  shapes.flood(pen)
   draw_drifts(pen, frame.cells(310.0), "rgb(240 198 138 / 0.42)")
   draw_drifts(pen, frame.cells(230.0), "rgb(203 132 78 / 0.2)")
   draw_ripples(pen, frame.cells(120.0))
@@ -81,7 +80,7 @@ pub fn draw_cliffs(pen: Pen, frame: Frame, shadow: Point) {
 // Fills everything outside a ragged circle.
 fn draw_ledge(pen: Pen, level: Int, offset: Point, color: Str) {
   pen.begin_path()
-  pen.rect(-4000, -4000, 8000, 8000)
+  shapes.add_everywhere(pen)
   add_line(pen, List.filled_by(144, i => {
     ragged = noise(i, level) * (14.0 + 5.0 * F64(level))
     offset

@@ -1,23 +1,39 @@
 // The whole picture, and the little that it remembers between frames. None of it affects the rules.
 import browser
-import ../rules/calendar
-import ../rules/plane { Point, along }
-import ../rules/season { Season }
+import ../rules/plane { Point }
+import ../rules/ring { Slot }
+import ../rules/season { Event, Season }
+import ./animals
 import ./camera { Camera, Frame }
 import ./ground
+import ./light
 import ./mother { Posture }
 import ./nest
-import ./shapes { Pen }
 import ./scenery
+import ./shapes { Pen }
+import ./traces { Traces }
 
-pub type Picture { camera: Camera = Camera {}, posture: Posture = Posture {}, seconds: F64 = 0.0 }
+data Chick { slot: Slot, hatched_at: F64 }
+
+pub type Picture {
+  camera: Camera = Camera {},
+  posture: Posture = Posture {},
+  traces: Traces = Traces(),
+  chicks: List<Chick> = [],
+  seconds: F64 = 0.0,
+}
 
 pub fn Picture.new() -> Picture { Picture {} }
 
-pub fn Picture.advance(edit self, game: Season, seconds: F64) {
+pub fn Picture.advance(edit self, game: Season, events: [Event], seconds: F64) {
   @seconds += seconds
   @camera.follow(game.mother, seconds)
   @posture.follow(game.mother, seconds)
+  @traces.follow(game.mother, @posture.strides, seconds)
+  for event in events {
+    @traces.note(event, game.mother)
+    if event is :hatched(slot) { @chicks.push(Chick { slot, hatched_at: @seconds }) }
+  }
 }
 
 // The size is the screen's, in CSS pixels.
@@ -29,13 +45,18 @@ pub fn Picture.draw(self, pen: Pen, game: Season, size: Point) {
   pen.translate(size.x / 2.0, size.y / 2.0)
   pen.scale(frame.scale, frame.scale)
   pen.translate(-frame.center.x, -frame.center.y)
-  @draw_world(pen, game, frame)
+  @draw_land(pen, game, frame)
+  @draw_animals(pen, game, frame)
+  light.draw_sky(pen, frame, game.now, game.mother.place)
+  light.draw_fireflies(pen, frame, game.now, @seconds)
+  @traces.draw_captions(pen)
   pen.restore()
 }
 
-fn Picture.draw_world(self, pen: Pen, game: Season, frame: Frame) {
-  shadow = shadow_at(game.now)
+fn Picture.draw_land(self, pen: Pen, game: Season, frame: Frame) {
+  shadow = light.shadow_at(game.now)
   ground.draw_sand(pen, frame)
+  @traces.draw_footprints(pen)
   if frame.shows(plane.origin, 120.0) { nest.draw_nest(pen, game.clutch, shadow, @seconds) }
   for boulder in game.land.boulders {
     if frame.shows(boulder.place, 80.0) { scenery.draw_boulder(pen, boulder, shadow) }
@@ -46,11 +67,18 @@ fn Picture.draw_world(self, pen: Pen, game: Season, frame: Frame) {
   }
 
   ground.draw_cliffs(pen, frame, shadow)
-  mother.draw_mother(pen, game.mother, @posture, shadow, @seconds)
 }
 
-// Shadows swing round with the sun, and are longest when it's low.
-fn shadow_at(now: calendar.Minute) -> Point {
-  angle = calendar.sun_angle(now)
-  along(angle.to_degrees() - 90.0, 8.0 + 6.0 * angle.cos().abs())
+fn Picture.draw_animals(self, pen: Pen, game: Season, frame: Frame) {
+  shadow = light.shadow_at(game.now)
+  for one in game.prey {
+    if frame.shows(one.place, 50.0) { animals.draw_prey(pen, one, shadow) }
+  }
+
+  if game.thief is some(raider) { animals.draw_thief(pen, raider, @seconds) }
+  @traces.draw_puffs(pen)
+  mother.draw_mother(pen, game.mother, @posture, shadow, @seconds)
+  for chick in @chicks {
+    animals.draw_chick(pen, chick.slot, @seconds - chick.hatched_at, shadow)
+  }
 }

@@ -46,6 +46,15 @@ pub fn fill(pen: Pen, color: Str) {
   pen.fill()
 }
 
+// Adds a square that reaches past anything that the camera can see.
+pub fn add_everywhere(pen: Pen) { pen.rect(-8000, -8000, 16_000, 16_000) }
+
+pub fn flood(pen: Pen) {
+  pen.begin_path()
+  add_everywhere(pen)
+  pen.fill()
+}
+
 pub fn stroke(pen: Pen, color: Str, width: F64) {
   pen.stroke_style = color
   pen.line_width = width
@@ -117,4 +126,16 @@ pub fn add_blade(pen: Pen, root: Point, bearing: F64, length: F64, half_width: F
   pen.move_to(root.x, root.y)
   pen.bezier_curve_to(left.x, left.y, tip.x - side.x * 0.7, tip.y - side.y * 0.7, tip.x, tip.y)
   pen.bezier_curve_to(tip.x + side.x * 0.7, tip.y + side.y * 0.7, right.x, right.y, root.x, root.y)
+}
+
+// Centered text, with a dark edge so that it can be read on sand or at night.
+pub fn label(pen: Pen, text: Str, center: Point, size: F64, color: Str) {
+  pen.font = "600 {size.to_fixed(1)}px system-ui, sans-serif"
+  pen.text_align = :center
+  pen.text_baseline = :middle
+  pen.stroke_style = "rgb(43 24 20 / 0.85)"
+  pen.line_width = size * 0.26
+  pen.stroke_text(text, center.x, center.y)
+  pen.fill_style = color
+  pen.fill_text(text, center.x, center.y)
 }

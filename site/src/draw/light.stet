@@ -1,0 +1,48 @@
+// Sunlight, dusk and moonlight.
+import browser
+import ../rules/calendar { Minute }
+import ../rules/plane { Point, along, point }
+import ./camera { Frame }
+import ./shapes { Pen, disc, faded, glow, mix, wave }
+
+// Shadows swing round with the sun, and are longest when it's low.
+pub fn shadow_at(now: Minute) -> Point {
+  angle = calendar.sun_angle(now)
+  along(angle.to_degrees() - 90.0, 8.0 + 6.0 * angle.cos().abs())
+}
+
+// Tints all that has been drawn so far. It stays brightest around `focus`, so that the game can be
+// played at night.
+pub fn draw_sky(pen: Pen, frame: Frame, now: Minute, focus: Point) {
+  darkness = calendar.darkness(now)
+  if darkness == 0.0 { return }
+  light = pen.create_radial_gradient(focus.x, focus.y, 60, focus.x, focus.y, 300)
+  light.add_color_stop(0, tint(darkness, 0.0))
+  light.add_color_stop(1, tint(darkness, 1.0))
+  pen.save()
+  pen.global_composite_operation = :multiply
+  pen.fill_style = light
+  shapes.flood(pen)
+  pen.restore()
+}
+
+// White goes by way of rose to a moonlit blue, which is deepest at a `depth` of 1.
+fn tint(darkness: F64, depth: F64) -> Text {
+  red = mix(255.0, mix(140.0, 48.0, depth), darkness * darkness)
+  green = mix(255.0, mix(172.0, 78.0, depth), darkness)
+  blue = mix(255.0, 190.0, darkness * depth) - 260.0 * darkness * (1.0 - darkness)
+  "rgb({red.to_fixed(0)} {green.to_fixed(0)} {blue.to_fixed(0)})"
+}
+
+pub fn draw_fireflies(pen: Pen, frame: Frame, now: Minute, seconds: F64) {
+  darkness = calendar.darkness(now)
+  if darkness < 0.5 { return }
+  for cell in frame.cells(150.0) {
+    time = seconds * 0.08 + cell.noise(20)
+    place = cell.spot + point(wave(time), wave(time * 1.7)) * 26.0
+    faded(pen, (darkness * 2.0 - 1.0) * max(wave(time * 4.0), 0.0), () => {
+      glow(pen, place, 9.0, "220 255 130", 0.5)
+      disc(pen, place, 1.2, "#f6ffc4")
+    })
+  }
+}
