@@ -17,21 +17,17 @@ pub fn draw_sky(pen: Pen, frame: Frame, now: Minute, focus: Point) {
   darkness = calendar.darkness(now)
   if darkness == 0.0 { return }
   light = pen.create_radial_gradient(focus.x, focus.y, 60, focus.x, focus.y, 300)
-  light.add_color_stop(0, tint(darkness, 0.0))
-  light.add_color_stop(1, tint(darkness, 1.0))
-  pen.save()
-  pen.global_composite_operation = :multiply
+  light.add_color_stop(0, tint(darkness, 0.36))
+  light.add_color_stop(1, tint(darkness, 0.78))
   pen.fill_style = light
   shapes.flood(pen)
-  pen.restore()
 }
 
-// White goes by way of rose to a moonlit blue, which is deepest at a `depth` of 1.
-fn tint(darkness: F64, depth: F64) -> Text {
-  red = mix(255.0, mix(140.0, 48.0, depth), darkness * darkness)
-  green = mix(255.0, mix(172.0, 78.0, depth), darkness)
-  blue = mix(255.0, 190.0, darkness * depth) - 260.0 * darkness * (1.0 - darkness)
-  "rgb({red.to_fixed(0)} {green.to_fixed(0)} {blue.to_fixed(0)})"
+// The rose of dusk deepens to a moonlit blue.
+fn tint(darkness: F64, opacity: F64) -> Text {
+  (red, green, blue) =
+    (mix(235.0, 12.0, darkness), mix(70.0, 24.0, darkness), mix(60.0, 92.0, darkness))
+  "rgb({red.to_fixed(0)} {green.to_fixed(0)} {blue.to_fixed(0)} / {(opacity * darkness).to_fixed(3)})"
 }
 
 pub fn draw_fireflies(pen: Pen, frame: Frame, now: Minute, seconds: F64) {

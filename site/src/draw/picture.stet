@@ -6,11 +6,13 @@ import ../rules/season { Event, Season }
 import ./animals
 import ./camera { Camera, Frame }
 import ./ground
+import ./guides
 import ./light
 import ./mother { Posture }
 import ./nest
 import ./scenery
 import ./shapes { Pen }
+import ./signposts
 import ./traces { Traces }
 
 data Chick { slot: Slot, hatched_at: F64 }
@@ -46,11 +48,15 @@ pub fn Picture.draw(self, pen: Pen, game: Season, size: Point) {
   pen.scale(frame.scale, frame.scale)
   pen.translate(-frame.center.x, -frame.center.y)
   @draw_land(pen, game, frame)
+  guides.draw_landing(pen, game, @seconds)
   @draw_animals(pen, game, frame)
   light.draw_sky(pen, frame, game.now, game.mother.place)
   light.draw_fireflies(pen, frame, game.now, @seconds)
+  guides.draw_warmth(pen, game)
   @traces.draw_captions(pen)
   pen.restore()
+  guides.draw_name_tags(pen, game, frame)
+  signposts.draw_signposts(pen, game, frame)
 }
 
 fn Picture.draw_land(self, pen: Pen, game: Season, frame: Frame) {

@@ -19,6 +19,8 @@ const inertia = 120
 pub type Loss = chilled | trampled | stolen | too_late
 pub type Fate = waiting | hatched(at: Minute) | lost(at: Minute, cause: Loss)
 
+pub type Condition = growing | resting | chilling
+
 // What every egg shares in a given minute.
 pub data Climate { air: Warmth, mother: Warmth }
 
@@ -39,6 +41,19 @@ pub fn Egg.new(growth: Int) -> Egg {
 }
 
 pub fn Egg.is_waiting(self) -> Bool { @fate is :waiting }
+
+pub fn Egg.condition(self) -> Condition {
+  if @warmth >= growing_warmth {
+    :growing
+  } else if @warmth >= chilling_warmth {
+    :resting
+  } else {
+    :chilling
+  }
+}
+
+// Another cold night could be the end of it.
+pub fn Egg.is_frail(self) -> Bool { @is_waiting() and @chill >= fatal_chill / 2 }
 
 // It only reaches 100 when the chick hatches.
 pub fn Egg.percent_grown(self) -> Int { min(@growth * 100 / full_growth, 100) }

@@ -64,6 +64,19 @@ pub fn Runner.pose(self) -> Pose {
   Pose { place: @place, heading: @heading(), tail_heading }
 }
 
+// How she'd sit if she kept her heading and her tail as they are. Until she's in the center, this
+// takes her to be bound for its very middle.
+pub fn Runner.landing_pose(self) -> Pose {
+  Pose { ..@pose(), place: if @is_in_center() { @place } else { plane.origin } }
+}
+
+// Whether she's near the ring, on course for it, and too fast to step between the eggs.
+pub fn Runner.is_rushing_the_nest(self) -> Bool {
+  direction = along(@course, 1.0)
+  (ahead, aside) = (-@place.dot(direction), @place.cross(direction).abs())
+  @speed > safe_speed and 0.0 < ahead < 320.0 and aside < ring.mound_radius
+}
+
 // From 0 on the ground to 1 at the top of a leap.
 pub fn Runner.height(self) -> F64 {
   :leaping(ticks_left) = @stance else return 0.0

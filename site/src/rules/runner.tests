@@ -92,3 +92,15 @@ test "she slides along what she runs into" {
   expect runner.place == point(0.0, 502.0)
   expect runner.course.is_near(90.0, 0.01) and runner.speed.is_near(70.71, 0.01)
 }
+
+test "only a fast run at the ring counts as rushing it" {
+  expect sprinting_at(250.0).is_rushing_the_nest()
+  expect not sprinting_at(-250.0).is_rushing_the_nest()
+  expect not Runner { ..sprinting_at(250.0), speed: 100.0 }.is_rushing_the_nest()
+  expect not Runner { ..sprinting_at(250.0), place: point(120.0, 250.0) }.is_rushing_the_nest()
+}
+
+test "the landing pose has her heading, and her own place once she's in the center" {
+  expect Runner(point(0.0, 200.0), 40).landing_pose() == Runner(plane.origin, 40).pose()
+  expect Runner(point(0.0, 20.0), 40).landing_pose().place == point(0.0, 20.0)
+}

@@ -17,7 +17,7 @@ import ./thief { Thief }
 pub const full_belly = 22 * hour
 pub type Belly = Int where 0 <= it <= full_belly
 
-const fed_warmth = 38 * celsius
+pub const fed_warmth = 38 * celsius
 const hungry_warmth = 24 * celsius
 
 // While she sits, a minute passes in every tick. While she's up, it takes this many.

@@ -1,0 +1,90 @@
+// What's drawn over the nest to help her dock: where her feathers will fall, and on which eggs.
+import browser
+import ../rules/egg { Condition, Cover, Egg }
+import ../rules/feathers { Pose }
+import ../rules/plane { along, origin, point }
+import ../rules/ring { Slot, laid }
+import ../rules/season { Season }
+import ./camera { Frame }
+import ./mother { add_fan }
+import ./shapes { Pen, add_circle, faded, fill, glow, label, oval, ramp, stroke, wave }
+
+pub table color_of(condition: Condition) -> Literal {
+  :growing  => "#ffc861"
+  :resting  => "#e4dccb"
+  :chilling => "#8fcbff"
+}
+
+pub fn draw_landing(pen: Pen, game: Season, seconds: F64) {
+  if game.mother.is_sitting() { return }
+  faded(pen, ramp(game.mother.place.length(), 380.0, 280.0), () => {
+    draw_outline(pen, game.mother.landing_pose())
+    pen.begin_path()
+    add_circle(pen, origin, ring.center_radius)
+    stroke(pen, if game.mother.is_in_center() { "#7dffa8" } else { "#fffaf0" }, 2.0)
+    if game.mother.is_rushing_the_nest() {
+      pen.begin_path()
+      add_circle(pen, origin, ring.mound_radius + 3.0)
+      stroke(pen, "#ef3b2c", 5.0 + 1.5 * wave(seconds * 4.0))
+    }
+  })
+}
+
+fn draw_outline(pen: Pen, pose: Pose) {
+  pen.save()
+  pen.begin_path()
+  for fan in pose.fans() { add_fan(pen, fan) }
+  fill(pen, "rgb(255 246 220 / 0.26)")
+  pen.set_line_dash([4.0, 3.5])
+  stroke(pen, "#fffaf0", 1.2)
+  pen.restore()
+}
+
+// A warm egg glows, even through her feathers.
+pub fn draw_warmth(pen: Pen, game: Season) {
+  if not game.mother.is_sitting() { return }
+  for slot in game.clutch.waiting_slots() {
+    one = game.clutch.eggs[slot]
+    heat = ramp(F64(one.warmth), F64(egg.growing_warmth), F64(season.fed_warmth))
+    glow(pen, ring.place(slot), 17.0, "255 205 110", 0.6 * heat * heat)
+    oval(
+      pen,
+      ring.place(slot),
+      ring.egg_half_width,
+      ring.egg_half_length,
+      "transparent",
+      bearing: ring.bearing(slot),
+    )
+    stroke(pen, color_of(one.condition()), 0.9)
+  }
+}
+
+// These are in screen pixels, so that they stay the same size as the camera moves.
+pub fn draw_name_tags(pen: Pen, game: Season, frame: Frame) {
+  opacity = ramp(game.mother.place.length(), 330.0, 250.0)
+  if opacity == 0.0 { return }
+  covers = game.mother.landing_pose().covers()
+  size = (frame.scale * 7.0).clamp(11.0, 16.0)
+  for slot in game.clutch.waiting_slots() {
+    // The tags are spread a little wider than a pair's eggs, so that they never touch.
+    place = frame.on_screen(origin)
+      + along(15.0 + 30.0 * F64(slot), ring.mound_radius * frame.scale + size * 3.0)
+    faded(
+      pen,
+      opacity,
+      () => draw_name_tag(pen, place, size, slot, game.clutch.eggs[slot], covers[slot]),
+    )
+  }
+}
+
+fn draw_name_tag(pen: Pen, place: plane.Point, size: F64, slot: Slot, one: Egg, cover: Cover) {
+  half_line = point(0.0, size * 0.58)
+  label(pen, ring.names[slot], place - half_line, size, color_of(one.condition()))
+  label(
+    pen,
+    if cover == 0 { "bare" } else { "{cover}%" },
+    place + half_line,
+    size * 0.9,
+    if cover < 50 { "#ffa596" } else { "#c8f7cf" },
+  )
+}
