@@ -1,14 +1,38 @@
 @import "stet/look";
 
-@palette { color: #e8923c; gray: warm }
+@palette { color: #f0a545; gray: warm }
 
 :root {
   color-scheme: dark;
   --font-heading: "Iowan Old Style", "Palatino Linotype", Palatino, Georgia, "Liberation Serif", serif;
+  --radius: 0.8rem;
+  --ink: #fff6e3;
+  --faint: #dcc6ae;
+  --warm: #ffc861;
+  --good: #7fdca4;
+  --alarm: #ff9384;
+  --panel: rgb(43 24 20 / 0.86);
 }
 
 body { margin: 0; overflow: hidden }
 
-main { position: fixed; inset: 0 }
+main { position: fixed; inset: 0; color: var(--ink); font-variant-numeric: tabular-nums; outline: none }
 
 canvas { display: block; width: 100%; height: 100%; touch-action: none }
+
+h1, h2 { font-family: var(--font-heading) }
+
+.panel { box-sizing: border-box; padding: 0.75rem 1rem; border-radius: var(--radius); background: var(--panel) }
+
+/* The panels lie over the canvas, and let the pointer through to it. */
+.instruments { position: absolute; inset: 1rem; pointer-events: none; user-select: none }
+.instruments button { pointer-events: auto }
+.instruments > * { position: absolute }
+.top-left { top: 0; left: 0; display: grid; justify-items: start; gap: 0.5rem }
+.top-right { top: 0; right: 0 }
+.bottom { inset: auto 0 0; display: grid; justify-items: center; gap: 0.5rem }
+
+@media (max-width: 700px), (max-height: 520px) {
+  .instruments { inset: 0.5rem }
+  .panel { padding: 0.5rem 0.6rem }
+}

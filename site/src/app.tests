@@ -1,39 +1,102 @@
-import test_tabs { BrowserTab, TestColor, css, open_tab, wait }
-import ./rules/plane { Point }
+import test_tabs { BrowserTab, css, wait }
+import ./playing { color_on_nest, hold_key, point_tail, stand_up, start_season, text_of }
+import ./rules/plane { point }
 import ./rules/ring
 
 with test_tabs
 
-// The color of a place on the ground, while the camera is on the nest in a window 660 pixels high.
-fn color_on_nest(tab: BrowserTab, place: Point) -> TestColor {
-  tab.color_at(css("canvas"), 500.0 + 2.0 * place.x, 330.0 + 2.0 * place.y)
-}
-
-fn is_egg_colored(color: TestColor) -> Bool { color.g > color.r + 20 and color.g > color.b }
-
-test "her feathers hide the eggs that they cover, until she gets up" {
-  tab = open_tab("/")
-  tab.resize(1000, 660)
-  wait(100ms)
-  showing = List.filled_by(12, slot => is_egg_colored(color_on_nest(tab, ring.place(slot))))
-  expect showing[0] and showing[1] and not showing[2] and not showing[3]
-  tab.press("up")
-  wait(1s)
-  for slot in [1, 2, 3, 4, 7, 8, 9, 10] {
-    expect is_egg_colored(color_on_nest(tab, ring.place(slot)))
+// The first letter of each egg whose middle shows its shell on the canvas.
+fn eggs_in_sight(tab: BrowserTab) -> Text {
+  var letters = ""
+  for slot in 0..ring.laid {
+    color = color_on_nest(tab, ring.place(slot))
+    if color.g > color.r + 20 and color.g > color.b { letters.add(ring.names[slot].first_bytes(1)) }
   }
+
+  letters
 }
 
-test "night falls while she sits, and the sand turns blue" {
-  tab = open_tab("/")
-  tab.resize(1000, 660)
-  tab.set_frame_rate(4)
-  wait(500ms)
-  by_day = color_on_nest(tab, plane.point(-230.0, 0.0))
-  tab.press("up")
-  wait(500ms)
+// What the dial says of an egg.
+fn reading(tab: BrowserTab, name: Str) -> Text {
+  tab.attribute(css(".egg[aria-label^={name}]"), "aria-label") else ""
+}
+
+fn heading(tab: BrowserTab) -> Text { tab.attribute(css(".beak"), "transform") else "" }
+
+test "the season opens on twelve waiting eggs, with the clock stopped" {
+  tab = start_season()
+  wait(2s)
+  expect text_of(tab, ".almanac h2") == "Day 1, 06:00"
+  expect text_of(tab, ".almanac dd") == "18° | 15° | 9 h"
+  expect text_of(tab, ".tally li") == "0 hatched | 12 waiting | 0 lost"
+  expect reading(tab, "Amber") == "Amber: 33°, growing, 35% grown"
+  expect reading(tab, "Loam") == "Loam: 33°, growing, 0% grown"
+}
+
+test "the pointer borrows a turn, and bringing it back to the middle repays it" {
+  tab = start_season()
+  stand_up(tab)
+  point_tail(tab, 155.0)
+  expect text_of(tab, ".debt") == "Borrowed 18° right" and heading(tab) == "rotate(18)"
+  point_tail(tab, -450.0)
+  expect text_of(tab, ".debt") == "Borrowed 36° left" and heading(tab) == "rotate(-36)"
+  point_tail(tab, 20.0)
+  expect text_of(tab, ".debt") == "Tail straight" and heading(tab) == "rotate(0)"
+}
+
+test "in a leap the keys can't turn her, but her tail can" {
+  tab = start_season()
+  hold_key(tab, "up", 1800ms)
+  tab.press("space")
+  wait(50ms)
+  hold_key(tab, "left", 150ms)
+  expect heading(tab) == "rotate(0)"
+  hold_key(tab, "e", 300ms)
+  expect heading(tab) == "rotate(35)"
+}
+
+test "the heading that she sits in decides which eggs are hidden, and which stay warm" {
+  tab = start_season()
+  stand_up(tab)
+  point_tail(tab, 300.0)
+  hold_key(tab, "down", 100ms)
+  point_tail(tab, 0.0)
+  expect heading(tab) == "rotate(36)"
+  wait(1s)
+  expect eggs_in_sight(tab) == "ABCGHI"
+  expect text_of(tab, ".hint") == "She’s covering 6 of 12 eggs. Time flies while she sits."
+
+  // From 30.5°, two hours have taken each egg 65% of the way to 38°, or to the air's 20°.
+  expect text_of(tab, ".egg text")
+    == "24° | 24° | 25° | 35° | 35° | 35° | 24° | 24° | 26° | 35° | 35° | 35°"
+}
+
+test "an outline shows where her wings will fall before she sits" {
+  tab = start_season()
+  stand_up(tab)
+  (east, north) = (point(66.0, 0.0), point(0.0, -66.0))
+  expect color_on_nest(tab, east).b > color_on_nest(tab, north).b + 25
+}
+
+test "a sprint at the ring brings a warning, and the pace gauge agrees" {
+  tab = start_season()
+  expect text_of(tab, ".pace") == "Safe among eggs"
+  hold_key(tab, "up", 2s)
+  hold_key(tab, "down", 600ms)
+  hold_key(tab, "right", 900ms)
+  hold_key(tab, "up", 500ms)
+  expect text_of(tab, ".pace") == "Too fast for eggs"
+  expect text_of(tab, ".hint.urgent").starts_with("Too fast for the eggs!")
+}
+
+test "night falls while she sits, and her belly empties" {
+  tab = start_season(frame_rate: 4)
+  by_day = color_on_nest(tab, point(-230.0, 60.0))
+  stand_up(tab)
   tab.press("down")
   wait(18s)
-  by_night = color_on_nest(tab, plane.point(-230.0, 0.0))
-  expect by_day.r > 200 and by_night.r < 120 and by_night.b * 2 > by_night.r
+  by_night = color_on_nest(tab, point(-230.0, 60.0))
+  expect by_day.r > 200 and by_night.r < 120 and by_night.b > by_night.g
+  expect text_of(tab, ".almanac h2") == "Night 1, 00:07"
+  expect text_of(tab, ".almanac dd") == "17° | 15° | empty"
 }

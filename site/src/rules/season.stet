@@ -18,7 +18,7 @@ pub const full_belly = 22 * hour
 pub type Belly = Int where 0 <= it <= full_belly
 
 pub const fed_warmth = 38 * celsius
-const hungry_warmth = 24 * celsius
+const hungry_warmth = 23 * celsius
 
 // While she sits, a minute passes in every tick. While she's up, it takes this many.
 const ticks_per_running_minute = 4

@@ -1,0 +1,38 @@
+// Helpers for the page's tests.
+import test_tabs { BrowserTab, TestColor, css, open_blank_tab, wait }
+import ./rules/plane { Point }
+
+// A season that's ready to play, in a window where the nest is drawn at twice its size.
+pub fn start_season(frame_rate: Int = 20) -> BrowserTab {
+  tab = open_blank_tab()
+  tab.resize(1000, 660)
+  tab.set_frame_rate(frame_rate)
+  tab.visit("/")
+  wait(500ms)
+  tab
+}
+
+pub fn hold_key(tab: BrowserTab, key: Str, time: Duration) {
+  tab.key_down(key)
+  wait(time)
+  tab.key_up(key)
+}
+
+// Starts the clock, and leaves her standing in the center.
+pub fn stand_up(tab: BrowserTab) {
+  tab.press("up")
+  wait(500ms)
+}
+
+// Moves the pointer this far to the right of the middle, and lets her tail follow.
+pub fn point_tail(tab: BrowserTab, pixels: F64) {
+  tab.point_at(css("canvas"), 500.0 + pixels, 400.0)
+  wait(1s)
+}
+
+pub fn text_of(tab: BrowserTab, selector: Str) -> Text { tab.texts(css(selector)).join(" | ") }
+
+// The color of a place on the ground, while the camera is on the nest.
+pub fn color_on_nest(tab: BrowserTab, place: Point) -> TestColor {
+  tab.color_at(css("canvas"), 500.0 + 2.0 * place.x, 330.0 + 2.0 * place.y)
+}

@@ -1,0 +1,75 @@
+// The one thing that the player most needs to be told just now.
+import ./calendar { day, hour }
+import ./ring { Slot }
+import ./season { Season }
+
+pub type Advice =
+  | get_up
+  | chase_thief(slot: Slot)
+  | slow_down
+  | sit
+  | find_center
+  | turn_to(slot: Slot)
+  | eat_now
+  | eat_while_warm
+  | brood(covered: Int, waiting: Int)
+  | go_home
+  | forage(day_number: Int)
+
+pub fn Advice.is_urgent(self) -> Bool {
+  self is :chase_thief(_) | :slow_down | :turn_to(_) | :eat_now
+}
+
+pub fn Advice.text(self) -> Text {
+  match self {
+    :get_up => "She’s hungry. Hold ↑ to get up and run. The clock waits until she does."
+    :chase_thief(slot) => "A thief is creeping up on {ring.names[slot]}. Chase it off!"
+    :slow_down => "Too fast for the eggs! Brake with ↓, or leap the ring and land on the brakes."
+    :sit => "Trim her heading with her tail, then hold ↓ to sit."
+    :find_center => "Tiptoe into the bare center. Facing a pair of eggs covers the most."
+    :turn_to(slot) => "{ring.names[slot]} is freezing. Get up and come in on a new heading."
+    :eat_now => "Her belly is empty, and she’s too cold to brood. Go and eat."
+    :eat_while_warm => "The air is warm. This is the time to forage."
+    :brood(covered, waiting) =>
+      "She’s covering {covered} of {waiting.with_noun("egg", "eggs")}. Time flies while she sits."
+    :go_home => "Home to the eggs. Line up early, and face the pair that can best bear the cold."
+    :forage(day_number) => tips[(day_number - 1) % tips.size]
+  }
+}
+
+const tips: List<Text> = [
+  "Run over seeds and beetles to fill her belly. Steer with ← and →.",
+  "Lizards dodge. Swing her tail to turn faster than her feet can.",
+  "Leap for dragonflies, and over thickets and boulders.",
+]
+
+pub fn advise(game: Season) -> Advice {
+  mother = game.mother
+  if not game.has_begun { return :get_up }
+  if mother.is_rushing_the_nest() { return :slow_down }
+  if game.thief is some(thief) and thief.is_a_threat() { return :chase_thief(thief.target) }
+  if mother.is_sitting() { return advise_sitter(game) }
+
+  is_leaving = mother.velocity().dot(mother.place) > 0.0
+  if mother.is_in_center() and not (is_leaving and mother.speed > 40.0) { return :sit }
+  if mother.is_on_mound() and not is_leaving { return :find_center }
+  if game.belly >= 19 * hour or (game.now % day >= 11 * hour and game.belly >= 6 * hour) {
+    return :go_home
+  }
+
+  :forage(calendar.day_number(game.now))
+}
+
+fn advise_sitter(game: Season) -> Advice {
+  if game.is_hungry() { return :eat_now }
+  (covers, waiting) = (game.covers(), game.clutch.waiting_slots())
+  for slot in waiting {
+    one = game.clutch.eggs[slot]
+    if one.is_frail() and one.condition() == :chilling and covers[slot] < 50 {
+      return :turn_to(slot)
+    }
+  }
+
+  if 3 * hour <= game.now % day < 10 * hour and game.belly < 14 * hour { return :eat_while_warm }
+  :brood(waiting.count(slot => covers[slot] >= 50), waiting.size)
+}

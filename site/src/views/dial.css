@@ -1,0 +1,28 @@
+.dial { width: 16rem }
+svg { display: block; width: 100%; border-radius: 50%; background: rgb(255 220 170 / 0.08) }
+
+.feathers { fill: rgb(159 171 255 / 0.14); stroke: rgb(159 171 255 / 0.7); stroke-width: 0.8; stroke-dasharray: 3 3 }
+.feathers.sitting { fill: rgb(122 134 230 / 0.55); stroke-dasharray: none }
+.beak { fill: #f2c14e }
+
+text { fill: #2b1814; font-size: 13px; font-weight: 700; text-anchor: middle; dominant-baseline: central }
+.track { fill: #2b1814; stroke: #5c4a44; stroke-width: 4 }
+.growth { fill: none; stroke: var(--good); stroke-width: 4; rotate: -90deg }
+.hatched { fill: var(--good) }
+.lost { fill: #7c726d }
+.mark { fill: none; stroke: #2b1814; stroke-width: 3; stroke-linecap: round; stroke-linejoin: round }
+.frail .shell { stroke: #f0301e; stroke-width: 4; animation: shiver 0.8s infinite alternate }
+
+@keyframes shiver { to { stroke-opacity: 0.3 } }
+@media (prefers-reduced-motion) { .frail .shell { animation: none } }
+
+.tally { display: flex; justify-content: space-between; gap: 0.4rem; margin: 0.5rem 0 0; padding: 0; list-style: none; font-size: 0.8rem; color: var(--faint) }
+.tally li { margin: 0 }
+.tally b { font-size: 1.15rem; color: var(--ink) }
+
+@media (max-width: 700px), (max-height: 520px) {
+  .dial { width: 11rem }
+  text { font-size: 15px; letter-spacing: -1px }
+  .tally { margin-top: 0.2rem; font-size: 0.65rem; text-align: center }
+  .tally b { display: block; font-size: 0.95rem; line-height: 1.1 }
+}
