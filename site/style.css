@@ -26,7 +26,7 @@ h1, h2 { font-family: var(--font-heading) }
 
 /* The panels lie over the canvas, and let the pointer through to it. */
 .instruments { position: absolute; inset: 1rem; pointer-events: none; user-select: none }
-.instruments button { pointer-events: auto }
+.instruments button { pointer-events: auto; border: 0; background: var(--panel); color: var(--ink) }
 .instruments > * { position: absolute }
 .top-left { top: 0; left: 0; display: grid; justify-items: start; gap: 0.5rem }
 .top-right { top: 0; right: 0 }

@@ -1,14 +1,36 @@
 import browser
+import icons { Icon }
+import widgets/shortcuts
 import ./game
 import ./input
 import ./rules/advice
 import ./views/dial { Dial }
 import ./views/gauges { Almanac, Footing, Hint }
+import ./views/menus { PauseMenu, Title }
+
+type Shortcut = pause
+
+const commands: List<shortcuts.Command<Shortcut>> = [
+  shortcuts.Command { id: :pause, label: "Pause", keys: "p" },
+  shortcuts.Command { id: :pause, label: "Pause", keys: "escape" },
+]
 
 view Page() {
+  var listener = shortcuts.Listener()
+
+  fn press_key(event: KeyEvent) {
+    if game.phase != :playing { return }
+    match @listener.press(event, commands) {
+      some(:pause) => if not event.repeat { game.pause() }
+      none => input.press_key(event)
+    }
+  }
+
   <main
+    id="game"
     class="dark"
-    on.keydown={input.press_key(event)}
+    tabindex="-1"
+    on.keydown={press_key(event)}
     on.keyup={input.release(event.code)}
     on.pointermove={input.point_tail(event)}
   >
@@ -17,7 +39,8 @@ view Page() {
       aria-label="The scrub, from above"
       on.mount={await game.run_on(element)}
     ></canvas>
-    <Instruments/>
+    if game.phase == :title { <Title/> } else { <Instruments/> }
+    if game.phase == :paused { <PauseMenu/> }
   </main>
 }
 
@@ -27,6 +50,11 @@ view Instruments() {
   <div class="instruments">
     <div class="top-left">
       <Almanac now={game.season.now} belly={game.season.belly}/>
+      <div class="row">
+        <button class="icon" aria-label="Pause" on.click={game.pause()}>
+          <Icon name={icons.pause}/>
+        </button>
+      </div>
     </div>
     <div class="top-right">
       <Dial

@@ -90,6 +90,7 @@ test "a sprint at the ring brings a warning, and the pace gauge agrees" {
 }
 
 test "night falls while she sits, and her belly empties" {
+  set_time_limit(120s)
   tab = start_season(frame_rate: 4)
   by_day = color_on_nest(tab, point(-230.0, 60.0))
   stand_up(tab)

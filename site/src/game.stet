@@ -1,5 +1,6 @@
 // The game's state, and the loop that plays and paints it.
 import browser
+import router
 import ./draw/picture { Picture }
 import ./input
 import ./rules/plane { point }
@@ -9,11 +10,49 @@ import ./rules/season { Season }
 // A hidden tab gets no frames, so a long gap between two counts as a short one.
 const longest_frame = 0.25
 
-pub var season = Season(1)
+const scrub_count = 1_000_000
+
+pub type Phase = title | playing | paused
+
+pub var phase = Phase.title
+
+// Which scrub she's in. An address such as "?scrub=7" chooses the first.
+pub var scrub_number = router.query("scrub")?.to_int() else Random.below(scrub_count)
+
+pub var season = Season(@scrub_number)
 var picture = Picture()
 
 // Time that has passed, and that the rules have yet to spend on ticks.
 var unspent_seconds = 0.0
+
+pub fn play() {
+  input.let_go()
+  @phase = :playing
+
+  // Otherwise Space would press whichever button had the focus.
+  Window.focus("game")
+}
+
+pub fn pause() {
+  if @phase == :playing { @phase = :paused }
+}
+
+pub fn start_in_new_scrub() { start_in(Random.below(scrub_count)) }
+
+pub fn start_in(number: Int) {
+  @scrub_number = number
+  @season = Season(number)
+  @picture = Picture()
+  play()
+}
+
+// A key that's let go in another window is never reported, and nor would the player see the eggs.
+task pause_when_unwatched {
+  loop {
+    await Window.wait_for(["blur", "visibilitychange"])
+    pause()
+  }
+}
 
 pub fn run_on(canvas: HTMLCanvasElement) {
   pen = canvas.get_context("2d") else return
@@ -21,7 +60,7 @@ pub fn run_on(canvas: HTMLCanvasElement) {
   loop {
     paint(canvas, pen)
     now = await Window.next_frame()
-    advance(min((now - last_frame) / 1000.0, longest_frame))
+    if @phase != :paused { advance(min((now - last_frame) / 1000.0, longest_frame)) }
     last_frame = now
   }
 }
@@ -33,7 +72,7 @@ fn advance(seconds: F64) {
   // Rounding to the nearest tick keeps a screen at the ticks' own rate to one in each frame.
   while @unspent_seconds > tick_seconds / 2.0 {
     @unspent_seconds -= tick_seconds
-    events = @season.tick(input.take_controls())
+    events = if @phase == :playing { @season.tick(input.take_controls()) } else { [] }
     @picture.advance(@season, events, tick_seconds)
   }
 }
@@ -50,5 +89,5 @@ fn paint(canvas: HTMLCanvasElement, pen: CanvasRenderingContext2D) {
   }
 
   pen.set_transform(density, 0, 0, density, 0, 0)
-  @picture.draw(pen, @season, size)
+  @picture.draw(pen, @season, size, shows_guides: @phase != :title)
 }

@@ -36,16 +36,18 @@ pub fn hold(holder: Str, move: Move) {
 
 pub fn release(holder: Str) { _ = @held.swap_remove(holder) }
 
-pub fn release_all() {
+// Forgets every key, for when the game hasn't been listening.
+pub fn let_go() {
   @held = Map()
   @tapped = Set()
+  @pointer_curl = 0
 }
 
 pub fn press_key(event: KeyEvent) {
   if event.ctrl or event.meta or event.alt { return }
   move = move_for(event.code) else return
   event.prevent_default()
-  if not event.repeat { hold(event.code, move) }
+  if not (event.repeat and move == :leap) { hold(event.code, move) }
 }
 
 pub fn point_tail(event: PointerEvent) {

@@ -7,7 +7,8 @@ pub fn start_season(frame_rate: Int = 20) -> BrowserTab {
   tab = open_blank_tab()
   tab.resize(1000, 660)
   tab.set_frame_rate(frame_rate)
-  tab.visit("/")
+  tab.visit("/?scrub=1")
+  tab.click("Begin the season")
   wait(500ms)
   tab
 }

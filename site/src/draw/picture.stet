@@ -39,7 +39,7 @@ pub fn Picture.advance(edit self, game: Season, events: [Event], seconds: F64) {
 }
 
 // The size is the screen's, in CSS pixels.
-pub fn Picture.draw(self, pen: Pen, game: Season, size: Point) {
+pub fn Picture.draw(self, pen: Pen, game: Season, size: Point, shows_guides: Bool = true) {
   frame = @camera.frame(size)
   pen.line_cap = :round
   pen.line_join = :round
@@ -55,6 +55,7 @@ pub fn Picture.draw(self, pen: Pen, game: Season, size: Point) {
   guides.draw_warmth(pen, game)
   @traces.draw_captions(pen)
   pen.restore()
+  if not shows_guides { return }
   guides.draw_name_tags(pen, game, frame)
   signposts.draw_signposts(pen, game, frame)
 }

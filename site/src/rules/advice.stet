@@ -22,7 +22,7 @@ pub fn Advice.is_urgent(self) -> Bool {
 
 pub fn Advice.text(self) -> Text {
   match self {
-    :get_up => "She’s hungry. Hold ↑ to get up and run. The clock waits until she does."
+    :get_up => "Hold ↑ to get up and go foraging. The clock waits until she does."
     :chase_thief(slot) => "A thief is creeping up on {ring.names[slot]}. Chase it off!"
     :slow_down => "Too fast for the eggs! Brake with ↓, or leap the ring and land on the brakes."
     :sit => "Trim her heading with her tail, then hold ↓ to sit."

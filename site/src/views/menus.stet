@@ -1,0 +1,62 @@
+// The title screen and the pause menu, which share their instructions.
+import widgets/dialog
+import ../game
+
+pub view Title() {
+  <div class="title">
+    <header>
+      <h1>"Home to the Eggs"</h1>
+      <p>"One oviraptor, twelve eggs, and six nights until the rains."</p>
+    </header>
+    <div class="panel rules"><Rules/></div>
+    <div class="panel keys"><Keys/></div>
+    <button class="primary" autofocus on.click={game.play()}>"Begin the season"</button>
+  </div>
+}
+
+pub view PauseMenu() {
+  <dialog.Dialog
+    class="pause"
+    aria-label="Paused"
+    on.close={game.play()}
+    on.keydown={if event.key == "p" and not event.repeat { game.play() }}
+  >
+    <header>
+      <h1>"Paused"</h1>
+      <button on.click={game.start_in_new_scrub()}>"Start over"</button>
+      <button class="primary" autofocus on.click={game.play()}>"Resume"</button>
+    </header>
+    <div class="both">
+      <div><Rules/></div>
+      <div><Keys/></div>
+    </div>
+  </dialog.Dialog>
+}
+
+view Rules() {
+  <h2>"Her season"</h2>
+  <ol>
+    <li><b>"Forage by day."</b>" A hungry mother is too cold to brood."</li>
+    <li><b>"Come home gently."</b>" Sprinting into the ring cracks eggs, so brake or leap it."</li>
+    <li>
+      <b>"Choose her heading."</b>
+      " Her feathers can’t cover every egg. Covered ones grow, and bare ones chill at night, so take turns."
+    </li>
+  </ol>
+  <p>"The dial shows each egg’s warmth, in a green ring that closes as its chick grows."</p>
+}
+
+view Keys() {
+  <h2>"Her moves"</h2>
+  <dl>
+    <dt><kbd>"↑"</kbd></dt><dd>"Get up, and run"</dd>
+    <dt><kbd>"←"</kbd><kbd>"→"</kbd></dt><dd>"Steer"</dd>
+    <dt><kbd>"↓"</kbd></dt><dd>"Brake, and sit in the center"</dd>
+    <dt><kbd>"Space"</kbd></dt><dd>"Leap"</dd>
+    <dt><kbd>"Pointer"</kbd></dt>
+    <dd>
+      "Move it left or right to swing her tail. She turns at once, even in midair, and turns back as it straightens."
+    </dd>
+  </dl>
+  <p>"W A S D work too. Q and E swing the tail, and P pauses."</p>
+}

@@ -1,0 +1,65 @@
+import test_tabs { css, open_tab, role, wait }
+import ../playing { hold_key, stand_up, start_season, text_of }
+
+with test_tabs
+
+test "the keys don't move her until the season has begun, and Space begins it" {
+  tab = open_tab("/")
+  expect text_of(tab, "h1") == "Home to the Eggs"
+  tab.press("up")
+  tab.press("space")
+  wait(300ms)
+  expect not tab.is_visible("Begin the season")
+  expect text_of(tab, ".almanac h2") == "Day 1, 06:00"
+}
+
+test "a pause stops the clock until it's over" {
+  key = each("p", "escape")
+  tab = start_season()
+  stand_up(tab)
+  tab.press(key)
+  wait(2s)
+  expect tab.is_visible(role(:dialog, "Paused")) and text_of(tab, ".almanac h2") == "Day 1, 06:07"
+  tab.press(key)
+  wait(1s)
+  expect not tab.is_visible(role(:dialog)) and text_of(tab, ".almanac h2") == "Day 1, 06:22"
+}
+
+test "leaving the tab pauses the game, and forgets a key that was held" {
+  tab = start_season()
+  tab.key_down("up")
+  wait(2s)
+  expect text_of(tab, ".pace") == "Too fast for eggs"
+  tab.hide()
+  wait(1m)
+  tab.show()
+  expect text_of(tab, ".almanac h2") == "Day 1, 06:30"
+  tab.click("Resume")
+  wait(2s)
+  expect text_of(tab, ".pace") == "Safe among eggs"
+}
+
+test "after the Pause button has been used, Space doesn't press it again" {
+  tab = start_season()
+  tab.click("Pause")
+  tab.click("Resume")
+  tab.press("space")
+  wait(200ms)
+  expect not tab.is_visible(role(:dialog))
+}
+
+test "starting over brings back the first morning" {
+  tab = start_season()
+  hold_key(tab, "up", 2s)
+  tab.click("Pause")
+  tab.click("Start over")
+  wait(1s)
+  expect text_of(tab, ".almanac h2") == "Day 1, 06:00"
+  expect tab.count(css(".feathers.sitting")) == 1
+}
+
+test "an address with a senseless scrub still opens" {
+  tab = open_tab("/?scrub={each("x", "-5", "9223372036854775807")}")
+  wait(100ms)
+  expect tab.is_visible("Begin the season")
+}
