@@ -5,6 +5,7 @@ import ./game
 import ./input
 import ./rules/advice
 import ./views/dial { Dial }
+import ./views/ending { Ending }
 import ./views/gauges { Almanac, Footing, Hint }
 import ./views/menus { PauseMenu, Title }
 
@@ -39,7 +40,11 @@ view Page() {
       aria-label="The scrub, from above"
       on.mount={await game.run_on(element)}
     ></canvas>
-    if game.phase == :title { <Title/> } else { <Instruments/> }
+    match game.phase {
+      :title => <Title/>
+      :playing | :paused => <Instruments/>
+      :ended => <Ending/>
+    }
     if game.phase == :paused { <PauseMenu/> }
   </main>
 }

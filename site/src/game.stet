@@ -1,6 +1,7 @@
 // The game's state, and the loop that plays and paints it.
 import browser
 import router
+import storage
 import ./draw/picture { Picture }
 import ./input
 import ./rules/plane { point }
@@ -12,7 +13,7 @@ const longest_frame = 0.25
 
 const scrub_count = 1_000_000
 
-pub type Phase = title | playing | paused
+pub type Phase = title | playing | paused | ended
 
 pub var phase = Phase.title
 
@@ -21,6 +22,9 @@ pub var scrub_number = router.query("scrub")?.to_int() else Random.below(scrub_c
 
 pub var season = Season(@scrub_number)
 var picture = Picture()
+
+// The most eggs that have hatched in one season.
+pub live best = storage.slot("best", 0)
 
 // Time that has passed, and that the rules have yet to spend on ticks.
 var unspent_seconds = 0.0
@@ -34,7 +38,7 @@ pub fn play() {
 }
 
 pub fn pause() {
-  if @phase == :playing { @phase = :paused }
+  if @phase == :playing and not @season.is_over() { @phase = :paused }
 }
 
 pub fn start_in_new_scrub() { start_in(Random.below(scrub_count)) }
@@ -52,6 +56,16 @@ task pause_when_unwatched {
     await Window.wait_for(["blur", "visibilitychange"])
     pause()
   }
+}
+
+// The last chick gets a moment to itself before the record appears.
+task end_season {
+  run while @season.is_over() and @phase == :playing
+
+  hatched = @season.clutch.tally().hatched
+  @best.change(it => it = max(it, hatched))
+  await sleep(2s)
+  @phase = :ended
 }
 
 pub fn run_on(canvas: HTMLCanvasElement) {
@@ -89,5 +103,11 @@ fn paint(canvas: HTMLCanvasElement, pen: CanvasRenderingContext2D) {
   }
 
   pen.set_transform(density, 0, 0, density, 0, 0)
-  @picture.draw(pen, @season, size, shows_guides: @phase != :title)
+  share = if @phase == :ended and width >= 1200 { 0.36 } else { 1.0 }  // The record has the rest.
+  @picture.draw(
+    pen,
+    @season,
+    point(size.x * share, size.y),
+    shows_guides: @phase is :playing | :paused,
+  )
 }

@@ -1,6 +1,9 @@
 // Helpers for the page's tests.
 import test_tabs { BrowserTab, TestColor, css, open_blank_tab, wait }
+import ./rules/autopilot { Autopilot }
 import ./rules/plane { Point }
+import ./rules/runner { Controls }
+import ./rules/season { Season }
 
 // A season that's ready to play, in a window where the nest is drawn at twice its size.
 pub fn start_season(frame_rate: Int = 20) -> BrowserTab {
@@ -36,4 +39,35 @@ pub fn text_of(tab: BrowserTab, selector: Str) -> Text { tab.texts(css(selector)
 // The color of a place on the ground, while the camera is on the nest.
 pub fn color_on_nest(tab: BrowserTab, place: Point) -> TestColor {
   tab.color_at(css("canvas"), 500.0 + 2.0 * place.x, 330.0 + 2.0 * place.y)
+}
+
+// Plays the page with the autopilot's choice of keys until `is_done`, and plays `game` beside it
+// with the same ones. The two keep in step if the tab has ten frames a second.
+pub fn play_beside(tab: BrowserTab, edit game: Season, is_done: fn(Season) -> Bool) {
+  var pilot = Autopilot(:thoughtful), held = Controls {}
+  while not is_done(game) {
+    controls = pilot.controls(game)
+    change_keys(tab, held, controls)
+    held = controls
+    wait(100ms)
+    for tick in 0..6 {
+      _ = game.tick(Controls { ..controls, leap: controls.leap and tick == 0 })
+    }
+  }
+
+  change_keys(tab, held, Controls {})
+}
+
+fn change_keys(tab: BrowserTab, before: Controls, after: Controls) {
+  for (key, was_down, is_down) in [
+    ("up", before.run, after.run),
+    ("down", before.brake, after.brake),
+    ("left", before.turn < 0, after.turn < 0),
+    ("right", before.turn > 0, after.turn > 0),
+  ] {
+    if is_down and not was_down { tab.key_down(key) }
+    if was_down and not is_down { tab.key_up(key) }
+  }
+
+  if after.leap { tab.press("space") }
 }

@@ -15,6 +15,12 @@ pub fn Camera.follow(edit self, mother: Runner, seconds: F64) {
   center =
     mother.place * ramp(mother.place.length(), 20.0, 260.0) + mother.velocity() * (0.5 * away)
   span = mix(nest_span, mix(walking_span, sprinting_span, mother.speed / sprint_speed), away)
+  @glide(center, span, seconds)
+}
+
+pub fn Camera.go_home(edit self, seconds: F64) { @glide(origin, nest_span * 0.8, seconds) }
+
+fn Camera.glide(edit self, center: Point, span: F64, seconds: F64) {
   @center = @center.mix(center, 1.0 - (-4.0 * seconds).exp())
   @span = mix(@span, span, 1.0 - (-2.6 * seconds).exp())
 }

@@ -64,7 +64,7 @@ pub fn draw_name_tags(pen: Pen, game: Season, frame: Frame) {
   opacity = ramp(game.mother.place.length(), 330.0, 250.0)
   if opacity == 0.0 { return }
   covers = game.mother.landing_pose().covers()
-  size = (frame.scale * 7.0).clamp(11.0, 16.0)
+  size = (frame.scale * 7.0).round().clamp(11.0, 16.0)
   for slot in game.clutch.waiting_slots() {
     // The tags are spread a little wider than a pair's eggs, so that they never touch.
     place = frame.on_screen(origin)

@@ -13,7 +13,7 @@ pub fn shadow_at(now: Minute) -> Point {
 
 // Tints all that has been drawn so far. It stays brightest around `focus`, so that the game can be
 // played at night.
-pub fn draw_sky(pen: Pen, frame: Frame, now: Minute, focus: Point) {
+pub fn draw_sky(pen: Pen, now: Minute, focus: Point) {
   darkness = calendar.darkness(now)
   if darkness == 0.0 { return }
   light = pen.create_radial_gradient(focus.x, focus.y, 60, focus.x, focus.y, 300)

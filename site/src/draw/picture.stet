@@ -29,7 +29,7 @@ pub fn Picture.new() -> Picture { Picture {} }
 
 pub fn Picture.advance(edit self, game: Season, events: [Event], seconds: F64) {
   @seconds += seconds
-  @camera.follow(game.mother, seconds)
+  if game.is_over() { @camera.go_home(seconds) } else { @camera.follow(game.mother, seconds) }
   @posture.follow(game.mother, seconds)
   @traces.follow(game.mother, @posture.strides, seconds)
   for event in events {
@@ -50,7 +50,7 @@ pub fn Picture.draw(self, pen: Pen, game: Season, size: Point, shows_guides: Boo
   @draw_land(pen, game, frame)
   guides.draw_landing(pen, game, @seconds)
   @draw_animals(pen, game, frame)
-  light.draw_sky(pen, frame, game.now, game.mother.place)
+  light.draw_sky(pen, game.now, game.mother.place)
   light.draw_fireflies(pen, frame, game.now, @seconds)
   guides.draw_warmth(pen, game)
   @traces.draw_captions(pen)

@@ -1,0 +1,64 @@
+// The hatching record that a season ends with.
+import fields
+import ./calendar { Minute, whole_degrees }
+import ./diary { Diary }
+import ./egg { Egg, Fate }
+import ./ring { Slot, laid }
+import ./season { Season }
+
+pub data Entry {
+  slot: Slot,
+  name: Text,
+  outcome: Text,
+  is_hatched: Bool,
+  ended: Minute,
+  grown: Int,
+  cover: Int,
+  coldest: Int,
+}
+
+pub Entry is fields.Fields
+
+pub table outcome(fate: Fate) -> Str {
+  :waiting            => "Waiting"
+  :hatched(_)         => "Hatched"
+  :lost(_, :chilled)  => "Lost to the cold"
+  :lost(_, :trampled) => "Trampled"
+  :lost(_, :stolen)   => "Stolen"
+  :lost(_, :too_late) => "Lost to the rains"
+}
+
+pub fn entries(game: Season) -> List<Entry> {
+  // Every egg has one line, under its own name and with its own fate.
+  claim result.size == laid
+  claim every slot in 0..laid {
+    result[slot].name == ring.names[slot]
+      and result[slot].outcome == outcome(game.clutch.eggs[slot].fate)
+  }
+
+  List.filled_by(laid, slot => entry(slot, game.clutch.eggs[slot], game.diaries[slot], game.now))
+}
+
+fn entry(slot: Slot, one: Egg, diary: Diary, now: Minute) -> Entry {
+  Entry {
+    slot,
+    name: ring.names[slot],
+    outcome: outcome(one.fate),
+    is_hatched: one.fate is :hatched(_),
+    ended: match one.fate {
+      :hatched(at) | :lost(at, _) => at
+      :waiting => now
+    },
+    grown: one.percent_grown(),
+    cover: diary.average_cover(),
+    coldest: whole_degrees(diary.coldest),
+  }
+}
+
+pub table verdict(hatched: Int) -> Str {
+  12     => "A perfect season"
+  9..=11 => "A fine brood"
+  5..=8  => "A fair brood"
+  1..=4  => "A hard season"
+  else   => "An empty nest"
+}

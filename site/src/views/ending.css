@@ -1,0 +1,38 @@
+/* On a wide screen the nest shows beside the record. game.stet leaves the same share for it. */
+.ending {
+  position: absolute;
+  inset: 0;
+  display: grid;
+  align-content: safe center;
+  grid-auto-rows: max-content;
+  gap: 0.9rem;
+  padding: 1.25rem clamp(1rem, 2.5vw, 4rem);
+  overflow: auto;
+  background: #2b1814;
+  animation: arrive 0.5s;
+  --border: #4d352d;
+  --muted: transparent;
+  --muted-foreground: var(--faint);
+}
+
+@media (min-width: 1200px) { .ending { left: 36% } }
+@keyframes arrive { from { opacity: 0 } }
+
+header, footer { display: flex; flex-wrap: wrap; align-items: center; justify-content: space-between; gap: 0.5rem }
+h1 { margin: 0; font-size: 2.3rem; color: var(--warm); outline: none }
+p { margin: 0; color: var(--faint) }
+.count { min-width: 15rem }
+.best { margin-right: auto }
+
+.ending :global(td) { height: auto; padding-block: 0.3rem; white-space: nowrap }
+.ending :global(:is(table, thead, tbody, tr, th, td)) { background: none }
+.ending :global(div:has(> table)) { background: none }
+.legend { font-size: 0.8rem }
+.fate { color: var(--alarm) }
+.fate.hatched { color: var(--good) }
+
+svg { display: block; width: 9rem; height: 1.9rem; border-radius: 0.25rem; color: var(--alarm) }
+svg.hatched { color: var(--good) }
+polyline { fill: none; stroke: currentColor; stroke-width: 1.5; stroke-linejoin: round; vector-effect: non-scaling-stroke }
+.growing { fill: rgb(255 200 97 / 0.16) }
+.chilling { fill: rgb(110 170 255 / 0.2) }

@@ -1,0 +1,65 @@
+import test_tabs { BrowserTab, css, role, wait }
+import ../playing { play_beside, start_season, text_of }
+import ../rules/calendar { day }
+import ../rules/runner { Controls }
+import ../rules/season { Season }
+
+with test_tabs
+
+fn column(tab: BrowserTab, number: Int) -> List<Text> {
+  tab.texts(css("tbody tr > :nth-child({number})"))
+}
+
+// Compares the page's record with the eggs and diaries of the same season, played without a page.
+fn check_record(tab: BrowserTab, played: Season) {
+  (eggs, diaries) = (played.clutch.eggs, played.diaries)
+  expect column(tab, 1) == ring.names
+  expect column(tab, 2) == eggs.map(one => "{record.outcome(one.fate)}")
+  expect column(tab, 3) == eggs.map(one => match one.fate {
+    :hatched(at) | :lost(at, _) => calendar.date(at)
+    :waiting => "never"
+  })
+
+  expect column(tab, 4) == eggs.map(one => "{one.percent_grown()}%")
+  expect column(tab, 5) == diaries.map(diary => "{diary.average_cover()}%")
+  expect column(tab, 6) == diaries.map(diary => "{(diary.coldest + 500) / 1000}°")
+  for slot, diary in diaries {
+    points = tab.attribute(css("tbody tr:nth-of-type({slot + 1}) polyline"), "points") else ""
+    expect points.starts_with("0,7 ") and points.words().list().size == diary.hourly_warmth.size
+    expect points.contains(" 20,{(40.0 - F64(diary.hourly_warmth[20]) / 1000.0).round_to(1)} ")
+  }
+}
+
+test "a season played with the keys ends in a true record of every egg, and another can begin" {
+  set_time_limit(15m)
+  tab = start_season(frame_rate: 10)
+  tab.resize(320, 320)
+  var played = Season(1)
+
+  // She forages for three days, and then sits out the rest.
+  play_beside(tab, edit played, now => now.now > 2 * day + 12 * 60 and now.mother.is_sitting())
+  tab.set_frame_rate(4)
+  while not played.is_over() {
+    wait(1s)
+    for _ in 0..60 { _ = played.tick(Controls {}) }
+  }
+
+  tab.resize(1280, 800)
+  wait(2500ms)
+
+  hatched = played.clutch.eggs.count(one => one.fate is :hatched(_))
+  expect 0 < hatched < 12
+  expect text_of(tab, ".tally li") == "{hatched} hatched | 0 waiting | {12 - hatched} lost"
+  expect text_of(tab, ".summary")
+    == "{hatched} of 12 hatched, after {played.meals} meals and {played.returns} returns to the nest."
+  expect text_of(tab, ".best") == "Scrub no. 1. Your best is {hatched} of 12."
+  expect tab.stored(:local, "best") == "{hatched}"
+  check_record(tab, played)
+  tab.screenshot("record")
+
+  tab.press("space")
+  expect tab.is_visible(role(:region, "Hatching record"))
+  tab.click("New season")
+  wait(3s)
+  expect text_of(tab, ".tally li") == "0 hatched | 12 waiting | 0 lost"
+}
