@@ -32,7 +32,18 @@ h1, h2 { font-family: var(--font-heading) }
 .top-right { top: 0; right: 0 }
 .bottom { inset: auto 0 0; display: grid; justify-items: center; gap: 0.5rem }
 
+/* The pointer is busy with her tail, so it mustn't hold a toast open by passing over it. */
+.toasts, .toast { pointer-events: none }
+.toasts { --toasts-inset: 1rem 0 auto; margin-inline: auto; width: fit-content; max-width: 22rem }
+.toast { padding-block: 0.5rem; border: 0; background: #2b1814; color: var(--ink) }
+.toast[data-kind=success] { background: #17603a }
+.toast button { display: none }
+
 @media (max-width: 700px), (max-height: 520px) {
   .instruments { inset: 0.5rem }
   .panel { padding: 0.5rem 0.6rem }
+}
+
+@media (max-width: 700px) {
+  .toasts { --toasts-inset: 9.5rem auto auto 0.5rem; max-width: 11rem; font-size: 0.8rem }
 }

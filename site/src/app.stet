@@ -1,19 +1,22 @@
 import browser
 import icons { Icon }
 import widgets/shortcuts
+import widgets/toasts
 import ./game
 import ./input
 import ./rules/advice
+import ./sound
 import ./views/dial { Dial }
 import ./views/ending { Ending }
 import ./views/gauges { Almanac, Footing, Hint }
 import ./views/menus { PauseMenu, Title }
 
-type Shortcut = pause
+type Shortcut = pause | mute
 
 const commands: List<shortcuts.Command<Shortcut>> = [
   shortcuts.Command { id: :pause, label: "Pause", keys: "p" },
   shortcuts.Command { id: :pause, label: "Pause", keys: "escape" },
+  shortcuts.Command { id: :mute, label: "Sound", keys: "m" },
 ]
 
 view Page() {
@@ -23,6 +26,7 @@ view Page() {
     if game.phase != :playing { return }
     match @listener.press(event, commands) {
       some(:pause) => if not event.repeat { game.pause() }
+      some(:mute) => if not event.repeat { sound.toggle() }
       none => input.press_key(event)
     }
   }
@@ -46,6 +50,7 @@ view Page() {
       :ended => <Ending/>
     }
     if game.phase == :paused { <PauseMenu/> }
+    if game.phase != :ended { <toasts.ToastList/> }
   </main>
 }
 
@@ -58,6 +63,17 @@ view Instruments() {
       <div class="row">
         <button class="icon" aria-label="Pause" on.click={game.pause()}>
           <Icon name={icons.pause}/>
+        </button>
+        <button
+          class="icon"
+          aria-label="Sound"
+          aria-pressed={not sound.is_muted.value}
+          on.click={
+            sound.toggle()
+            game.take_focus()
+          }
+        >
+          <Icon name={if sound.is_muted.value { icons.volume_x } else { icons.volume_2 }}/>
         </button>
       </div>
     </div>

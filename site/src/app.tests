@@ -101,3 +101,29 @@ test "night falls while she sits, and her belly empties" {
   expect text_of(tab, ".almanac h2") == "Night 1, 00:07"
   expect text_of(tab, ".almanac dd") == "17° | 15° | empty"
 }
+
+test "running back in over an egg cracks it, and the player is told which" {
+  tab = start_season()
+  hold_key(tab, "up", 2s)
+  hold_key(tab, "down", 600ms)
+
+  // This is ten degrees short of turning round, which brings her in just east of north.
+  hold_key(tab, "right", 850ms)
+  hold_key(tab, "up", 1400ms)
+  expect tab.has_text(css(".toast"), "She cracked Amber. One more careless step will break it.")
+  expect reading(tab, "Amber").ends_with("cracked")
+    and not reading(tab, "Loam").ends_with("cracked")
+  expect text_of(tab, ".tally li") == "0 hatched | 12 waiting | 0 lost"
+}
+
+test "the sound can be turned off by its button or by M, and stays as it was left" {
+  tab = start_season()
+  tab.click("Sound")
+  tab.press("space")
+  expect tab.attribute("Sound", "aria-pressed") == "false"
+  tab.reload()
+  tab.click("Begin the season")
+  expect tab.attribute("Sound", "aria-pressed") == "false"
+  tab.press("m")
+  expect tab.attribute("Sound", "aria-pressed") == "true"
+}

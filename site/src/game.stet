@@ -4,9 +4,11 @@ import router
 import storage
 import ./draw/picture { Picture }
 import ./input
+import ./news
 import ./rules/plane { point }
 import ./rules/runner { tick_seconds }
 import ./rules/season { Season }
+import ./sound
 
 // A hidden tab gets no frames, so a long gap between two counts as a short one.
 const longest_frame = 0.25
@@ -32,10 +34,11 @@ var unspent_seconds = 0.0
 pub fn play() {
   input.let_go()
   @phase = :playing
-
-  // Otherwise Space would press whichever button had the focus.
-  Window.focus("game")
+  take_focus()
 }
+
+// Otherwise Space would press whichever button had the focus.
+pub fn take_focus() { Window.focus("game") }
 
 pub fn pause() {
   if @phase == :playing and not @season.is_over() { @phase = :paused }
@@ -88,6 +91,10 @@ fn advance(seconds: F64) {
     @unspent_seconds -= tick_seconds
     events = if @phase == :playing { @season.tick(input.take_controls()) } else { [] }
     @picture.advance(@season, events, tick_seconds)
+    for event in events {
+      news.announce(event, @season)
+      sound.play(event)
+    }
   }
 }
 

@@ -42,3 +42,15 @@ pub fn draw_fireflies(pen: Pen, frame: Frame, now: Minute, seconds: F64) {
     })
   }
 }
+
+// From above, rain is rings that spread on the sand.
+pub fn draw_rain(pen: Pen, frame: Frame, seconds: F64) {
+  pen.fill_style = "rgb(50 70 110 / 0.22)"
+  shapes.flood(pen)
+  for cell in frame.cells(38.0) {
+    age = (seconds * 0.9 + cell.noise(21)).floor_mod(1.0)
+    pen.begin_path()
+    shapes.add_circle(pen, cell.spot, 8.0 * age)
+    faded(pen, 0.7 * (1.0 - age), () => shapes.stroke(pen, "#e6f3ff", 0.7))
+  }
+}

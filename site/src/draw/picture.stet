@@ -1,5 +1,6 @@
 // The whole picture, and the little that it remembers between frames. None of it affects the rules.
 import browser
+import ../rules/calendar
 import ../rules/plane { Point }
 import ../rules/ring { Slot }
 import ../rules/season { Event, Season }
@@ -52,6 +53,7 @@ pub fn Picture.draw(self, pen: Pen, game: Season, size: Point, shows_guides: Boo
   @draw_animals(pen, game, frame)
   light.draw_sky(pen, game.now, game.mother.place)
   light.draw_fireflies(pen, frame, game.now, @seconds)
+  if game.now == calendar.season_length { light.draw_rain(pen, frame, @seconds) }
   guides.draw_warmth(pen, game)
   @traces.draw_captions(pen)
   pen.restore()

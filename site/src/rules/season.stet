@@ -37,6 +37,7 @@ pub type Event =
   | lost(slot: Slot)
   | thief_came
   | thief_fled
+  | rains_came
 
 pub type Season {
   pub readonly land: Scrub,
@@ -106,7 +107,7 @@ pub fn Season.tick(edit self, controls: Controls) -> List<Event> {
   @hunt(edit events)
   @tempt_thief(edit events)
   @move_thief(edit events)
-  @run_clock()
+  @run_clock(edit events)
   if stance_change(stance, @mother.stance) is some(event) { events.push(event) }
   events + fate_changes(earlier, @clutch)
 }
@@ -172,7 +173,7 @@ fn Season.move_thief(edit self, edit events: List<Event>) {
   @thief = if raider.is_gone() { none } else { raider }
 }
 
-fn Season.run_clock(edit self) {
+fn Season.run_clock(edit self, edit events: List<Event>) {
   if not @has_begun or @now == season_length { return }
   @ticks_into_minute += 1
   if not @mother.is_sitting() and @ticks_into_minute < ticks_per_running_minute { return }
@@ -182,6 +183,7 @@ fn Season.run_clock(edit self) {
   @belly = max(@belly - 1, 0)
   if @now == season_length {
     @clutch.flood(@now)
+    events.push(:rains_came)
   } else if @now % day == 0 {
     prey.restock(edit @prey, @land, edit @rng)
   }

@@ -118,7 +118,7 @@ test "a mother who never eats hatches nothing, and the season still ends" {
   var season = with_mother(Runner(plane.origin, 30, stance: :sitting))
   events = hold(edit season, Controls {}, season_length)
   expect season.is_over() and season.clutch.tally() == Tally { hatched: 0, waiting: 0, lost: 12 }
-  expect events.size == 12
+  expect events.count(event => event is :lost(_)) == 12 and events.has(:rains_came)
   expect season.tick(Controls { run: true }).is_empty() and season.mother.is_sitting()
 }
 

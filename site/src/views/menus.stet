@@ -58,5 +58,5 @@ view Keys() {
       "Move it left or right to swing her tail. She turns at once, even in midair, and turns back as it straightens."
     </dd>
   </dl>
-  <p>"W A S D work too. Q and E swing the tail, and P pauses."</p>
+  <p>"W A S D work too. Q and E swing the tail, P pauses and M mutes."</p>
 }
