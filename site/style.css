@@ -44,6 +44,6 @@ h1, h2 { font-family: var(--font-heading) }
   .panel { padding: 0.5rem 0.6rem }
 }
 
-@media (max-width: 700px) {
-  .toasts { --toasts-inset: 9.5rem auto auto 0.5rem; max-width: 11rem; font-size: 0.8rem }
+@media (max-width: 700px), (max-height: 520px) {
+  .toasts { --toasts-inset: 11rem auto auto 0.5rem; max-width: 11rem; font-size: 0.8rem }
 }

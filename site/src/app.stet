@@ -10,6 +10,7 @@ import ./views/dial { Dial }
 import ./views/ending { Ending }
 import ./views/gauges { Almanac, Footing, Hint }
 import ./views/menus { PauseMenu, Title }
+import ./views/pads { Pads }
 
 type Shortcut = pause | mute
 
@@ -42,6 +43,10 @@ view Page() {
     <canvas
       role="img"
       aria-label="The scrub, from above"
+      on.pointerdown={input.grab_tail(event)}
+      on.pointermove={input.drag_tail(event)}
+      on.pointerup={input.drop_tail(event)}
+      on.pointercancel={input.drop_tail(event)}
       on.mount={await game.run_on(element)}
     ></canvas>
     match game.phase {
@@ -87,6 +92,7 @@ view Instruments() {
     <div class="bottom">
       <Hint advice={advice.advise(game.season)}/>
       <Footing balance={@mother.balance} speed={@mother.speed}/>
+      <Pads/>
     </div>
   </div>
 }

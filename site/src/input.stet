@@ -16,9 +16,13 @@ table move_for(code: Str) -> Move? {
   else                   => none
 }
 
-// The tail is straight within the first of these of the middle, and fully curled at the second.
-const slack_pixels = 30.0
-const full_curl_pixels = 280.0
+// In pixels. The slack is around the middle of the screen, and the travel is to a full curl.
+const pointer_slack = 30.0
+const pointer_travel = 250.0
+const finger_travel = 130.0
+
+// The finger that holds her tail, and where it came down.
+data Grip { finger: Int, x: F64 }
 
 // Moves are listed by what's holding them down, since two keys can hold the same one.
 var held = Map<Text, Move>()
@@ -27,6 +31,7 @@ var held = Map<Text, Move>()
 var tapped = Set<Move>()
 
 var pointer_curl: Curl = 0
+var grip: Grip? = none
 
 pub fn hold(holder: Str, move: Move) {
   @held[holder] = move
@@ -41,6 +46,7 @@ pub fn let_go() {
   @held = Map()
   @tapped = Set()
   @pointer_curl = 0
+  @grip = none
 }
 
 pub fn press_key(event: KeyEvent) {
@@ -50,13 +56,33 @@ pub fn press_key(event: KeyEvent) {
   if not (event.repeat and move == :leap) { hold(event.code, move) }
 }
 
+// A mouse or a pen swings the tail by how far it is from the middle of the screen.
 pub fn point_tail(event: PointerEvent) {
-  @pointer_curl = curl_for(event.x - event.width / 2.0, min(full_curl_pixels, event.width * 0.4))
+  if event.touch { return }
+  offset = event.x - event.width / 2.0
+  travel = min(pointer_travel, event.width * 0.35)
+  @pointer_curl = curl_for(max(offset.abs() - pointer_slack, 0.0).copysign(offset) / travel)
 }
 
-fn curl_for(offset: F64, full_offset: F64) -> Curl {
-  share = max(offset.abs() - slack_pixels, 0.0) / max(full_offset - slack_pixels, 1.0)
-  (share.copysign(offset) * F64(full_curl)).round().to_int_clamped(-full_curl, full_curl)
+// A finger swings it by how far it has been dragged.
+pub fn grab_tail(event: PointerEvent) {
+  if event.touch { @grip = Grip { finger: event.id, x: event.x } }
+}
+
+pub fn drag_tail(event: PointerEvent) {
+  if @grip is some(grip) and grip.finger == event.id {
+    @pointer_curl = curl_for((event.x - grip.x) / finger_travel)
+  }
+}
+
+pub fn drop_tail(event: PointerEvent) {
+  if @grip?.finger != event.id { return }
+  @grip = none
+  @pointer_curl = 0
+}
+
+fn curl_for(share: F64) -> Curl {
+  (share * F64(full_curl)).round().to_int_clamped(-full_curl, full_curl)
 }
 
 // The controls for the next tick. A leap takes a fresh press each time.

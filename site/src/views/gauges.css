@@ -34,3 +34,8 @@ i { position: absolute; inset-block: -3px; width: 3px; margin-left: -1.5px; bord
   .footing { width: 18rem; gap: 0.75rem }
   .footing p { font-size: 0.7rem }
 }
+
+/* On a low screen, the nest needs all the room above the gauges. */
+@media (max-height: 520px) and (min-width: 560px) {
+  .hint { position: fixed; top: 0.5rem; max-width: calc(100vw - 24rem) }
+}

@@ -7,6 +7,7 @@
   gap: 1rem;
   padding: 4vh max(1.5rem, 50vw - 40rem) 8vh;
   overflow: auto;
+  background: linear-gradient(#f1c488, rgb(241 196 136 / 0.85) 14vh, transparent 28vh) local;
 }
 
 .title header { grid-area: head; color: #38190f; text-align: center }
@@ -37,8 +38,14 @@ b { color: var(--ink) }
 dl { display: grid; grid-template-columns: auto 1fr; gap: 0.45rem 0.8rem; margin: 0 }
 dt { display: flex; gap: 0.2rem; align-items: start; justify-content: end }
 dd { margin: 0 }
-dl + p, ol + p { margin: 0.7rem 0 0; font-size: 0.8rem; color: var(--faint) }
+dl ~ p, ol + p { margin: 0.7rem 0 0; font-size: 0.8rem; color: var(--faint) }
 kbd { padding: 0.1rem 0.45rem; border: 0; border-radius: 0.3rem; background: var(--ink); color: #2b1814; font: 600 0.8rem/1.4 var(--font-sans) }
+.for-touch { display: none }
+
+@media (any-pointer: coarse) and (hover: none) {
+  .for-keys { display: none }
+  .for-touch { display: block }
+}
 
 .pause { width: min(44rem, 100vw - 2rem); max-width: none; background: #2b1814; color: var(--ink) }
 .pause header { display: flex; flex-wrap: wrap; align-items: center; gap: 0.5rem }

@@ -1,0 +1,50 @@
+import test_tabs { BrowserTab, css, open_blank_tab, wait }
+import ../playing { start_season, text_of }
+
+with test_tabs
+
+fn start_on_phone() -> BrowserTab {
+  tab = open_blank_tab()
+  tab.add_touch_screen()
+  tab.resize(390, 760)
+  tab.set_frame_rate(20)
+  tab.visit("/?scrub=1")
+  wait(200ms)
+  expect not tab.overflows_horizontally(css(".title"))
+  tab.tap("Begin the season")
+  tab
+}
+
+test "there are no pads without a touch screen" {
+  expect not start_season().is_visible("Run")
+  expect start_on_phone().is_visible("Run")
+}
+
+test "one thumb runs while the other steers, and neither swings her tail" {
+  tab = start_on_phone()
+  tab.finger_down("Run", 20.0, 20.0)
+  wait(1800ms)
+  tab.finger_down("Steer left", 20.0, 20.0, finger: 2)
+  tab.finger_move("Steer left", 10.0, 30.0, finger: 2)
+  wait(300ms)
+  expect (tab.attribute(css(".beak"), "transform") else "").starts_with("rotate(-")
+  expect text_of(tab, ".footing p") == "Tail straight | Too fast for eggs"
+
+  tab.cancel_touch()
+  wait(2s)
+  expect text_of(tab, ".pace") == "Safe among eggs"
+}
+
+test "a finger swings her tail by how far it's dragged, until it lifts" {
+  tab = start_on_phone()
+  tab.tap("Run")
+  tab.finger_down(css("canvas"), 300.0, 400.0)
+  wait(500ms)
+  expect text_of(tab, ".debt") == "Tail straight"
+  tab.finger_move(css("canvas"), 235.0, 400.0)
+  wait(1s)
+  expect text_of(tab, ".debt") == "Borrowed 18° left"
+  tab.finger_up()
+  wait(1s)
+  expect text_of(tab, ".debt") == "Tail straight"
+}
