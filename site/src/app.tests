@@ -1,9 +1,11 @@
-import test_tabs { BrowserTab, css, wait }
+import test_tabs { BrowserTab, TestColor, css, wait }
 import ./playing { color_on_nest, hold_key, point_tail, stand_up, start_season, text_of }
 import ./rules/plane { point }
 import ./rules/ring
 
 with test_tabs
+
+const sign_color = TestColor { r: 0x5c, g: 0x36, b: 0x20, a: 255 }
 
 // The first letter of each egg whose middle shows its shell on the canvas.
 fn eggs_in_sight(tab: BrowserTab) -> Text {
@@ -126,4 +128,13 @@ test "the sound can be turned off by its button or by M, and stays as it was lef
   expect tab.attribute("Sound", "aria-pressed") == "false"
   tab.press("m")
   expect tab.attribute("Sound", "aria-pressed") == "true"
+}
+
+test "once the nest is out of sight, a sign points back to it" {
+  tab = start_season()
+
+  // She runs north, so the sign belongs a third of the window's height below its middle.
+  expect tab.color_at(css("canvas"), 500.0, 548.0) != sign_color
+  hold_key(tab, "up", 3s)
+  expect tab.color_at(css("canvas"), 500.0, 548.0) == sign_color
 }

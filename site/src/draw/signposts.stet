@@ -11,7 +11,7 @@ const food_signs = 3
 pub fn draw_signposts(pen: Pen, game: Season, frame: Frame) {
   nearest = game.prey.sorted_by(one => distance(one.place, game.mother.place))
   for one in nearest[..min(nearest.size, food_signs)] {
-    if game.mother.is_sitting() or frame.shows(one.place, 0.0) { continue }
+    if game.mother.is_on_mound() or frame.shows(one.place, 0.0) { continue }
     _ = draw_sign(pen, frame, one.place, 7.0, animals.color_of(one.kind))
   }
 
@@ -27,11 +27,10 @@ pub fn draw_signposts(pen: Pen, game: Season, frame: Frame) {
   }
 }
 
-// Signs stand on an oval that keeps clear of the panels in the corners.
+// Signs stand on a circle that's small enough to keep clear of the panels.
 fn sign_place(frame: Frame, target: Point) -> Point {
-  radii = frame.size * 0.5 - point(36.0, 36.0).max(frame.size.times(point(0.12, 0.17)))
-  direction = (target - frame.center).over(radii).normalize_or_zero()
-  frame.size / 2.0 + direction.times(radii)
+  frame.size / 2.0
+    + along(bearing_of(target - frame.center), 0.33 * min(frame.size.x, frame.size.y))
 }
 
 // Returns where it was drawn.
@@ -58,5 +57,5 @@ test "a sign stands on the line to what it points at, well inside the screen" {
   frame = Frame { center: point(600.0, 800.0), scale: 1.0, size: point(1000.0, 600.0) }
   place = sign_place(frame, origin)
   expect bearing_of(place - point(500.0, 300.0)).is_near(-36.87, 0.01)
-  expect 100.0 < place.y < 150.0
+  expect distance(place, point(500.0, 300.0)).is_near(198.0, 0.01)
 }
