@@ -4,7 +4,7 @@ import ./balance { keeps_spin, turns_against_tail }
 import ./calendar { Minute, celsius, day, hour, season_length }
 import ./clutch { Clutch, keeps_fates }
 import ./diary { Diary }
-import ./egg { Climate, follows_cover }
+import ./egg { Climate, warmed }
 import ./feathers { Covers }
 import ./plane { Point }
 import ./prey { Prey }
@@ -55,6 +55,8 @@ pub type Season {
   ticks_into_minute: Int,
   rng: Rng,
 }
+  // No egg is left waiting once the rains have come.
+  claim @now < season_length or @is_over()
 
 pub fn Season.new(seed: Int) -> Season {
   var rng = random.new(seed), stock = List<Prey>()
@@ -87,8 +89,12 @@ pub fn Season.covers(self) -> Covers {
   if @mother.is_sitting() { @mother.pose().covers() } else { feathers.uncovered }
 }
 
-pub fn Season.climate(self) -> Climate {
-  Climate { air: calendar.air(@now), mother: if @is_hungry() { hungry_warmth } else { fed_warmth } }
+fn climate(now: Minute, belly: Belly) -> Climate {
+  Climate { air: calendar.air(now), mother: if belly == 0 { hungry_warmth } else { fed_warmth } }
+}
+
+spec fn actual_cover(mother: Runner, slot: Slot) -> egg.Cover {
+  if mother.is_sitting() { mother.pose().covers()[slot] } else { 0 }
 }
 
 pub fn Season.tick(edit self, controls: Controls) -> List<Event> {
@@ -99,6 +105,20 @@ pub fn Season.tick(edit self, controls: Controls) -> List<Event> {
   }
 
   claim keeps_fates(old @clutch, @clutch)
+
+  // An egg's warmth changes only as a minute passes, and then by its own cover in her actual pose.
+  claim if @now == old @now {
+    every slot in 0..laid { @clutch.eggs[slot].warmth == old @clutch.eggs[slot].warmth }
+  } else {
+    every slot in 0..laid {
+      not @clutch.eggs[slot].is_waiting()
+        or @clutch.eggs[slot].warmth == warmed(
+          old @clutch.eggs[slot].warmth,
+          actual_cover(@mother, slot),
+          climate(@now, @belly),
+        )
+    }
+  }
 
   if @is_over() { return [] }
   (stance, earlier) = (@mother.stance, copy @clutch)
@@ -178,35 +198,24 @@ fn Season.run_clock(edit self, edit events: List<Event>) {
   @ticks_into_minute += 1
   if not @mother.is_sitting() and @ticks_into_minute < ticks_per_running_minute { return }
   @ticks_into_minute = 0
-  @now += 1
-  @warm_eggs()
-  @belly = max(@belly - 1, 0)
+  @pass_minute()
   if @now == season_length {
-    @clutch.flood(@now)
     events.push(:rains_came)
   } else if @now % day == 0 {
     prey.restock(edit @prey, @land, edit @rng)
   }
 }
 
-fn Season.warm_eggs(edit self) {
-  // Each egg gets the cover that its own slot has, in the pose that she's in at this moment.
-  spec actual = if old @mother.is_sitting() {
-    old @mother.pose().covers()
-  } else {
-    feathers.uncovered
+fn Season.pass_minute(edit self) {
+  (covers, waiting) = (@covers(), @clutch.waiting_slots())
+  @belly = max(@belly - 1, 0)
+  @now += 1
+  @clutch.pass_minute(covers, climate(@now, @belly), @now)
+  for slot in waiting {
+    @diaries[slot].note_minute(@clutch.eggs[slot].warmth, covers[slot])
   }
 
-  claim every slot in 0..laid {
-    follows_cover(old @clutch.eggs[slot], @clutch.eggs[slot], actual[slot], old @climate())
-  }
-
-  covers = @covers()
-  were_waiting = @clutch.eggs.map(one => one.is_waiting())
-  @clutch.pass_minute(covers, @climate(), @now)
-  for slot, one in @clutch.eggs {
-    if were_waiting[slot] { @diaries[slot].note_minute(one.warmth, covers[slot]) }
-  }
+  if @now == season_length { @clutch.flood(@now) }
 }
 
 fn stance_change(before: runner.Stance, after: runner.Stance) -> Event? {
