@@ -35,7 +35,7 @@ h1, h2 { font-family: var(--font-heading) }
 /* The pointer is busy with her tail, so it mustn't hold a toast open by passing over it. */
 .toasts, .toast { pointer-events: none }
 .toasts { --toasts-inset: 1rem 0 auto; margin-inline: auto; width: fit-content; max-width: 22rem }
-.toast { padding-block: 0.5rem; border: 0; background: #2b1814; color: var(--ink) }
+.toast { padding: 0.5rem 1rem; border: 0; background: #2b1814; color: var(--ink) }
 .toast[data-kind=success] { background: #17603a }
 .toast button { display: none }
 

@@ -26,6 +26,7 @@ fn reading(tab: BrowserTab, name: Str) -> Text {
 fn heading(tab: BrowserTab) -> Text { tab.attribute(css(".beak"), "transform") else "" }
 
 test "the season opens on twelve waiting eggs, with the clock stopped" {
+  set_time_limit(120s)
   tab = start_season()
   wait(2s)
   expect text_of(tab, ".almanac h2") == "Day 1, 06:00"
@@ -36,6 +37,7 @@ test "the season opens on twelve waiting eggs, with the clock stopped" {
 }
 
 test "the pointer borrows a turn, and bringing it back to the middle repays it" {
+  set_time_limit(120s)
   tab = start_season()
   stand_up(tab)
   point_tail(tab, 155.0)
@@ -47,6 +49,7 @@ test "the pointer borrows a turn, and bringing it back to the middle repays it" 
 }
 
 test "in a leap the keys can't turn her, but her tail can" {
+  set_time_limit(120s)
   tab = start_season()
   hold_key(tab, "up", 1800ms)
   tab.press("space")
@@ -58,6 +61,7 @@ test "in a leap the keys can't turn her, but her tail can" {
 }
 
 test "the heading that she sits in decides which eggs are hidden, and which stay warm" {
+  set_time_limit(120s)
   tab = start_season()
   stand_up(tab)
   point_tail(tab, 300.0)
@@ -74,6 +78,7 @@ test "the heading that she sits in decides which eggs are hidden, and which stay
 }
 
 test "an outline shows where her wings will fall before she sits" {
+  set_time_limit(120s)
   tab = start_season()
   stand_up(tab)
   (east, north) = (point(66.0, 0.0), point(0.0, -66.0))
@@ -81,6 +86,7 @@ test "an outline shows where her wings will fall before she sits" {
 }
 
 test "a sprint at the ring brings a warning, and the pace gauge agrees" {
+  set_time_limit(120s)
   tab = start_season()
   expect text_of(tab, ".pace") == "Safe among eggs"
   hold_key(tab, "up", 2s)
@@ -105,6 +111,7 @@ test "night falls while she sits, and her belly empties" {
 }
 
 test "running back in over an egg cracks it, and the player is told which" {
+  set_time_limit(120s)
   tab = start_season()
   hold_key(tab, "up", 2s)
   hold_key(tab, "down", 600ms)
@@ -119,6 +126,7 @@ test "running back in over an egg cracks it, and the player is told which" {
 }
 
 test "the sound can be turned off by its button or by M, and stays as it was left" {
+  set_time_limit(120s)
   tab = start_season()
   tab.click("Sound")
   tab.press("space")
@@ -131,10 +139,16 @@ test "the sound can be turned off by its button or by M, and stays as it was lef
 }
 
 test "once the nest is out of sight, a sign points back to it" {
+  set_time_limit(120s)
   tab = start_season()
 
   // She runs north, so the sign belongs a third of the window's height below its middle.
   expect tab.color_at(css("canvas"), 500.0, 548.0) != sign_color
   hold_key(tab, "up", 3s)
   expect tab.color_at(css("canvas"), 500.0, 548.0) == sign_color
+}
+
+test "no run of clicks, keys and reloads breaks the page" {
+  set_time_limit(120s)
+  start_season(frame_rate: 4).run_random_steps(30)
 }

@@ -52,6 +52,7 @@ pub fn Picture.draw(self, pen: Pen, game: Season, size: Point, shows_guides: Boo
   guides.draw_landing(pen, game, @seconds)
   @draw_animals(pen, game, frame)
   light.draw_sky(pen, game.now, game.mother.place)
+  @draw_chicks(pen, light.shadow_at(game.now))
   light.draw_fireflies(pen, frame, game.now, @seconds)
   if game.now == calendar.season_length { light.draw_rain(pen, frame, @seconds) }
   guides.draw_warmth(pen, game)
@@ -87,6 +88,10 @@ fn Picture.draw_animals(self, pen: Pen, game: Season, frame: Frame) {
   if game.thief is some(raider) { animals.draw_thief(pen, raider, @seconds) }
   @traces.draw_puffs(pen)
   mother.draw_mother(pen, game.mother, @posture, shadow, @seconds)
+}
+
+// They're drawn after the night has been, so that a hatching shows in the dark.
+fn Picture.draw_chicks(self, pen: Pen, shadow: Point) {
   for chick in @chicks {
     animals.draw_chick(pen, chick.slot, @seconds - chick.hatched_at, shadow)
   }

@@ -5,6 +5,7 @@ import ./season { Season }
 
 pub type Advice =
   | get_up
+  | rest
   | chase_thief(slot: Slot)
   | slow_down
   | sit
@@ -23,6 +24,7 @@ pub fn Advice.is_urgent(self) -> Bool {
 pub fn Advice.text(self) -> Text {
   match self {
     :get_up => "Hold ↑ to get up and go foraging. The clock waits until she does."
+    :rest => "The season is over."
     :chase_thief(slot) => "A thief is creeping up on {ring.names[slot]}. Chase it off!"
     :slow_down => "Too fast for the eggs! Brake with ↓, or leap the ring and land on the brakes."
     :sit => "Trim her heading with her tail, then hold ↓ to sit."
@@ -46,6 +48,7 @@ const tips: List<Text> = [
 pub fn advise(game: Season) -> Advice {
   mother = game.mother
   if not game.has_begun { return :get_up }
+  if game.is_over() { return :rest }
   if mother.is_rushing_the_nest() { return :slow_down }
   if game.thief is some(thief) and thief.is_a_threat() { return :chase_thief(thief.target) }
   if mother.is_sitting() { return advise_sitter(game) }

@@ -32,4 +32,6 @@ test "a sitter is told how many eggs she covers, and then when she has to eat" {
   expect advise(game).text() == "She’s covering 6 of 12 eggs. Time flies while she sits."
   for _ in 0..9 * hour { _ = game.tick(Controls {}) }
   expect advise(game) == :eat_now
+  while not game.is_over() { _ = game.tick(Controls {}) }
+  expect advise(game) == :rest
 }

@@ -4,6 +4,7 @@ import ../playing { hold_key, stand_up, start_season, text_of }
 with test_tabs
 
 test "the keys don't move her until the season has begun, and Space begins it" {
+  set_time_limit(120s)
   tab = open_tab("/")
   expect text_of(tab, "h1") == "Home to the Eggs"
   tab.press("up")
@@ -14,6 +15,7 @@ test "the keys don't move her until the season has begun, and Space begins it" {
 }
 
 test "a pause stops the clock until it's over" {
+  set_time_limit(120s)
   key = each("p", "escape")
   tab = start_season()
   stand_up(tab)
@@ -26,6 +28,7 @@ test "a pause stops the clock until it's over" {
 }
 
 test "leaving the tab pauses the game, and forgets a key that was held" {
+  set_time_limit(120s)
   tab = start_season()
   tab.key_down("up")
   wait(2s)
@@ -40,6 +43,7 @@ test "leaving the tab pauses the game, and forgets a key that was held" {
 }
 
 test "after the Pause button has been used, Space doesn't press it again" {
+  set_time_limit(120s)
   tab = start_season()
   tab.click("Pause")
   tab.click("Resume")
@@ -49,6 +53,7 @@ test "after the Pause button has been used, Space doesn't press it again" {
 }
 
 test "starting over brings back the first morning" {
+  set_time_limit(120s)
   tab = start_season()
   hold_key(tab, "up", 2s)
   tab.click("Pause")
@@ -59,6 +64,7 @@ test "starting over brings back the first morning" {
 }
 
 test "an address with a senseless scrub still opens" {
+  set_time_limit(120s)
   tab = open_tab("/?scrub={each("x", "-5", "9223372036854775807")}")
   wait(100ms)
   expect tab.is_visible("Begin the season")

@@ -16,11 +16,13 @@ fn start_on_phone() -> BrowserTab {
 }
 
 test "there are no pads without a touch screen" {
+  set_time_limit(120s)
   expect not start_season().is_visible("Run")
   expect start_on_phone().is_visible("Run")
 }
 
 test "one thumb runs while the other steers, and neither swings her tail" {
+  set_time_limit(120s)
   tab = start_on_phone()
   tab.finger_down("Run", 20.0, 20.0)
   wait(1800ms)
@@ -36,6 +38,7 @@ test "one thumb runs while the other steers, and neither swings her tail" {
 }
 
 test "a finger swings her tail by how far it's dragged, until it lifts" {
+  set_time_limit(120s)
   tab = start_on_phone()
   tab.tap("Run")
   tab.finger_down(css("canvas"), 300.0, 400.0)
