@@ -18,6 +18,18 @@ fn eggs_in_sight(tab: BrowserTab) -> Text {
   letters
 }
 
+// The first letter of each egg whose tag gives its cover in green, as it does from 50%.
+fn green_tags(tab: BrowserTab) -> Text {
+  var letters = ""
+  for slot in 0..ring.laid {
+    figure = plane.along(15.0 + 30.0 * F64(slot), 103.0) + point(0.0, 4.0)
+    colors = List.filled_by(16, i => color_on_nest(tab, figure + point(F64(i - 8) / 2.0, 0.0)))
+    if colors.any(color => color.g > color.r + 10) { letters.add(ring.names[slot].first_bytes(1)) }
+  }
+
+  letters
+}
+
 // What the dial says of an egg.
 fn reading(tab: BrowserTab, name: Str) -> Text {
   tab.attribute(css(".egg[aria-label^={name}]"), "aria-label") else ""
@@ -34,6 +46,11 @@ test "the season opens on twelve waiting eggs, with the clock stopped" {
   expect text_of(tab, ".tally li") == "0 hatched | 12 waiting | 0 lost"
   expect reading(tab, "Amber") == "Amber: 33°, growing, 35% grown"
   expect reading(tab, "Loam") == "Loam: 33°, growing, 0% grown"
+  expect tab.attribute(css(".egg[aria-label^=Clay] .growth"), "stroke-dasharray") == "28 100"
+
+  // Her belly holds 22 hours.
+  (fill, bar) = (tab.bounding_box(css(".belly span")), tab.bounding_box(css(".belly")))
+  expect (fill.width / bar.width).is_near(9.0 / 22.0, 0.005)
 }
 
 test "the pointer borrows a turn, and bringing it back to the middle repays it" {
@@ -69,7 +86,7 @@ test "the heading that she sits in decides which eggs are hidden, and which stay
   point_tail(tab, 0.0)
   expect heading(tab) == "rotate(36)"
   wait(1s)
-  expect eggs_in_sight(tab) == "ABCGHI"
+  expect eggs_in_sight(tab) == "ABCGHI" and green_tags(tab) == "DEFJKL"
   expect text_of(tab, ".hint") == "She’s covering 6 of 12 eggs. Time flies while she sits."
 
   // From 30.5°, two hours have taken each egg 65% of the way to 38°, or to the air's 20°.

@@ -1,5 +1,5 @@
-import test_tabs { BrowserTab, css, role, wait }
-import ../playing { play_beside, start_season, text_of }
+import test_tabs { BrowserTab, becomes_true, css, role, wait }
+import ../playing { play_beside, stand_up, start_season, text_of }
 import ../rules/calendar { day }
 import ../rules/runner { Controls }
 import ../rules/season { Season }
@@ -55,11 +55,30 @@ test "a season played with the keys ends in a true record of every egg, and anot
   expect text_of(tab, ".best") == "Scrub no. 1. Your best is {hatched} of 12."
   expect tab.stored(:local, "best") == "{hatched}"
   check_record(tab, played)
-  tab.screenshot("record")
 
   tab.press("space")
   expect tab.is_visible(role(:region, "Hatching record"))
   tab.click("New season")
   wait(3s)
   expect text_of(tab, ".tally li") == "0 hatched | 12 waiting | 0 lost"
+}
+
+test "a season of only sitting ends in an empty nest, and leaves the best score as it was" {
+  set_time_limit(10m)
+  tab = start_season(frame_rate: 4)
+  tab.store(:local, "best", "7")
+  tab.resize(320, 320)
+  stand_up(tab)
+  tab.press("down")
+  expect becomes_true(90s, () => tab.has_text(css(".toast"), "Amber was lost to the cold."))
+  expect becomes_true(90s, () => tab.has_text(css(".toast"), "The rains have come."))
+  wait(2500ms)
+  expect text_of(tab, "h1") == "An empty nest"
+  expect text_of(tab, ".summary") == "0 of 12 hatched, after 0 meals and 1 return to the nest."
+  expect text_of(tab, ".best") == "Scrub no. 1. Your best is 7 of 12."
+  expect not tab.overflows_horizontally(css(".ending"))
+
+  tab.click("Same scrub again")
+  wait(500ms)
+  expect text_of(tab, ".almanac h2") == "Day 1, 06:00"
 }
