@@ -48,6 +48,9 @@ test "the season opens on twelve waiting eggs, with the clock stopped" {
   expect reading(tab, "Loam") == "Loam: 33°, growing, 0% grown"
   expect tab.attribute(css(".egg[aria-label^=Clay] .growth"), "stroke-dasharray") == "28 100"
 
+  // Clay lies at a bearing of 79°, and the dial is 104 from its middle to each egg.
+  expect tab.attribute(css(".egg[aria-label^=Clay]"), "transform") == "translate(102.1 -19.8)"
+
   // Her belly holds 22 hours.
   (fill, bar) = (tab.bounding_box(css(".belly span")), tab.bounding_box(css(".belly")))
   expect (fill.width / bar.width).is_near(9.0 / 22.0, 0.005)
@@ -61,6 +64,8 @@ test "the pointer borrows a turn, and bringing it back to the middle repays it" 
   expect text_of(tab, ".debt") == "Borrowed 18° right" and heading(tab) == "rotate(18)"
   point_tail(tab, -450.0)
   expect text_of(tab, ".debt") == "Borrowed 36° left" and heading(tab) == "rotate(-36)"
+  (fill, bar) = (tab.bounding_box(css(".tail span")), tab.bounding_box(css(".tail")))
+  expect fill.x.is_near(bar.x, 0.5) and fill.width.is_near(bar.width / 2.0, 0.5)
   point_tail(tab, 20.0)
   expect text_of(tab, ".debt") == "Tail straight" and heading(tab) == "rotate(0)"
 }
