@@ -1,12 +1,57 @@
 # Home to the Eggs
 
-A web page, written in Stet. Its tests and `stet run` need Node 22.15 or later.
+A game on a 2D canvas. An oviraptor has twelve eggs in a ring, and six nights until the rains. You sprint her through the scrub for food, and then dock her in the bare center of the ring, where her final heading decides which eggs her feathers cover. A season takes about five minutes, and ends with a record of every egg.
 
-    stet run --watch    # serves it at http://127.0.0.1:8080, and shows each change that you save
-    stet test           # checks the code and runs its tests
-    stet release        # writes the site to site/dist
+It's written in Stet, whose pages are experimental. It has been tried only in Chromium.
 
-- site/ is the page. There, src/app.stet is its code, src/app.tests has its tests, index.html has its title and style.css has its styles.
-- `stet new src server` adds a server, if you need one. `stet run --watch` then serves the app at http://127.0.0.1:8081, and the release is out/main.
-- package.stet limits what the page can access.
-- AGENTS.md has instructions for coding agents. `stet doc first page` prints the guide to the language and to pages.
+    stet run --watch    # serves it at http://127.0.0.1:8080, and needs Node 22.15 or later
+    stet prove          # proves the claims
+    stet test           # takes a few minutes, since two tests play whole seasons in Chromium
+
+## How to play
+
+| | |
+|-|-|
+| ↑ or W | Get up, and run |
+| ← → or A D | Steer |
+| ↓ or S | Brake. Once she has stopped in the center, she sits |
+| Space | Leap. Landing on the brakes takes off more than half her speed |
+| The pointer, or Q E | Swing her tail. It's straight when the pointer is midway across the window |
+| P or Escape, and M | Pause, and mute |
+
+A touch screen has buttons for the keys, and a dragged finger swings the tail. An address such as `/?scrub=7` always gives the same scrub. The browser keeps your best score and the sound setting, but a reload starts a new season.
+
+- **The tail** lends her up to 36° at once, and takes it back as it straightens. Holding it out slows her. Among the eggs, it's her only way to turn on the spot.
+- **Sitting** fixes her pose until she gets up, and time runs four times as fast. Facing a pair of eggs with a straight tail covers the most, but no pose covers all twelve.
+- **An egg** grows above 24° and is harmed below 18°. It can be lost to the cold, to two careless steps at speed, to a thief that comes on three of the days, or to the rains.
+- **Her belly** holds 22 hours. When it's empty she's slower, and too cold to brood.
+
+## The rules that it keeps
+
+The rules are in site/src/rules, and know nothing of the page. A proof covers every call that returns.
+
+**In midair, swinging the tail turns the body the opposite way without adding overall spin.**
+- Proved, of a whole tick of the season with any keys held: her body's turn and her tail's, weighted by their inertias, add up to exactly the spin that she already had, and a swing turns the two opposite ways.
+- Proved of the swing: the tail moves toward where it's sent, and she's only ever ahead by what its present curl has lent her, so every turn is paid back.
+- Only tested: that the pointer, the keys and a finger send the tail to the right place.
+
+**Each egg warms according to its own actual cover.**
+- Proved, of a whole tick: an egg's warmth changes only when a minute passes. For an egg that's still waiting, the new warmth comes from the old, the air, the mother's warmth and the cover at its own place in the ring. That cover is the one for her present pose, or none unless she's sitting.
+- Proved of the warming: more cover never leaves an egg colder, a tenth more leaves it warmer whenever the air is 2° cooler than she is, and it never overshoots the warmth around it.
+- Only tested: the geometry that turns a pose into cover. It samples 50 spots on each egg, and is compared with a fine grid to within ten points, and with what the canvas shows.
+
+**Hatched, waiting and lost eggs always add up to the number laid.**
+- Proved: the three counts are those of the eggs' own fates, and they add up to twelve.
+- Proved: an egg that has hatched or been lost never changes again, an egg has hatched exactly when it's fully grown, and none is left waiting after the rains.
+- Proved: the record has one line for each egg, with its own name and outcome. Its other figures are only tested.
+
+Running, collisions, prey, the thief, the advice and all that's drawn are tested, and not proved as a whole. An autopilot plays whole seasons, to check that all twelve can hatch and that ignoring the heading loses eggs. It also plays the real page by its keys, and the record on the page is compared with the rules' own. The sounds are run in tests, but nobody has listened to them, and the difficulty was tuned with the autopilot rather than with people.
+
+## The code
+
+- site/src/rules is the simulation. Start at season.stet. balance.stet has the tail, feathers.stet the cover, and egg.stet and clutch.stet the eggs.
+- site/src/draw paints the canvas, starting at picture.stet.
+- site/src/views has the panels and screens.
+- game.stet holds the state and the frame loop, and input.stet turns keys and pointers into controls.
+
+The page uses Stet's look, icons, dialog, toasts, shortcuts and data_table. It leaves the shortcuts widget for the keys that move her, and for the list of them, because that widget hears presses and these keys are held.
