@@ -13,7 +13,7 @@ text { fill: #2b1814; font-size: 13px; font-weight: 700; text-anchor: middle; do
 .mark { fill: none; stroke: #2b1814; stroke-width: 3; stroke-linecap: round; stroke-linejoin: round }
 .frail .shell { stroke: #f0301e; stroke-width: 4; animation: shiver 0.8s infinite alternate }
 
-@keyframes shiver { to { stroke-opacity: 0.3 } }
+@keyframes shiver { to { opacity: 0.6 } }
 @media (prefers-reduced-motion) { .frail .shell { animation: none } }
 
 .tally { display: flex; justify-content: space-between; gap: 0.4rem; margin: 0.5rem 0 0; padding: 0; list-style: none; font-size: 0.8rem; color: var(--faint) }
