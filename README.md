@@ -22,7 +22,7 @@ It's written in Stet, whose pages are experimental. It has been tried only in Ch
 A touch screen has buttons for the keys, and a dragged finger swings the tail. An address such as `/?scrub=7` always gives the same scrub. The browser keeps your best score and the sound setting, but a reload starts a new season.
 
 - **The tail** lends her up to 36° at once, and takes it back as it straightens. Holding it out slows her. Among the eggs, it's her only way to turn on the spot.
-- **Sitting** fixes her pose until she gets up, and time runs four times as fast. Facing a pair of eggs with a straight tail covers the most, but no pose covers all twelve.
+- **Sitting** fixes her pose until she gets up, and time runs four times as fast. Facing a pair of eggs from the middle, with a straight tail, covers at least half of each of the other ten. No pose does that for more, and none covers all twelve.
 - **An egg** grows above 24° and is harmed below 18°. It can be lost to the cold, to two careless steps at speed, to a thief that comes on three of the days, or to the rains.
 - **Her belly** holds 22 hours. When it's empty she's slower, and too cold to brood.
 
@@ -38,7 +38,7 @@ The rules are in site/src/rules, and know nothing of the page. A proof covers ev
 **Each egg warms according to its own actual cover.**
 - Proved, of a whole tick: an egg's warmth changes only when a minute passes. For an egg that's still waiting, the new warmth comes from the old, the air, the mother's warmth and the cover at its own place in the ring. That cover is the one for her present pose, or none unless she's sitting.
 - Proved of the warming: more cover never leaves an egg colder, a tenth more leaves it warmer whenever the air is 2° cooler than she is, and it never overshoots the warmth around it.
-- Only tested: the geometry that turns a pose into cover. It samples 50 spots on each egg, and is compared with a fine grid to within ten points, and with what the canvas shows.
+- Only tested: the geometry that turns a pose into cover. It samples 100 spots on each egg. It's compared with a fine grid to within ten points, out to the rim of the center, and with what the canvas shows. A sweep of the center checks that every pose leaves an egg wholly bare, and half covers ten at most.
 
 **Hatched, waiting and lost eggs always add up to the number laid.**
 - Proved: the three counts are those of the eggs' own fates, and they add up to twelve.

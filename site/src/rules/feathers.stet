@@ -1,7 +1,7 @@
 // The fans of feathers that she spreads when she sits, and how much of each egg lies under them.
 // The picture is drawn from these same fans, so what looks covered is covered.
 import ./egg { Cover }
-import ./plane { Point, along, bearing_of, turn_between }
+import ./plane { Point, along }
 import ./ring { Slot, laid }
 
 // Where she stands, and the bearings that her body and her tail line up with.
@@ -10,9 +10,22 @@ pub data Pose { place: Point, heading: F64, tail_heading: F64 }
 // A slice of a circle, which reaches `half_angle` degrees to each side of its bearing.
 pub data Fan { pivot: Point, bearing: F64, half_angle: F64, reach: F64 }
 
-pub fn Fan.covers(self, spot: Point) -> Bool {
+// A fan with its angles worked out once, since over a thousand spots are tried against it.
+data Shade { pivot: Point, direction: Point, least_cosine: F64, reach: F64 }
+
+fn Fan.shade(self) -> Shade {
+  Shade {
+    pivot: @pivot,
+    direction: along(@bearing, 1.0),
+    least_cosine: @half_angle.to_radians().cos(),
+    reach: @reach,
+  }
+}
+
+fn Shade.covers(self, spot: Point) -> Bool {
   offset = spot - @pivot
-  offset.length() <= @reach and turn_between(@bearing, bearing_of(offset)).abs() <= @half_angle
+  length = offset.length()
+  length <= @reach and offset.dot(@direction) >= length * @least_cosine
 }
 
 // The side is -1 for her left, and 1 for her right.
@@ -30,7 +43,7 @@ pub fn Pose.tail_fan(self) -> Fan {
 pub fn Pose.fans(self) -> List<Fan> { [@tail_fan(), @wing(-1.0), @wing(1.0)] }
 
 // An egg's cover is judged at this many spots, which are spread evenly over it.
-const spots_per_egg = 50
+const spots_per_egg = 100
 
 const spots: List<List<Point>> = List.filled_by(laid, slot => spots_on(slot))
 
@@ -50,8 +63,8 @@ pub const uncovered: Covers = List.filled(laid, 0)
 
 // Each egg's cover if she sits like this. A spot that's under two fans counts once.
 pub fn Pose.covers(self) -> Covers {
-  fans = @fans()
+  shades = @fans().map(fan => fan.shade())
   spots.map(egg_spots => {
-    egg_spots.count(spot => fans.any(fan => fan.covers(spot))) * 100 / spots_per_egg
+    egg_spots.count(spot => shades.any(shade => shade.covers(spot))) * 100 / spots_per_egg
   })
 }
