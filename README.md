@@ -43,7 +43,7 @@ The rules are in site/src/rules, and know nothing of the page. A proof covers ev
 **Hatched, waiting and lost eggs always add up to the number laid.**
 - Proved: the three counts are those of the eggs' own fates, and they add up to twelve.
 - Proved: an egg that has hatched or been lost never changes again, an egg has hatched exactly when it's fully grown, and none is left waiting after the rains.
-- Proved: the record has one line for each egg, with its own name and outcome. Its other figures are only tested.
+- Proved: the record has one line for each egg, with its own name, the words for its own fate, and the time of that fate. A line is marked as hatched, and says 100% grown, exactly when its egg hatched. Its other figures are only tested, and so is the page's use of that mark to choose a row's color.
 
 Running, collisions, prey, the thief, the advice and all that's drawn are tested, and not proved as a whole. An autopilot plays whole seasons, to check that all twelve can hatch and that ignoring the heading loses eggs. It also plays the real page by its keys, and the record on the page is compared with the rules' own. The sounds are run in tests, but nobody has listened to them, and the difficulty was tuned with the autopilot rather than with people.
 

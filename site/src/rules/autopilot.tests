@@ -97,7 +97,7 @@ fn dock(mother: Runner) -> Controls {
   }
 }
 
-fn play_season(seed: Int, skill: Skill) -> Season {
+pub fn play_season(seed: Int, skill: Skill) -> Season {
   var game = Season(seed), pilot = Autopilot(skill)
   while not game.is_over() { _ = game.tick(pilot.controls(game)) }
   game

@@ -55,8 +55,12 @@ pub fn Egg.condition(self) -> Condition {
 // Another cold night could be the end of it.
 pub fn Egg.is_frail(self) -> Bool { @is_waiting() and @chill >= fatal_chill / 2 }
 
-// It only reaches 100 when the chick hatches.
-pub fn Egg.percent_grown(self) -> Int { min(@growth * 100 / full_growth, 100) }
+pub fn Egg.percent_grown(self) -> Int {
+  // It only reaches 100 when the chick hatches.
+  claim (result == 100) == (@fate is :hatched(_))
+
+  min(@growth * 100 / full_growth, 100)
+}
 
 // The covered part of an egg feels its mother, and the rest feels the air.
 pub fn surroundings(cover: Cover, climate: Climate) -> Warmth {

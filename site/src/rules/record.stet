@@ -28,12 +28,32 @@ pub table outcome(fate: Fate) -> Str {
   :lost(_, :too_late) => "Lost to the rains"
 }
 
+// The words are written out again, so that a slip in `outcome` can't give an egg another's fate.
+spec fn tells_of(line: Entry, one: Egg) -> Bool {
+  match one.fate {
+    :waiting => not line.is_hatched and line.outcome == "Waiting"
+    :hatched(at) => line.is_hatched and line.ended == at and line.outcome == "Hatched"
+    :lost(at, cause) => not line.is_hatched and line.ended == at and match cause {
+      :chilled => line.outcome == "Lost to the cold"
+      :trampled => line.outcome == "Trampled"
+      :stolen => line.outcome == "Stolen"
+      :too_late => line.outcome == "Lost to the rains"
+    }
+  }
+}
+
 pub fn entries(game: Season) -> List<Entry> {
   // Every egg has one line, under its own name and with its own fate.
   claim result.size == laid
   claim every slot in 0..laid {
-    result[slot].name == ring.names[slot]
-      and result[slot].outcome == outcome(game.clutch.eggs[slot].fate)
+    result[slot].slot == slot
+      and result[slot].name == ring.names[slot]
+      and tells_of(result[slot], game.clutch.eggs[slot])
+  }
+
+  // A line never contradicts itself: its color, its words and its growth all agree.
+  claim every line in result {
+    line.is_hatched == (line.outcome == "Hatched") and line.is_hatched == (line.grown == 100)
   }
 
   List.filled_by(laid, slot => entry(slot, game.clutch.eggs[slot], game.diaries[slot], game.now))

@@ -10,6 +10,11 @@ fn column(tab: BrowserTab, number: Int) -> List<Text> {
   tab.texts(css("tbody tr > :nth-child({number})"))
 }
 
+// Whether each row has this part.
+fn rows_with(tab: BrowserTab, selector: Str) -> List<Bool> {
+  List.filled_by(12, slot => tab.count(css("tbody tr:nth-of-type({slot + 1}) {selector}")) > 0)
+}
+
 // Compares the page's record with the eggs and diaries of the same season, played without a page.
 fn check_record(tab: BrowserTab, played: Season) {
   (eggs, diaries) = (played.clutch.eggs, played.diaries)
@@ -23,6 +28,11 @@ fn check_record(tab: BrowserTab, played: Season) {
   expect column(tab, 4) == eggs.map(one => "{one.percent_grown()}%")
   expect column(tab, 5) == diaries.map(diary => "{diary.average_cover()}%")
   expect column(tab, 6) == diaries.map(diary => "{(diary.coldest + 500) / 1000}°")
+
+  // This class turns a row's words and its chart from red to green.
+  hatched = eggs.map(one => one.fate is :hatched(_))
+  expect rows_with(tab, ".fate.hatched") == hatched and rows_with(tab, "svg.hatched") == hatched
+
   for slot, diary in diaries {
     points = tab.attribute(css("tbody tr:nth-of-type({slot + 1}) polyline"), "points") else ""
     expect points.starts_with("0,7 ") and points.words().list().size == diary.hourly_warmth.size
@@ -74,6 +84,7 @@ test "a season of only sitting ends in an empty nest, and leaves the best score 
   expect becomes_true(90s, () => tab.has_text(css(".toast"), "The rains have come."))
   wait(2500ms)
   expect text_of(tab, "h1") == "An empty nest"
+  expect text_of(tab, ".tally li") == "0 hatched | 0 waiting | 12 lost"
   expect text_of(tab, ".summary") == "0 of 12 hatched, after 0 meals and 1 return to the nest."
   expect text_of(tab, ".best") == "Scrub no. 1. Your best is 7 of 12."
   expect not tab.overflows_horizontally(css(".ending"))
