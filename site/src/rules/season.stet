@@ -8,6 +8,7 @@ import ./egg { Climate, warmed }
 import ./feathers { Covers }
 import ./plane { Point }
 import ./prey { Prey }
+import ./promises { has_an_egg_waiting }
 import ./ring { Slot, laid }
 import ./runner { Controls, Going, Runner }
 import ./scrub { Scrub }
@@ -51,12 +52,14 @@ pub type Season {
   pub readonly has_begun: Bool,  // The clock waits until she first gets up.
   pub readonly meals: Int,
   pub readonly returns: Int,
+  pub readonly ticks_into_minute: Int,
   last_raid_day: Int,
-  ticks_into_minute: Int,
   rng: Rng,
 }
   // No egg is left waiting once the rains have come.
   claim @now < season_length or @is_over()
+  claim @has_begun or (@now == 0 and @mother.is_sitting())
+  claim 0 <= @ticks_into_minute < ticks_per_running_minute
 
 pub fn Season.new(seed: Int) -> Season {
   var rng = random.new(seed), stock = List<Prey>()
@@ -81,7 +84,12 @@ pub fn Season.new(seed: Int) -> Season {
   }
 }
 
-pub fn Season.is_over(self) -> Bool { @clutch.eggs.all(one => not one.is_waiting()) }
+pub fn Season.is_over(self) -> Bool {
+  claim result == not has_an_egg_waiting(self)
+
+  @clutch.eggs.all(one => not one.is_waiting())
+}
+
 pub fn Season.is_hungry(self) -> Bool { @belly == 0 }
 
 // Only a sitting mother covers anything.
@@ -98,6 +106,12 @@ spec fn actual_cover(mother: Runner, slot: Slot) -> egg.Cover {
 }
 
 pub fn Season.tick(edit self, controls: Controls) -> List<Event> {
+  // A season that's over stays just as it ended.
+  claim if old @is_over() { identical(self, old self) and result.is_empty() }
+
+  claim old @is_over() or promises.keeps_time(old self, self)
+  claim promises.feeds_only_by_meals(old self, self)
+
   // Nothing else that happens in a tick can add to her spin in midair.
   claim if old @mother.is_airborne() and not old @is_over() {
     keeps_spin(old @mother.balance, @mother.balance)
@@ -207,6 +221,8 @@ fn Season.run_clock(edit self, edit events: List<Event>) {
 }
 
 fn Season.pass_minute(edit self) {
+  proved require @has_begun
+
   (covers, waiting) = (@covers(), @clutch.waiting_slots())
   @belly = max(@belly - 1, 0)
   @now += 1

@@ -29,6 +29,13 @@ test "the clock waits until she gets up, and then runs four times as fast while 
   expect season.now == 50 and season.belly == 9 * hour - 50 and season.returns == 1
 }
 
+test "the clock keeps its pace through a leap" {
+  var season = with_mother(Runner(point(0.0, 500.0), 0))
+  expect season.tick(Controls { leap: true }) == [:leaped]
+  _ = hold(edit season, Controls {}, 31)
+  expect season.mother.is_airborne() and season.now == 8
+}
+
 test "her heading decides which eggs warm, and standing over them warms none" {
   var north_east = with_mother(Runner(plane.origin, 30, stance: :sitting))
   var south_west = with_mother(Runner(plane.origin, 210, stance: :sitting))
