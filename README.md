@@ -37,8 +37,9 @@ The rules are in site/src/rules, and know nothing of the page. A proof covers ev
 
 **Each egg warms according to its own actual cover.**
 - Proved, of a whole tick: the clock waits until she first gets up, and then never stalls or skips until the season is over. A minute passes in every tick that leaves her sitting, and in every fourth otherwise, in midair too. Her belly empties with the clock, and only a meal adds to it.
-- Proved, of a whole tick: an egg's warmth changes only when a minute passes. For an egg that's still waiting, the new warmth comes from the old, the air, the mother's warmth and the cover at its own place in the ring. That cover is the one for her present pose, or none unless she's sitting.
-- Proved of the warming: more cover never leaves an egg colder, a tenth more leaves it warmer whenever the air is 2° cooler than she is, and it never overshoots the warmth around it.
+- Proved, of a whole tick: a waiting egg's warmth changes only when a minute passes. The new warmth comes from the old, the air, the mother's 38° (or 23° when she's hungry) and the cover at its own place in the ring. That cover is the one for her present pose, or none unless she's sitting. This includes the minute in which an egg hatches, freezes or is lost to the rains. One that's trampled or stolen keeps the warmth that it had.
+- Proved, of a whole tick: each minute, a chick grows by every degree above 24° and is harmed by every degree below 18°. From 24° up it gets over that harm, and nothing else changes its growth or its harm.
+- Proved of the warming: more cover never leaves an egg colder, a tenth more leaves it warmer whenever the air is 2° cooler than she is, and it never overshoots the warmth around it. A hungry mother can't warm an egg enough to grow, and a fed one keeps a wholly covered egg growing on any night.
 - Only tested: the geometry that turns a pose into cover. It samples 100 spots on each egg. It's compared with a fine grid to within ten points, out to the rim of the center, and with what the canvas shows. A sweep of the center checks that every pose leaves an egg wholly bare, and half covers ten at most.
 
 **Hatched, waiting and lost eggs always add up to the number laid.**

@@ -49,6 +49,16 @@ pub spec fn keeps_fates(before: Clutch, after: Clutch) -> Bool {
   }
 }
 
+// Whether no egg has warmed, grown or chilled, and any whose fate has changed was lost to this
+// cause.
+pub spec fn only_loses(before: Clutch, after: Clutch, cause: Loss, now: Minute) -> Bool {
+  every slot in 0..laid {
+    (was, one) = (before.eggs[slot], after.eggs[slot])
+    (one.warmth, one.growth, one.chill) == (was.warmth, was.growth, was.chill)
+      and (one.fate == was.fate or one.fate == :lost(now, cause))
+  }
+}
+
 pub fn Clutch.pass_minute(edit self, covers: Covers, climate: Climate, now: Minute) {
   claim every slot in 0..laid {
     follows_cover(old @eggs[slot], @eggs[slot], covers[slot], climate)
@@ -58,14 +68,14 @@ pub fn Clutch.pass_minute(edit self, covers: Covers, climate: Climate, now: Minu
 }
 
 pub fn Clutch.tread_on(edit self, slot: Slot, now: Minute) {
-  claim keeps_fates(old self, self)
+  claim keeps_fates(old self, self) and only_loses(old self, self, :trampled, now)
   claim every other in 0..laid { other == slot or @eggs[other] == old @eggs[other] }
 
   @eggs[slot].tread_on(now)
 }
 
 pub fn Clutch.lose(edit self, slot: Slot, cause: Loss, now: Minute) {
-  claim keeps_fates(old self, self)
+  claim keeps_fates(old self, self) and only_loses(old self, self, cause, now)
   claim every other in 0..laid { other == slot or @eggs[other] == old @eggs[other] }
 
   @eggs[slot].lose(cause, now)
@@ -73,7 +83,7 @@ pub fn Clutch.lose(edit self, slot: Slot, cause: Loss, now: Minute) {
 
 // The rains end the season, and take any egg that's still waiting.
 pub fn Clutch.flood(edit self, now: Minute) {
-  claim keeps_fates(old self, self)
+  claim keeps_fates(old self, self) and only_loses(old self, self, :too_late, now)
   claim every one in @eggs { not one.is_waiting() }
 
   for edit one in @eggs { one.lose(:too_late, now) }

@@ -43,6 +43,10 @@ pub fn Egg.new(growth: Int) -> Egg {
 pub fn Egg.is_waiting(self) -> Bool { @fate is :waiting }
 
 pub fn Egg.condition(self) -> Condition {
+  // The page colors an egg by this, so it has to change at the same two points as the chick does.
+  claim (result == :growing) == (@warmth >= 24 * celsius)
+  claim (result == :chilling) == (@warmth < 18 * celsius)
+
   if @warmth >= growing_warmth {
     :growing
   } else if @warmth >= chilling_warmth {
@@ -88,10 +92,18 @@ pub proof fn more_cover_is_warmer(warmth: Warmth, less: Cover, more: Cover, clim
   }
 }
 
-// Whether `after` is `before` a minute later, as far as its warmth goes.
+// Whether `after` is `before` a minute later.
 pub spec fn follows_cover(before: Egg, after: Egg, cover: Cover, climate: Climate) -> Bool {
   if before.is_waiting() {
     after.warmth == warmed(before.warmth, cover, climate)
+      and after.fate is not :lost(_, :trampled | :stolen)
+      and after.growth == before.growth + max(after.warmth - growing_warmth, 0)
+      and after.chill
+        == if after.warmth >= growing_warmth {
+          max(before.chill - recovery_per_minute, 0)
+        } else {
+          before.chill + max(chilling_warmth - after.warmth, 0)
+        }
   } else {
     after == before
   }

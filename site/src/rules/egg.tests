@@ -38,3 +38,17 @@ test "it takes two careless steps to lose an egg" {
   egg.tread_on(9)
   expect egg.fate == :lost(9, :trampled)
 }
+
+test "a chick grows only above 24°, and is harmed only below 18°" {
+  for (warmth, growth, chill, condition) in [
+    (24_001, 1, 0, Condition.growing),
+    (24_000, 0, 0, :growing),
+    (23_999, 0, 0, :resting),
+    (18_000, 0, 0, :resting),
+    (17_999, 0, 1, :chilling),
+  ] {
+    var egg = Egg { ..Egg(0), warmth }
+    egg.pass_minute(0, Climate { air: warmth, mother: 38 * celsius }, 1)
+    expect (egg.growth, egg.chill, egg.condition()) == (growth, chill, condition)
+  }
+}

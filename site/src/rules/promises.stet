@@ -3,6 +3,9 @@
 //
 // The numbers are README.md's, and are written out here rather than taken from the code that they
 // judge. So a change to one has to be made in both places.
+import ./calendar { Warmth, celsius }
+import ./egg { Climate, Cover, warmed }
+import ./ring { Slot }
 import ./season { Season }
 
 pub spec fn has_an_egg_waiting(game: Season) -> Bool {
@@ -32,4 +35,63 @@ pub spec fn feeds_only_by_meals(before: Season, after: Season) -> Bool {
     after.meals == before.meals + 1
       and min(before.belly + 1, 22 * 60) <= after.belly + minutes <= 22 * 60
   }
+}
+
+spec fn actual_cover(game: Season, slot: Slot) -> Cover {
+  if game.mother.stance is :sitting { game.mother.pose().covers()[slot] } else { 0 }
+}
+
+spec fn actual_climate(game: Season) -> Climate {
+  Climate {
+    air: calendar.air(game.now),
+    mother: if game.belly > 0 { 38 * celsius } else { 23 * celsius },
+  }
+}
+
+// Whether an egg was in the nest for a minute that passed in this tick. That includes the minute in
+// which it hatches, freezes or drowns. A foot or a thief takes it before the minute passes.
+spec fn spends_a_minute(before: Season, after: Season, slot: Slot) -> Bool {
+  after.now > before.now
+    and before.clutch.eggs[slot].fate is :waiting
+    and after.clutch.eggs[slot].fate is not :lost(_, :trampled | :stolen)
+}
+
+// An egg's warmth changes only as a minute passes, and then by its own cover in her actual pose.
+pub spec fn warms_by_own_cover(before: Season, after: Season, slot: Slot) -> Bool {
+  (was, one) = (before.clutch.eggs[slot], after.clutch.eggs[slot])
+  if spends_a_minute(before, after, slot) {
+    one.warmth == warmed(was.warmth, actual_cover(after, slot), actual_climate(after))
+  } else {
+    one.warmth == was.warmth
+  }
+}
+
+// Each minute, a chick grows by every degree above 24, and is harmed by every degree below 18. It
+// gets over some of that harm from 24 up. Nothing else changes either figure.
+pub spec fn grows_and_chills_by_warmth(before: Season, after: Season, slot: Slot) -> Bool {
+  (was, one) = (before.clutch.eggs[slot], after.clutch.eggs[slot])
+  (grown, chilled) = (one.growth - was.growth, one.chill - was.chill)
+  if not spends_a_minute(before, after, slot) {
+    grown == 0 and chilled == 0
+  } else if one.warmth >= 24 * celsius {
+    grown == one.warmth - 24 * celsius and chilled <= 0 and (chilled < 0 or was.chill == 0)
+  } else {
+    grown == 0 and chilled == max(18 * celsius - one.warmth, 0)
+  }
+}
+
+// The rules above take `warmed` on trust. Whatever its formula, these must hold for the player.
+pub proof fn brooding_is_fair(game: Season, warmth: Warmth, cover: Cover) {
+  spec air = calendar.air(game.now)
+  spec next = warmed(warmth, cover, actual_climate(game))
+
+  // She does nothing for an egg that she leaves bare, and never cools one that she covers.
+  claim warmed(warmth, 0, actual_climate(game)) <= max(warmth, air)
+  claim next >= min(warmth, air)
+
+  // A hungry mother can't warm an egg enough to grow.
+  claim if game.belly == 0 and max(warmth, air) <= 24 * celsius { next <= 24 * celsius }
+
+  // However cold the night, a fed one warms a chilled egg that she covers, and keeps it growing.
+  claim if game.belly > 0 and cover == 100 { next > min(warmth, 24 * celsius) }
 }

@@ -2,9 +2,9 @@
 import random { Rng }
 import ./balance { keeps_spin, turns_against_tail }
 import ./calendar { Minute, celsius, day, hour, season_length }
-import ./clutch { Clutch, keeps_fates }
+import ./clutch { Clutch, keeps_fates, only_loses }
 import ./diary { Diary }
-import ./egg { Climate, warmed }
+import ./egg { Climate }
 import ./feathers { Covers }
 import ./plane { Point }
 import ./prey { Prey }
@@ -101,10 +101,6 @@ fn climate(now: Minute, belly: Belly) -> Climate {
   Climate { air: calendar.air(now), mother: if belly == 0 { hungry_warmth } else { fed_warmth } }
 }
 
-spec fn actual_cover(mother: Runner, slot: Slot) -> egg.Cover {
-  if mother.is_sitting() { mother.pose().covers()[slot] } else { 0 }
-}
-
 pub fn Season.tick(edit self, controls: Controls) -> List<Event> {
   // A season that's over stays just as it ended.
   claim if old @is_over() { identical(self, old self) and result.is_empty() }
@@ -120,19 +116,8 @@ pub fn Season.tick(edit self, controls: Controls) -> List<Event> {
 
   claim keeps_fates(old @clutch, @clutch)
 
-  // An egg's warmth changes only as a minute passes, and then by its own cover in her actual pose.
-  claim if @now == old @now {
-    every slot in 0..laid { @clutch.eggs[slot].warmth == old @clutch.eggs[slot].warmth }
-  } else {
-    every slot in 0..laid {
-      not @clutch.eggs[slot].is_waiting()
-        or @clutch.eggs[slot].warmth == warmed(
-          old @clutch.eggs[slot].warmth,
-          actual_cover(@mother, slot),
-          climate(@now, @belly),
-        )
-    }
-  }
+  claim every slot in 0..laid { promises.warms_by_own_cover(old self, self, slot) }
+  claim every slot in 0..laid { promises.grows_and_chills_by_warmth(old self, self, slot) }
 
   if @is_over() { return [] }
   (stance, earlier) = (@mother.stance, copy @clutch)
@@ -147,6 +132,8 @@ pub fn Season.tick(edit self, controls: Controls) -> List<Event> {
 }
 
 fn Season.move_mother(edit self, controls: Controls, edit events: List<Event>) {
+  claim keeps_fates(old @clutch, @clutch) and only_loses(old @clutch, @clutch, :trampled, @now)
+
   was_sitting = @mother.is_sitting()
   going = Going { is_in_thicket: @land.has_thicket_at(@mother.place), is_hungry: @is_hungry() }
   @mother.tick(controls, going)
@@ -196,6 +183,8 @@ fn Season.tempt_thief(edit self, edit events: List<Event>) {
 }
 
 fn Season.move_thief(edit self, edit events: List<Event>) {
+  claim keeps_fates(old @clutch, @clutch) and only_loses(old @clutch, @clutch, :stolen, @now)
+
   var raider = @thief else return
   was_a_threat = raider.is_a_threat()
   if raider.tick(@mother.place, @clutch.eggs[raider.target].is_waiting(), @land) {
@@ -208,6 +197,13 @@ fn Season.move_thief(edit self, edit events: List<Event>) {
 }
 
 fn Season.run_clock(edit self, edit events: List<Event>) {
+  claim old @now == season_length or promises.keeps_time(old self, self) or not @has_begun
+  claim if not @has_begun { identical(self, old self) }
+  claim @belly == max(old @belly - (@now - old @now), 0)
+  claim keeps_fates(old @clutch, @clutch)
+  claim every slot in 0..laid { promises.warms_by_own_cover(old self, self, slot) }
+  claim every slot in 0..laid { promises.grows_and_chills_by_warmth(old self, self, slot) }
+
   if not @has_begun or @now == season_length { return }
   @ticks_into_minute += 1
   if not @mother.is_sitting() and @ticks_into_minute < ticks_per_running_minute { return }
@@ -222,6 +218,11 @@ fn Season.run_clock(edit self, edit events: List<Event>) {
 
 fn Season.pass_minute(edit self) {
   proved require @has_begun
+
+  claim @now == old @now + 1 and @belly == max(old @belly - 1, 0)
+  claim keeps_fates(old @clutch, @clutch)
+  claim every slot in 0..laid { promises.warms_by_own_cover(old self, self, slot) }
+  claim every slot in 0..laid { promises.grows_and_chills_by_warmth(old self, self, slot) }
 
   (covers, waiting) = (@covers(), @clutch.waiting_slots())
   @belly = max(@belly - 1, 0)
