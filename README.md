@@ -45,6 +45,8 @@ The rules are in site/src/rules, and know nothing of the page. A proof covers ev
 **Hatched, waiting and lost eggs always add up to the number laid.**
 - Proved: the three counts are those of the eggs' own fates, and they add up to twelve.
 - Proved: an egg that has hatched or been lost never changes again, an egg has hatched exactly when it's fully grown, and none is left waiting after the rains.
+- Proved, of a whole tick: an egg is lost only for the cause that its fate names, and at the time that it names. The cold takes it only below 18°, once its harm has reached the limit. It's trampled only if it was cracked already, and it's cracked or trampled only by her standing on it, at more than a safe speed. It's stolen only by a thief that's prying at that very egg, with her too far off to scare it. The rains take it only as the sixth night ends.
+- Only tested: that a careless step does crack an egg, and that the thief does come, on its three days.
 - Proved: the record has one line for each egg, with its own name, the words for its own fate, and the time of that fate. A line is marked as hatched, and says 100% grown, exactly when its egg hatched. Its other figures are only tested, and so is the page's use of that mark to choose a row's color.
 
 Running, collisions, prey, the thief, the advice and all that's drawn are tested, and not proved as a whole. An autopilot plays whole seasons, to check that all twelve can hatch and that ignoring the heading loses eggs. It also plays the real page by its keys, and the record on the page is compared with the rules' own. The sounds are run in tests, but nobody has listened to them, and the difficulty was tuned with the autopilot rather than with people.

@@ -61,7 +61,7 @@ pub spec fn only_loses(before: Clutch, after: Clutch, cause: Loss, now: Minute) 
 
 pub fn Clutch.pass_minute(edit self, covers: Covers, climate: Climate, now: Minute) {
   claim every slot in 0..laid {
-    follows_cover(old @eggs[slot], @eggs[slot], covers[slot], climate)
+    follows_cover(old @eggs[slot], @eggs[slot], covers[slot], climate, now)
   }
 
   for slot in 0..laid { @eggs[slot].pass_minute(covers[slot], climate, now) }
@@ -75,6 +75,8 @@ pub fn Clutch.tread_on(edit self, slot: Slot, now: Minute) {
 }
 
 pub fn Clutch.lose(edit self, slot: Slot, cause: Loss, now: Minute) {
+  proved require cause is :stolen | :too_late
+
   claim keeps_fates(old self, self) and only_loses(old self, self, cause, now)
   claim every other in 0..laid { other == slot or @eggs[other] == old @eggs[other] }
 
@@ -85,6 +87,7 @@ pub fn Clutch.lose(edit self, slot: Slot, cause: Loss, now: Minute) {
 pub fn Clutch.flood(edit self, now: Minute) {
   claim keeps_fates(old self, self) and only_loses(old self, self, :too_late, now)
   claim every one in @eggs { not one.is_waiting() }
+  claim every slot in 0..laid { @eggs[slot].is_cracked == old @eggs[slot].is_cracked }
 
   for edit one in @eggs { one.lose(:too_late, now) }
 }

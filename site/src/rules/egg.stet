@@ -34,6 +34,12 @@ pub type Egg {
   // No chick hatches before it's fully grown, and none is kept waiting afterward.
   claim (@fate is :hatched(_)) == (@growth >= full_growth)
 
+  // The cold takes an egg when it has done enough harm, and not before.
+  claim (@fate is :lost(_, :chilled)) == (@chill >= fatal_chill)
+
+  // Once an egg has hatched or been lost, nothing changes it.
+  claim every method { old @is_waiting() or self == old self }
+
 pub fn Egg.new(growth: Int) -> Egg {
   require 0 <= growth < full_growth
 
@@ -93,10 +99,17 @@ pub proof fn more_cover_is_warmer(warmth: Warmth, less: Cover, more: Cover, clim
 }
 
 // Whether `after` is `before` a minute later.
-pub spec fn follows_cover(before: Egg, after: Egg, cover: Cover, climate: Climate) -> Bool {
+pub spec fn follows_cover(
+  before: Egg,
+  after: Egg,
+  cover: Cover,
+  climate: Climate,
+  now: Minute,
+) -> Bool {
   if before.is_waiting() {
     after.warmth == warmed(before.warmth, cover, climate)
-      and after.fate is not :lost(_, :trampled | :stolen)
+      and after.is_cracked == before.is_cracked
+      and (after.is_waiting() or after.fate == :hatched(now) or after.fate == :lost(now, :chilled))
       and after.growth == before.growth + max(after.warmth - growing_warmth, 0)
       and after.chill
         == if after.warmth >= growing_warmth {
@@ -110,7 +123,7 @@ pub spec fn follows_cover(before: Egg, after: Egg, cover: Cover, climate: Climat
 }
 
 pub fn Egg.pass_minute(edit self, cover: Cover, climate: Climate, now: Minute) {
-  claim follows_cover(old self, self, cover, climate)
+  claim follows_cover(old self, self, cover, climate, now)
   claim @growth >= old @growth
 
   // An egg that's kept warm is never lost to the cold.
@@ -138,6 +151,8 @@ pub fn Egg.tread_on(edit self, now: Minute) {
 }
 
 pub fn Egg.lose(edit self, cause: Loss, now: Minute) {
+  proved require cause is :stolen | :too_late
+
   claim if old @is_waiting() { @fate == :lost(now, cause) } else { self == old self }
 
   if @is_waiting() { @fate = :lost(now, cause) }

@@ -5,7 +5,9 @@
 // judge. So a change to one has to be made in both places.
 import ./calendar { Warmth, celsius }
 import ./egg { Climate, Cover, warmed }
+import ./plane { distance }
 import ./ring { Slot }
+import ./runner { Runner }
 import ./season { Season }
 
 pub spec fn has_an_egg_waiting(game: Season) -> Bool {
@@ -94,4 +96,37 @@ pub proof fn brooding_is_fair(game: Season, warmth: Warmth, cover: Cover) {
 
   // However cold the night, a fed one warms a chilled egg that she covers, and keeps it growing.
   claim if game.belly > 0 and cover == 100 { next > min(warmth, 24 * celsius) }
+}
+
+// A waiting egg hatches or is lost only for the cause that its fate names, and at the time it
+// names.
+pub spec fn ends_for_its_own_cause(before: Season, after: Season, slot: Slot) -> Bool {
+  (was, one) = (before.clutch.eggs[slot], after.clutch.eggs[slot])
+  was.fate is not :waiting or match one.fate {
+    :waiting => true
+    :hatched(at) => at == after.now and one.warmth > 24 * celsius
+    :lost(at, :chilled) => at == after.now and one.warmth < 18 * celsius
+    :lost(at, :trampled) => at == before.now and was.is_cracked and stands_on(after.mother, slot)
+    :lost(at, :stolen) => at == before.now and is_left_to_thief(before, after.mother, slot)
+    :lost(at, :too_late) => at == after.now and at == 6 * 24 * 60
+  }
+}
+
+// Only her own foot cracks a shell, and a crack never mends.
+pub spec fn cracks_only_underfoot(before: Season, after: Season, slot: Slot) -> Bool {
+  (was, one) = (before.clutch.eggs[slot], after.clutch.eggs[slot])
+  one.is_cracked == was.is_cracked or (one.is_cracked and stands_on(after.mother, slot))
+}
+
+pub spec fn stands_on(mother: Runner, slot: Slot) -> Bool {
+  mother.stance is :standing and distance(mother.place, ring.place(slot)) < 15.0
+}
+
+// Whether the thief is prying at this very egg, and she's too far away to scare it.
+pub spec fn is_left_to_thief(game: Season, mother: Runner, slot: Slot) -> Bool {
+  raider = game.thief else return false
+  raider.target == slot
+    and raider.errand is :prying(_)
+    and distance(raider.place, ring.place(slot)) < 38.0
+    and not (distance(raider.place, mother.place) < 150.0)
 }

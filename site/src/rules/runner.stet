@@ -177,6 +177,9 @@ pub fn Runner.push_back(edit self, push: Point) {
 // The egg under her feet, if she's going too fast to miss it.
 pub fn Runner.careless_step(self) -> ring.Slot? {
   claim if @is_airborne() or @speed <= safe_speed { result is none }
+  claim if result is some(slot) {
+    @stance is :standing and plane.distance(@place, ring.place(slot)) < 15.0
+  }
 
   if @stance is not :standing or @speed <= safe_speed { return none }
   for slot in 0..ring.laid {

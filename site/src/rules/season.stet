@@ -119,6 +119,12 @@ pub fn Season.tick(edit self, controls: Controls) -> List<Event> {
   claim every slot in 0..laid { promises.warms_by_own_cover(old self, self, slot) }
   claim every slot in 0..laid { promises.grows_and_chills_by_warmth(old self, self, slot) }
 
+  claim every slot in 0..laid { promises.ends_for_its_own_cause(old self, self, slot) }
+  claim every slot in 0..laid { promises.cracks_only_underfoot(old self, self, slot) }
+
+  // She stumbles as she treads on an egg, so her speed has to be judged as her foot comes down.
+  claim before Clutch.tread_on(_, slot, _) { last Runner.careless_step returned some(slot) }
+
   if @is_over() { return [] }
   (stance, earlier) = (@mother.stance, copy @clutch)
   var events = List<Event>()
@@ -133,6 +139,13 @@ pub fn Season.tick(edit self, controls: Controls) -> List<Event> {
 
 fn Season.move_mother(edit self, controls: Controls, edit events: List<Event>) {
   claim keeps_fates(old @clutch, @clutch) and only_loses(old @clutch, @clutch, :trampled, @now)
+  claim every slot in 0..laid {
+    (was, one) = (old @clutch.eggs[slot], @clutch.eggs[slot])
+    one == was
+      or (promises.stands_on(@mother, slot)
+        and one.is_cracked
+        and (was.is_cracked or one.fate == was.fate))
+  }
 
   was_sitting = @mother.is_sitting()
   going = Going { is_in_thicket: @land.has_thicket_at(@mother.place), is_hungry: @is_hungry() }
@@ -184,6 +197,11 @@ fn Season.tempt_thief(edit self, edit events: List<Event>) {
 
 fn Season.move_thief(edit self, edit events: List<Event>) {
   claim keeps_fates(old @clutch, @clutch) and only_loses(old @clutch, @clutch, :stolen, @now)
+  claim every slot in 0..laid {
+    (was, one) = (old @clutch.eggs[slot], @clutch.eggs[slot])
+    one.is_cracked == was.is_cracked
+      and (one.fate == was.fate or promises.is_left_to_thief(old self, @mother, slot))
+  }
 
   var raider = @thief else return
   was_a_threat = raider.is_a_threat()
@@ -196,6 +214,14 @@ fn Season.move_thief(edit self, edit events: List<Event>) {
   @thief = if raider.is_gone() { none } else { raider }
 }
 
+// The clock can hatch an egg, freeze it or bring the rains, but can't break it or take it.
+spec fn only_time_passes(before: Season, after: Season, slot: Slot) -> Bool {
+  (was, one) = (before.clutch.eggs[slot], after.clutch.eggs[slot])
+  promises.ends_for_its_own_cause(before, after, slot)
+    and one.is_cracked == was.is_cracked
+    and (one.fate == was.fate or one.fate is not :lost(_, :trampled | :stolen))
+}
+
 fn Season.run_clock(edit self, edit events: List<Event>) {
   claim old @now == season_length or promises.keeps_time(old self, self) or not @has_begun
   claim if not @has_begun { identical(self, old self) }
@@ -203,6 +229,7 @@ fn Season.run_clock(edit self, edit events: List<Event>) {
   claim keeps_fates(old @clutch, @clutch)
   claim every slot in 0..laid { promises.warms_by_own_cover(old self, self, slot) }
   claim every slot in 0..laid { promises.grows_and_chills_by_warmth(old self, self, slot) }
+  claim every slot in 0..laid { only_time_passes(old self, self, slot) }
 
   if not @has_begun or @now == season_length { return }
   @ticks_into_minute += 1
@@ -223,6 +250,7 @@ fn Season.pass_minute(edit self) {
   claim keeps_fates(old @clutch, @clutch)
   claim every slot in 0..laid { promises.warms_by_own_cover(old self, self, slot) }
   claim every slot in 0..laid { promises.grows_and_chills_by_warmth(old self, self, slot) }
+  claim every slot in 0..laid { only_time_passes(old self, self, slot) }
 
   (covers, waiting) = (@covers(), @clutch.waiting_slots())
   @belly = max(@belly - 1, 0)

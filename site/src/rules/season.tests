@@ -2,7 +2,7 @@ import ./clutch { Tally }
 import ./plane { along, point }
 
 // Returns all that happened meanwhile.
-fn hold(edit season: Season, controls: Controls, ticks: Int) -> List<Event> {
+pub fn hold(edit season: Season, controls: Controls, ticks: Int) -> List<Event> {
   var events = List<Event>()
   for _ in 0..ticks { events.append(season.tick(controls)) }
   events
@@ -52,7 +52,7 @@ test "her heading decides which eggs warm, and standing over them warms none" {
 }
 
 // She runs straight in over Amber.
-fn charge(edit season: Season) -> List<Event> {
+pub fn charge(edit season: Season) -> List<Event> {
   season.mother = Runner(along(19.0, 400.0), 199)
   hold(edit season, Controls { run: true }, 100)
 }
@@ -63,6 +63,14 @@ test "sprinting into the ring cracks an egg, and doing it again breaks it" {
   expect season.mother.speed < runner.safe_speed
   expect charge(edit season) == [:lost(0)]
   expect season.clutch.tally() == Tally { hatched: 0, waiting: 11, lost: 1 }
+}
+
+test "walking in over a cracked egg does it no more harm" {
+  var season = with_mother(Runner(plane.origin, 0))
+  _ = charge(edit season)
+  season.mother = Runner(along(19.0, ring.mound_radius), 199)
+  expect hold(edit season, Controls { run: true }, 80).is_empty() and season.mother.is_in_center()
+  expect season.clutch.eggs[0].is_cracked and season.clutch.tally().waiting == 12
 }
 
 test "a meal fills her belly, but no further than full" {
@@ -89,7 +97,7 @@ test "a boulder stops a run, but not a leap" {
 }
 
 // It's the second morning, and she's standing far to the south.
-fn unguarded(seed: Int) -> Season {
+pub fn unguarded(seed: Int) -> Season {
   Season {
     ..Season(seed),
     mother: Runner(point(0.0, 1100.0), 0),
@@ -119,6 +127,22 @@ test "the thief drops its errand when she comes home" {
 test "there's no thief on the first day" {
   var season = Season { ..unguarded(1), now: 0 }
   expect hold(edit season, Controls {}, 20 * 60).is_empty()
+}
+
+test "the thief comes once on each of the second, fourth and fifth days, and on no other" {
+  visits = List.filled_by(6, index => {
+    var season = Season { ..unguarded(1), now: index * day }
+    hold(edit season, Controls {}, 40 * 60).count(event => event is :thief_came)
+  })
+
+  expect visits == [0, 1, 0, 1, 1, 0]
+}
+
+test "a thief that's already prying takes nothing once she's anywhere in the center" {
+  var season = unguarded(1)
+  while season.thief?.errand != :prying(thief.prying_ticks) { _ = season.tick(Controls {}) }
+  season.mother = Runner(along(each(20.0, 110.0, 200.0, 290.0), ring.center_radius), 0)
+  expect hold(edit season, Controls {}, 60) == [:thief_fled]
 }
 
 test "a mother who never eats hatches nothing, and the season still ends" {

@@ -17,7 +17,14 @@ pub const prying_ticks = 200
 
 pub type Errand = creeping | prying(ticks: Int) | fleeing(has_egg: Bool)
 
-pub data Thief { place: Point, heading: F64, target: Slot, errand: Errand = :creeping }
+pub type Thief {
+  pub readonly place: Point,
+  pub readonly heading: F64,
+  pub readonly target: Slot,
+  pub readonly errand: Errand = :creeping,
+}
+  // It can't pry at an egg from afar.
+  claim @errand is not :prying(_) or distance(@place, ring.place(@target)) < 38.0
 
 // It comes from the side of the nest that its egg is on.
 pub fn Thief.new(target: Slot) -> Thief {
@@ -53,6 +60,8 @@ pub fn Thief.tick(edit self, mother: Point, is_egg_there: Bool, land: Scrub) -> 
 }
 
 fn Thief.creep(edit self, land: Scrub) {
+  proved require @errand is :creeping
+
   goal = ring.place(@target)
   @walk(bearing_of(goal - @place), creeping_speed)
 
@@ -62,6 +71,8 @@ fn Thief.creep(edit self, land: Scrub) {
 }
 
 fn Thief.walk(edit self, bearing: F64, speed: F64) {
+  proved require @errand is not :prying(_)
+
   @heading += plane.turn_between(@heading, bearing) * 0.2
   @place += along(bearing, speed * tick_seconds)
 }
