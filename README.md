@@ -32,7 +32,8 @@ The rules are in site/src/rules, and know nothing of the page. A proof covers ev
 
 **In midair, swinging the tail turns the body the opposite way without adding overall spin.**
 - Proved, of a whole tick of the season with any keys held: her body's turn and her tail's, weighted by their inertias, add up to exactly the spin that she already had, and a swing turns the two opposite ways.
-- Proved of the swing: the tail moves toward where it's sent, and she's only ever ahead by what its present curl has lent her, so every turn is paid back.
+- Proved, of a whole tick, on the ground and in midair: the tail moves toward where it's sent, promptly and never past it. She's only ever ahead by what its present curl has lent her, which is 36° at a full curl, so every turn is paid back. Her spin on the ground dies away unless a key steers her that way.
+- Proved: she sits only in the center, and her pose is then fixed until she gets up.
 - Only tested: that the pointer, the keys and a finger send the tail to the right place.
 
 **Each egg warms according to its own actual cover.**

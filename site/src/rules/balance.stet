@@ -25,10 +25,19 @@ pub type Balance { pub readonly heading: Int, pub readonly curl: Curl, pub reado
 pub fn Balance.new(heading: Int) -> Balance { Balance { heading, curl: 0, spin: 0 } }
 
 // The heading that her tail lines up with. It equals her own when the tail is straight.
-pub fn Balance.tail_heading(self) -> Int { @heading - @curl * (body_inertia + tail_inertia) }
+pub fn Balance.tail_heading(self) -> Int {
+  // The claims about spin go by this, and so do the tests of cover.
+  claim result == @heading - 81 * degree * @curl / full_curl
+
+  @heading - @curl * (body_inertia + tail_inertia)
+}
 
 // The turn that she'll give back by straightening her tail.
-pub fn Balance.borrowed(self) -> Int { @curl * tail_inertia }
+pub fn Balance.borrowed(self) -> Int {
+  claim result == 36 * degree * @curl / full_curl
+
+  @curl * tail_inertia
+}
 
 // The angular momentum that shows in a tick's movement: how far each part turned, by its inertia.
 pub spec fn momentum_between(before: Balance, after: Balance) -> Int {

@@ -3,15 +3,47 @@
 //
 // The numbers are README.md's, and are written out here rather than taken from the code that they
 // judge. So a change to one has to be made in both places.
+import ./balance { Balance, Curl, degree, full_curl }
 import ./calendar { Warmth, celsius }
 import ./egg { Climate, Cover, warmed }
 import ./plane { distance }
 import ./ring { Slot }
-import ./runner { Runner }
+import ./runner { Runner, Turn }
 import ./season { Season }
 
 pub spec fn has_an_egg_waiting(game: Season) -> Bool {
   any one in game.clutch.eggs { one.fate is :waiting }
+}
+
+// Unless she's sitting, the tail goes toward where it's sent and never past it. Each tick closes a
+// quarter of the gap or more, up to a twelfth of a full curl.
+pub spec fn tail_obeys(before: Runner, after: Runner, wanted: Curl) -> Bool {
+  (from, to) = (before.balance.curl, after.balance.curl)
+  (gap, swing) = ((wanted - from).abs(), (to - from).abs())
+  if before.stance is :sitting {
+    after.balance == before.balance
+  } else {
+    min(from, wanted) <= to <= max(from, wanted) and (4 * swing >= gap or 12 * swing >= full_curl)
+  }
+}
+
+// The way she'd face with her tail straight. A full curl lends her 36 degrees.
+spec fn unborrowed_heading(balance: Balance) -> Int {
+  balance.heading - 36 * degree * balance.curl / full_curl
+}
+
+// Every borrowed turn is paid back, since only her spin changes the way she'd face with a straight
+// tail. On the ground her feet change that spin, but only by steering or by letting it die away.
+pub spec fn keeps_no_borrowed_turn(before: Runner, after: Runner, steering: Turn) -> Bool {
+  kept = unborrowed_heading(after.balance) - unborrowed_heading(before.balance)
+  spin = before.balance.spin
+  match before.stance {
+    :sitting => kept == 0
+    :leaping(_) => kept == spin
+    :standing => (after.stance is :sitting or kept == after.balance.spin)
+      and (steering > 0 or kept <= 0 or kept < spin)
+      and (steering < 0 or kept >= 0 or kept > spin)
+  }
 }
 
 // The clock starts when she first gets up, and never stalls or skips afterward. A tick is a minute

@@ -63,6 +63,20 @@ test "she sits with a turn still borrowed, and pays it back when she gets up" {
   expect not runner.is_sitting() and runner.heading() == 0.0
 }
 
+test "her pose has her own place, her heading and her tail's" {
+  var runner = Runner(point(3.0, -4.0), 90)
+  hold(edit runner, Controls { curl: full_curl }, 1.0)
+  expect runner.pose() == Pose { place: point(3.0, -4.0), heading: 126.0, tail_heading: 45.0 }
+}
+
+test "landing on the brakes takes off more than half her speed" {
+  var braking = Runner { ..sprinting_at(3000.0), stance: :leaping(1) }
+  var running = copy braking
+  braking.tick(Controls { brake: true }, Going {})
+  running.tick(Controls { run: true }, Going {})
+  expect 0.0 < braking.speed < sprint_speed / 2.0 and running.speed == sprint_speed
+}
+
 type Bearing = Int where 0 <= it < 360
 
 test "running off the nest never hurts an egg" (heading: Bearing) {

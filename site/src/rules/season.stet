@@ -61,6 +61,9 @@ pub type Season {
   claim @has_begun or (@now == 0 and @mother.is_sitting())
   claim 0 <= @ticks_into_minute < ticks_per_running_minute
 
+  // She sits nowhere but in the bare center, which is where the tests of cover try her poses.
+  claim not @mother.is_sitting() or @mother.is_in_center()
+
 pub fn Season.new(seed: Int) -> Season {
   var rng = random.new(seed), stock = List<Prey>()
   land = Scrub(edit rng)
@@ -109,13 +112,18 @@ pub fn Season.tick(edit self, controls: Controls) -> List<Event> {
   claim promises.feeds_only_by_meals(old self, self)
 
   // Nothing else that happens in a tick can add to her spin in midair.
-  claim if old @mother.is_airborne() and not old @is_over() {
+  claim if old @mother.stance is :leaping(_) and not old @is_over() {
     keeps_spin(old @mother.balance, @mother.balance)
       and turns_against_tail(old @mother.balance, @mother.balance)
   }
 
-  claim keeps_fates(old @clutch, @clutch)
+  claim old @is_over() or promises.tail_obeys(old @mother, @mother, controls.curl)
+  claim old @is_over() or promises.keeps_no_borrowed_turn(old @mother, @mother, controls.turn)
 
+  // The pose that she sits down in is final, until she gets up.
+  claim if old @mother.is_sitting() and @mother.is_sitting() { identical(@mother, old @mother) }
+
+  claim keeps_fates(old @clutch, @clutch)
   claim every slot in 0..laid { promises.warms_by_own_cover(old self, self, slot) }
   claim every slot in 0..laid { promises.grows_and_chills_by_warmth(old self, self, slot) }
 

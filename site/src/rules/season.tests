@@ -36,6 +36,15 @@ test "the clock keeps its pace through a leap" {
   expect season.mother.is_airborne() and season.now == 8
 }
 
+test "a turn that's borrowed in midair is paid back on the ground" {
+  var season = with_mother(Runner(point(0.0, 500.0), 0))
+  _ = season.tick(Controls { leap: true })
+  expect hold(edit season, Controls { curl: balance.full_curl }, 34) == [:landed]
+  expect season.mother.heading() == 36.0
+  _ = hold(edit season, Controls {}, 34)
+  expect season.mother.heading() == 0.0
+}
+
 test "her heading decides which eggs warm, and standing over them warms none" {
   var north_east = with_mother(Runner(plane.origin, 30, stance: :sitting))
   var south_west = with_mother(Runner(plane.origin, 210, stance: :sitting))
