@@ -1,5 +1,6 @@
-import ./autopilot { play_season }
+import ./autopilot { Autopilot, play_season }
 import ./runner { Controls }
+import ./season { Event }
 
 expect verdict(0) == "An empty nest" and verdict(4) == "A hard season"
 expect verdict(1) == "A hard season" and verdict(5) == "A fair brood"
@@ -28,4 +29,47 @@ test "in a mixed season, just the hatched eggs are marked as hatched" {
   hatched = game.clutch.eggs.map(one => one.fate is :hatched(_))
   expect hatched.has(true) and hatched.has(false)
   expect entries(game).map(line => line.is_hatched) == hatched
+}
+
+// All that someone who watched one egg would have written down.
+data Watch { warmths: List<Int>, covers: List<Int> = [], news: List<Event> = [] }
+
+// Plays a season, and reads every egg after each minute that it spends in the nest.
+fn watch_season(edit game: Season, skill: autopilot.Skill) -> List<Watch> {
+  var pilot = Autopilot(skill)
+  var watches = game.clutch.eggs.map(one => Watch { warmths: [one.warmth] })
+  while not game.is_over() {
+    (then, earlier) = (game.now, copy game.clutch.eggs)
+    events = game.tick(pilot.controls(game))
+    covers = game.covers()
+    for slot, one in game.clutch.eggs {
+      edit watch = watches[slot]
+      watch.news.append(events.filter(event => event == :hatched(slot) or event == :lost(slot)))
+      is_taken = one.fate is :lost(_, :trampled | :stolen)
+      if game.now > then and earlier[slot].is_waiting() and not is_taken {
+        watch.warmths.push(one.warmth)
+        watch.covers.push(covers[slot])
+      }
+    }
+  }
+
+  watches
+}
+
+test "each egg's figures, chart and news are what a watcher of that egg saw" {
+  set_time_limit(120s)
+  var game = Season(2)
+  watches = watch_season(edit game, each(autopilot.Skill.careless, :thoughtful))
+  for slot, line in entries(game) {
+    (warmths, covers) = (watches[slot].warmths, watches[slot].covers)
+    expect line.ended == covers.size
+    expect F64(line.cover) == (F64(covers.sum()) / F64(covers.size)).round()
+    expect F64(line.coldest) == (F64(warmths.min() else 0) / 1000.0).round()
+    expect game.diaries[slot].hourly_warmth == warmths.chunks(60).map(hour => hour[0])
+    expect watches[slot].news == [if line.is_hatched { :hatched(slot) } else { :lost(slot) }]
+
+    // A chick needs 760 degree-hours. Each earlier pair has 7% more of a head start.
+    degree_minutes = warmths[1..].sum(warmth => max(warmth - 24_000, 0)) / 1000
+    expect line.grown == min(7 * (5 - slot / 2) + degree_minutes * 100 / (760 * 60), 100)
+  }
 }

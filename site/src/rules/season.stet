@@ -64,6 +64,9 @@ pub type Season {
   // She sits nowhere but in the bare center, which is where the tests of cover try her poses.
   claim not @mother.is_sitting() or @mother.is_in_center()
 
+  // Nothing that the page can call changes an egg that has hatched or been lost.
+  claim every pub method { keeps_fates(old @clutch, @clutch) }
+
 pub fn Season.new(seed: Int) -> Season {
   var rng = random.new(seed), stock = List<Prey>()
   land = Scrub(edit rng)
@@ -123,10 +126,8 @@ pub fn Season.tick(edit self, controls: Controls) -> List<Event> {
   // The pose that she sits down in is final, until she gets up.
   claim if old @mother.is_sitting() and @mother.is_sitting() { identical(@mother, old @mother) }
 
-  claim keeps_fates(old @clutch, @clutch)
   claim every slot in 0..laid { promises.warms_by_own_cover(old self, self, slot) }
   claim every slot in 0..laid { promises.grows_and_chills_by_warmth(old self, self, slot) }
-
   claim every slot in 0..laid { promises.ends_for_its_own_cause(old self, self, slot) }
   claim every slot in 0..laid { promises.cracks_only_underfoot(old self, self, slot) }
 
