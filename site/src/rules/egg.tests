@@ -52,3 +52,18 @@ test "a chick grows only above 24°, and is harmed only below 18°" {
     expect (egg.growth, egg.chill, egg.condition()) == (growth, chill, condition)
   }
 }
+
+test "the cold takes an egg after 60 degree-hours, which is ten hours at 12°" {
+  var egg = Egg { ..Egg(0), warmth: 12 * celsius }
+  for now in 1..=11 * hour {
+    egg.pass_minute(0, Climate { ..cold_night, air: 12 * celsius }, now)
+  }
+
+  expect egg.fate == :lost(10 * hour, :chilled)
+}
+
+test "each warm minute undoes two degree-minutes of harm" {
+  var egg = Egg { ..Egg(0), chill: 5 * celsius }
+  egg.pass_minute(100, cold_night, 1)
+  expect egg.chill == 3 * celsius
+}

@@ -15,6 +15,14 @@ fn rows_with(tab: BrowserTab, selector: Str) -> List<Bool> {
   List.filled_by(12, slot => tab.count(css("tbody tr:nth-of-type({slot + 1}) {selector}")) > 0)
 }
 
+// Compares the marks on the dial with the eggs of a season that has just ended.
+fn check_dial(tab: BrowserTab, played: Season) {
+  for slot, one in played.clutch.eggs {
+    fate = if one.fate is :hatched(_) { "hatched" } else { "lost" }
+    expect tab.count(css(".egg[aria-label='{ring.names[slot]}: {fate}'] circle.{fate}")) == 1
+  }
+}
+
 // Compares the page's record with the eggs and diaries of the same season, played without a page.
 fn check_record(tab: BrowserTab, played: Season) {
   (eggs, diaries) = (played.clutch.eggs, played.diaries)
@@ -55,6 +63,7 @@ test "a season played with the keys ends in a true record of every egg, and anot
   }
 
   tab.resize(1280, 800)
+  check_dial(tab, played)
   wait(2500ms)
 
   hatched = played.clutch.eggs.count(one => one.fate is :hatched(_))
