@@ -28,11 +28,11 @@ A touch screen has buttons for the keys, and a dragged finger swings the tail. A
 
 ## The rules that it keeps
 
-The rules are in site/src/rules, and know nothing of the page. A proof covers every call that returns.
+The rules are in site/src/rules, and know nothing of the page. A proof covers every call that returns. An index or a sum that isn't proved safe is checked at run time, but none of the rules below relies on a check at run time. The page changes a season only by `Season.tick`, and what's proved of a whole tick holds until the season is over. After that, it's proved that a tick changes nothing.
 
 **In midair, swinging the tail turns the body the opposite way without adding overall spin.**
 - Proved, of a whole tick of the season with any keys held: her body's turn and her tail's, weighted by their inertias, add up to exactly the spin that she already had, and a swing turns the two opposite ways.
-- Proved, of a whole tick, on the ground and in midair: the tail moves toward where it's sent, promptly and never past it. She's only ever ahead by what its present curl has lent her, which is 36° at a full curl, so every turn is paid back. Her spin on the ground dies away unless a key steers her that way.
+- Proved, of a whole tick, on the ground and in midair: unless she's sitting, the tail moves toward where it's sent, promptly and never past it. She's only ever ahead by what its present curl has lent her, which is 36° at a full curl, so every turn is paid back. Her spin on the ground dies away unless a key steers her that way.
 - Proved: she sits only in the center, and her pose is then fixed until she gets up.
 - Only tested: that the pointer, the keys and a finger send the tail to the right place.
 
@@ -41,20 +41,21 @@ The rules are in site/src/rules, and know nothing of the page. A proof covers ev
 - Proved, of a whole tick: a waiting egg's warmth changes only when a minute passes. The new warmth comes from the old, the air, the mother's 38° (or 23° when she's hungry) and the cover at its own place in the ring. That cover is the one for her present pose, or none unless she's sitting. This includes the minute in which an egg hatches, freezes or is lost to the rains. One that's trampled or stolen keeps the warmth that it had.
 - Proved, of a whole tick: each minute, a chick grows by every degree above 24° and is harmed by every degree below 18°. From 24° up it gets over that harm, and nothing else changes its growth or its harm.
 - Proved of the warming: more cover never leaves an egg colder, a tenth more leaves it warmer whenever the air is 2° cooler than she is, and it never overshoots the warmth around it. A hungry mother can't warm an egg enough to grow, and a fed one keeps a wholly covered egg growing on any night.
-- Only tested: the geometry that turns a pose into cover. It samples 100 spots on each egg. It's compared with a fine grid to within ten points, out to the rim of the center, and with what the canvas shows. A sweep of the center checks that every pose leaves an egg wholly bare, and half covers ten at most.
+- Only tested: the air's temperature, how fast an egg warms and recovers, catching a meal, and that the page runs 60 ticks a second.
+- Only tested: the geometry that turns a pose into cover. It samples 100 spots on each egg. It's compared with a fine grid to within ten points, out to the rim of the center, and with what the canvas shows. A sweep of the center checks that every pose leaves an egg wholly bare, and half covers ten at most. These try many poses, and not all. The sizes of her fans are a choice of design, which the picture shares.
 
 **Hatched, waiting and lost eggs always add up to the number laid.**
 - Proved: the three counts are those of the eggs' own fates, and they add up to twelve.
 - Proved: an egg that has hatched or been lost never changes again, an egg has hatched exactly when it's fully grown, and none is left waiting after the rains.
 - Proved, of a whole tick: an egg is lost only for the cause that its fate names, and at the time that it names. The cold takes it only below 18°, once its harm has reached the limit. It's trampled only if it was cracked already, and it's cracked or trampled only by her standing on it, at more than a safe speed. It's stolen only by a thief that's prying at that very egg, with her too far off to scare it. The rains take it only as the sixth night ends.
-- Only tested: that a careless step does crack an egg, and that the thief does come, on its three days.
-- Proved: the record has one line for each egg, with its own name, the words for its own fate, and the time of that fate. A line is marked as hatched, and says 100% grown, exactly when its egg hatched. Its other figures are only tested, and so is the page's use of that mark to choose a row's color.
+- Only tested: how much growth hatches an egg, how much harm kills it, and what speed is safe. So is that a careless step does crack an egg, and that the thief does come, on its three days.
+- Proved: the record has one line for each egg, with its own name, the words for its own fate, and the time of that fate. A line is marked as hatched, and says 100% grown, exactly when its egg hatched. Its other figures and its charts are only tested, against a separate tally of whole seasons. So are the news of each egg, the marks on the dial, and the class that colors a row. No test reads the style sheet's colors.
 
 Running, collisions, prey, the thief, the advice and all that's drawn are tested, and not proved as a whole. An autopilot plays whole seasons, to check that all twelve can hatch and that ignoring the heading loses eggs. It also plays the real page by its keys, and the record on the page is compared with the rules' own. The sounds are run in tests, but nobody has listened to them, and the difficulty was tuned with the autopilot rather than with people.
 
 ## The code
 
-- site/src/rules is the simulation. Start at season.stet. balance.stet has the tail, feathers.stet the cover, and egg.stet and clutch.stet the eggs.
+- site/src/rules is the simulation. Start at season.stet. promises.stet states what a tick is proved to do. balance.stet has the tail, feathers.stet the cover, and egg.stet and clutch.stet the eggs.
 - site/src/draw paints the canvas, starting at picture.stet.
 - site/src/views has the panels and screens.
 - game.stet holds the state and the frame loop, and input.stet turns keys and pointers into controls.

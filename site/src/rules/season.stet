@@ -58,11 +58,13 @@ pub type Season {
 }
   // No egg is left waiting once the rains have come.
   claim @now < season_length or @is_over()
+
+  // The clock stands at zero until she first gets up.
   claim @has_begun or (@now == 0 and @mother.is_sitting())
   claim 0 <= @ticks_into_minute < ticks_per_running_minute
 
   // She sits nowhere but in the bare center, which is where the tests of cover try her poses.
-  claim not @mother.is_sitting() or @mother.is_in_center()
+  claim @mother.stance is not :sitting or @mother.place.length() <= ring.center_radius
 
   // Nothing that the page can call changes an egg that has hatched or been lost.
   claim every pub method { keeps_fates(old @clutch, @clutch) }
@@ -232,7 +234,7 @@ spec fn only_time_passes(before: Season, after: Season, slot: Slot) -> Bool {
 }
 
 fn Season.run_clock(edit self, edit events: List<Event>) {
-  claim old @now == season_length or promises.keeps_time(old self, self) or not @has_begun
+  claim if old @has_begun and old @now < season_length { promises.keeps_time(old self, self) }
   claim if not @has_begun { identical(self, old self) }
   claim @belly == max(old @belly - (@now - old @now), 0)
   claim keeps_fates(old @clutch, @clutch)
