@@ -60,9 +60,9 @@ test "her heading decides which eggs warm, and standing over them warms none" {
     and south_west.clutch.eggs[0].warmth > 33 * celsius
 }
 
-// She runs straight in over Amber.
-pub fn charge(edit season: Season) -> List<Event> {
-  season.mother = Runner(along(19.0, 400.0), 199)
+// She runs straight in along a bearing. Amber lies at 19°, and Basil at 41°.
+pub fn charge(edit season: Season, bearing: Int = 19, from: Int = 400) -> List<Event> {
+  season.mother = Runner(along(F64(bearing), F64(from)), bearing + 180)
   hold(edit season, Controls { run: true }, 100)
 }
 
@@ -72,6 +72,19 @@ test "sprinting into the ring cracks an egg, and doing it again breaks it" {
   expect season.mother.speed < runner.safe_speed
   expect charge(edit season) == [:lost(0)]
   expect season.clutch.tally() == Tally { hatched: 0, waiting: 11, lost: 1 }
+}
+
+test "a sprint between the eggs of a pair cracks the nearer one" {
+  var season = with_mother(Runner(plane.origin, 0))
+  (bearing, slot) = each((28, 0), (32, 1))
+  expect charge(edit season, bearing: bearing, from: each(400..406)) == [:cracked(slot)]
+}
+
+test "an egg isn't shielded by the empty place beside it" {
+  var season = with_mother(Runner(plane.origin, 0))
+  (gone, left) = each((0, 1), (1, 0))
+  season.clutch.lose(gone, :stolen, 0)
+  expect charge(edit season, bearing: 30) == [:cracked(left)]
 }
 
 test "walking in over a cracked egg does it no more harm" {
