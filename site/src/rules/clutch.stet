@@ -2,6 +2,7 @@
 import ./calendar { Minute }
 import ./egg { Climate, Egg, Loss, follows_cover }
 import ./feathers { Covers }
+import ./promises
 import ./ring { Slot, laid }
 
 // An egg keeps its slot whatever becomes of it.
@@ -70,6 +71,7 @@ pub fn Clutch.pass_minute(edit self, covers: Covers, climate: Climate, now: Minu
 pub fn Clutch.tread_on(edit self, slot: Slot, now: Minute) {
   claim keeps_fates(old self, self) and only_loses(old self, self, :trampled, now)
   claim every other in 0..laid { other == slot or @eggs[other] == old @eggs[other] }
+  claim if old @eggs[slot].is_waiting() { promises.is_trodden_on(old @eggs[slot], @eggs[slot]) }
 
   @eggs[slot].tread_on(now)
 }

@@ -5,9 +5,9 @@
 // judge. So a change to one has to be made in both places.
 import ./balance { Balance, Curl, degree, full_curl }
 import ./calendar { Warmth, celsius }
-import ./egg { Climate, Cover, warmed }
+import ./egg { Climate, Cover, Egg, warmed }
 import ./plane { distance }
-import ./ring { Slot }
+import ./ring { Slot, laid }
 import ./runner { Runner, Turn }
 import ./season { Season }
 
@@ -148,6 +148,24 @@ pub spec fn ends_for_its_own_cause(before: Season, after: Season, slot: Slot) ->
 pub spec fn cracks_only_underfoot(before: Season, after: Season, slot: Slot) -> Bool {
   (was, one) = (before.clutch.eggs[slot], after.clutch.eggs[slot])
   one.is_cracked == was.is_cracked or (one.is_cracked and stands_on(after.mother, slot))
+}
+
+// She can't run over a waiting egg and get away with it. The egg that suffers is the nearest one.
+pub spec fn pays_for_careless_steps(before: Season, after: Season, slot: Slot) -> Bool {
+  (was, one, mother) = (before.clutch.eggs[slot], after.clutch.eggs[slot], after.mother)
+  was.fate is not :waiting
+    or (not (stands_on(mother, slot) and mother.speed > 120.0)
+      and (not is_trodden_on(was, one) or every other in 0..laid {
+        before.clutch.eggs[other].fate is not :waiting or not is_nearer(mother, other, slot)
+      }))
+}
+
+pub spec fn is_trodden_on(was: Egg, one: Egg) -> Bool {
+  if was.is_cracked { one.fate is :lost(_, :trampled) } else { one.is_cracked }
+}
+
+pub spec fn is_nearer(mother: Runner, one: Slot, other: Slot) -> Bool {
+  distance(mother.place, ring.place(one)) < distance(mother.place, ring.place(other))
 }
 
 pub spec fn stands_on(mother: Runner, slot: Slot) -> Bool {

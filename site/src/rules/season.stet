@@ -132,9 +132,11 @@ pub fn Season.tick(edit self, controls: Controls) -> List<Event> {
   claim every slot in 0..laid { promises.grows_and_chills_by_warmth(old self, self, slot) }
   claim every slot in 0..laid { promises.ends_for_its_own_cause(old self, self, slot) }
   claim every slot in 0..laid { promises.cracks_only_underfoot(old self, self, slot) }
+  claim every slot in 0..laid { promises.pays_for_careless_steps(old self, self, slot) }
 
   // She stumbles as she treads on an egg, so her speed has to be judged as her foot comes down.
   claim before Clutch.tread_on(_, slot, _) { last Runner.careless_step returned some(slot) }
+  claim after Runner.careless_step returned some(slot) { Clutch.tread_on(slot: slot) called }
 
   if @is_over() { return [] }
   (stance, earlier) = (@mother.stance, copy @clutch)
@@ -157,6 +159,8 @@ fn Season.move_mother(edit self, controls: Controls, edit events: List<Event>) {
         and one.is_cracked
         and (was.is_cracked or one.fate == was.fate))
   }
+
+  claim every slot in 0..laid { promises.pays_for_careless_steps(old self, self, slot) }
 
   was_sitting = @mother.is_sitting()
   going = Going { is_in_thicket: @land.has_thicket_at(@mother.place), is_hungry: @is_hungry() }
