@@ -1,7 +1,9 @@
 // How the mother runs, leaps, brakes and sits. Speeds are distances in a second.
 import ./balance { Balance, Curl, Spin, degree, keeps_spin, turns_against_tail }
+import ./clutch { Clutch }
 import ./feathers { Pose }
 import ./plane { Point, along, bearing_of, move_toward, turn_between }
+import ./promises
 import ./ring
 
 pub const ticks_per_second = 60
@@ -174,19 +176,29 @@ pub fn Runner.push_back(edit self, push: Point) {
   if @speed > 0.0 { @course = bearing_of(sliding) }
 }
 
-// The egg under her feet, if she's going too fast to miss it.
-pub fn Runner.careless_step(self) -> ring.Slot? {
+// The nearest waiting egg under her feet, if she's going too fast to miss it. The eggs of a pair
+// lie so close that she can be on both.
+pub fn Runner.careless_step(self, clutch: Clutch) -> ring.Slot? {
   claim if @is_airborne() or @speed <= safe_speed { result is none }
   claim if result is some(slot) {
-    @stance is :standing and plane.distance(@place, ring.place(slot)) < 15.0
+    clutch.eggs[slot].is_waiting() and promises.stands_on(self, slot)
+  }
+
+  claim every other in 0..ring.laid {
+    not clutch.eggs[other].is_waiting() or match result {
+      some(slot) => not promises.is_nearer(self, other, slot)
+      none => not (promises.stands_on(self, other) and @speed > safe_speed)
+    }
   }
 
   if @stance is not :standing or @speed <= safe_speed { return none }
+  var nearest: ring.Slot? = none, least_gap = 15.0
   for slot in 0..ring.laid {
-    if plane.distance(@place, ring.place(slot)) < 15.0 { return slot }
+    gap = plane.distance(@place, ring.place(slot))
+    if clutch.eggs[slot].is_waiting() and gap < least_gap { (nearest, least_gap) = (slot, gap) }
   }
 
-  none
+  nearest
 }
 
 pub fn Runner.stumble(edit self) {

@@ -83,7 +83,7 @@ test "running off the nest never hurts an egg" (heading: Bearing) {
   var runner = Runner(plane.origin, heading, stance: :sitting)
   for _ in 0..120 {
     runner.tick(Controls { run: true }, Going {})
-    expect runner.careless_step() is none
+    expect runner.careless_step(Clutch()) is none
   }
 
   expect not runner.is_on_mound()
@@ -94,7 +94,7 @@ test "a sprint can end in a leap over the ring, if she lands on the brakes" {
   runner.tick(Controls { run: true, leap: true }, Going {})
   for _ in 0..60 {
     runner.tick(Controls { brake: true }, Going {})
-    expect runner.careless_step() is none
+    expect runner.careless_step(Clutch()) is none
   }
 
   expect runner.is_sitting()

@@ -176,7 +176,7 @@ fn Season.move_mother(edit self, controls: Controls, edit events: List<Event>) {
     @mother.push_back(push * min(hardest_push / max(push.length(), 0.001), 1.0))
   }
 
-  if @mother.careless_step() is some(slot) and @clutch.eggs[slot].is_waiting() {
+  if @mother.careless_step(@clutch) is some(slot) {
     @mother.stumble()
     @clutch.tread_on(slot, @now)
     if @clutch.eggs[slot].is_waiting() { events.push(:cracked(slot)) }
