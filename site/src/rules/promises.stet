@@ -8,7 +8,7 @@ import ./calendar { Warmth, celsius }
 import ./egg { Climate, Cover, Egg, warmed }
 import ./plane { distance }
 import ./ring { Slot, laid }
-import ./runner { Runner, Turn }
+import ./runner { Controls, Going, Runner, Turn }
 import ./season { Season }
 
 pub spec fn has_an_egg_waiting(game: Season) -> Bool {
@@ -34,6 +34,7 @@ spec fn unborrowed_heading(balance: Balance) -> Int {
 
 // Every borrowed turn is paid back, since only her spin changes the way she'd face with a straight
 // tail. On the ground her feet change that spin, but only by steering or by letting it die away.
+// It's never more than 4 degrees in a tick, even the one in which she sits down.
 pub spec fn keeps_no_borrowed_turn(before: Runner, after: Runner, steering: Turn) -> Bool {
   kept = unborrowed_heading(after.balance) - unborrowed_heading(before.balance)
   spin = before.balance.spin
@@ -41,9 +42,26 @@ pub spec fn keeps_no_borrowed_turn(before: Runner, after: Runner, steering: Turn
     :sitting => kept == 0
     :leaping(_) => kept == spin
     :standing => (after.stance is :sitting or kept == after.balance.spin)
+      and kept.abs() <= 4 * degree
       and (steering > 0 or kept <= 0 or kept < spin)
       and (steering < 0 or kept >= 0 or kept > spin)
   }
+}
+
+// Whatever keys are held, where she sends her tail makes no difference to the turn that she keeps,
+// or to her spin if she stays up.
+pub proof fn tail_earns_no_turn(mother: Runner, controls: Controls, going: Going, curl: Curl) {
+  spec one = after_tick(mother, controls, going)
+  spec other = after_tick(mother, Controls { ..controls, curl }, going)
+
+  claim unborrowed_heading(one.balance) == unborrowed_heading(other.balance)
+  claim one.is_sitting() or other.is_sitting() or one.balance.spin == other.balance.spin
+}
+
+fn after_tick(mother: Runner, controls: Controls, going: Going) -> Runner {
+  var moved = mother
+  moved.tick(controls, going)
+  moved
 }
 
 // The clock starts when she first gets up, and never stalls or skips afterward. A tick is a minute
