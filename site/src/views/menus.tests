@@ -1,5 +1,5 @@
 import test_tabs { css, open_tab, role, wait }
-import ../playing { hold_key, stand_up, start_season, text_of }
+import ../playing { hold_key, point_tail, stand_up, start_season, text_of }
 
 with test_tabs
 
@@ -25,6 +25,29 @@ test "a pause stops the clock until it's over" {
   tab.press(key)
   wait(1s)
   expect not tab.is_visible(role(:dialog)) and text_of(tab, ".almanac h2") == "Day 1, 06:22"
+}
+
+test "a turn that she has borrowed is still there after a pause" {
+  set_time_limit(120s)
+  tab = start_season()
+  stand_up(tab)
+  point_tail(tab, 155.0)
+  tab.press("p")
+  tab.press("p")
+  wait(1s)
+  expect text_of(tab, ".debt") == "Borrowed 18° right"
+}
+
+test "a brake that's held through a pause goes on braking" {
+  set_time_limit(120s)
+  tab = start_season()
+  hold_key(tab, "up", 2s)
+  tab.key_down("down")
+  wait(50ms)
+  tab.press("p")
+  tab.press("p")
+  wait(400ms)
+  expect text_of(tab, ".pace") == "Safe among eggs"
 }
 
 test "leaving the tab pauses the game, and forgets a key that was held" {
