@@ -16,6 +16,18 @@ pub fn start_season(frame_rate: Int = 20) -> BrowserTab {
   tab
 }
 
+pub fn start_on_phone() -> BrowserTab {
+  tab = open_blank_tab()
+  tab.add_touch_screen()
+  tab.resize(390, 760)
+  tab.set_frame_rate(20)
+  tab.visit("/?scrub=1")
+  wait(200ms)
+  expect not tab.overflows_horizontally(css(".title"))
+  tab.tap("Begin the season")
+  tab
+}
+
 pub fn hold_key(tab: BrowserTab, key: Str, time: Duration) {
   tab.key_down(key)
   wait(time)

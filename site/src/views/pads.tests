@@ -1,19 +1,7 @@
-import test_tabs { BrowserTab, css, open_blank_tab, wait }
-import ../playing { start_season, text_of }
+import test_tabs { css, wait }
+import ../playing { start_on_phone, start_season, text_of }
 
 with test_tabs
-
-fn start_on_phone() -> BrowserTab {
-  tab = open_blank_tab()
-  tab.add_touch_screen()
-  tab.resize(390, 760)
-  tab.set_frame_rate(20)
-  tab.visit("/?scrub=1")
-  wait(200ms)
-  expect not tab.overflows_horizontally(css(".title"))
-  tab.tap("Begin the season")
-  tab
-}
 
 test "there are no pads without a touch screen" {
   set_time_limit(120s)
