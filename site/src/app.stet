@@ -38,7 +38,9 @@ view Page() {
     tabindex="-1"
     on.keydown={press_key(event)}
     on.keyup={input.release(event.code)}
-    on.pointermove={input.point_tail(event)}
+    on.pointermove={
+      if game.phase == :playing { input.point_tail(event) } else { input.point_at_menu(event) }
+    }
   >
     <canvas
       role="img"

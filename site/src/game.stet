@@ -32,7 +32,6 @@ pub live best = storage.slot("best", 0)
 var unspent_seconds = 0.0
 
 pub fn play() {
-  input.let_go()
   @phase = :playing
   take_focus()
 }
@@ -50,6 +49,7 @@ pub fn start_in(number: Int) {
   @scrub_number = number
   @season = Season(number)
   @picture = Picture()
+  input.let_go()
   play()
 }
 
@@ -57,6 +57,7 @@ pub fn start_in(number: Int) {
 task pause_when_unwatched {
   loop {
     await Window.wait_for(["blur", "visibilitychange"])
+    input.let_go()
     pause()
   }
 }

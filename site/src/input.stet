@@ -41,7 +41,7 @@ pub fn hold(holder: Str, move: Move) {
 
 pub fn release(holder: Str) { _ = @held.swap_remove(holder) }
 
-// Forgets every key, for when the game hasn't been listening.
+// Forgets all that's held, for a new season or for when the page can't hear it being let go.
 pub fn let_go() {
   @held = Map()
   @tapped = Set()
@@ -62,6 +62,11 @@ pub fn point_tail(event: PointerEvent) {
   offset = event.x - event.width / 2.0
   travel = min(pointer_travel, event.width * 0.35)
   @pointer_curl = curl_for(max(offset.abs() - pointer_slack, 0.0).copysign(offset) / travel)
+}
+
+// On its way to a menu's button, it isn't swinging the tail.
+pub fn point_at_menu(event: PointerEvent) {
+  if not event.touch { @pointer_curl = 0 }
 }
 
 // A finger swings it by how far it has been dragged.
