@@ -27,6 +27,26 @@ test "a pause stops the clock until it's over" {
   expect not tab.is_visible(role(:dialog)) and text_of(tab, ".almanac h2") == "Day 1, 06:22"
 }
 
+test "holding the key that paused the game doesn't resume it" {
+  set_time_limit(120s)
+  key = each("p", "escape")
+  tab = start_season()
+  tab.key_down(key)
+  for _ in 0..5 {
+    tab.key_repeat(key)
+    wait(50ms)
+    expect tab.is_visible(role(:dialog, "Paused"))
+  }
+}
+
+test "M mutes the game while it's paused, as the menu says" {
+  set_time_limit(120s)
+  tab = start_season()
+  tab.press("p")
+  tab.press("m")
+  expect tab.attribute(css("[aria-label=Sound]"), "aria-pressed") == "false"
+}
+
 test "a turn that she has borrowed is still there after a pause" {
   set_time_limit(120s)
   tab = start_season()
