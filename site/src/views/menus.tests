@@ -1,4 +1,4 @@
-import test_tabs { css, open_tab, role, wait }
+import test_tabs { BrowserTab, css, open_tab, role, wait }
 import ../playing { hold_key, point_tail, stand_up, start_season, text_of }
 
 with test_tabs
@@ -45,6 +45,29 @@ test "M mutes the game while it's paused, as the menu says" {
   tab.press("p")
   tab.press("m")
   expect tab.attribute(css("[aria-label=Sound]"), "aria-pressed") == "false"
+}
+
+// Whether the game is paused, and whether it's muted.
+fn switches(tab: BrowserTab) -> (Bool, Bool) {
+  (tab.is_visible(role(:dialog)), tab.stored(:local, "muted") == "true")
+}
+
+test "a key flips the same switch, or none, whether or not the game is paused" {
+  set_time_limit(120s)
+  tab = start_season(frame_rate: 4)
+  for modifier in ["", "ctrl+", "alt+", "shift+"] {
+    for key in ["p", "m", "x"] {
+      flips = [false, true].map(is_paused => {
+        if switches(tab).0 != is_paused { tab.press("p") }
+        before = switches(tab)
+        tab.press("{modifier}{key}")
+        after = switches(tab)
+        (before.0 != after.0, before.1 != after.1)
+      })
+
+      expect (modifier, key, flips[1]) == (modifier, key, flips[0])
+    }
+  }
 }
 
 test "a turn that she has borrowed is still there after a pause" {
