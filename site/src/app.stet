@@ -24,11 +24,11 @@ view Page() {
   var listener = shortcuts.Listener()
 
   fn press_key(event: KeyEvent) {
-    if game.phase != :playing { return }
+    if game.phase is not :playing | :paused { return }
     match @listener.press(event, commands) {
-      some(:pause) => if not event.repeat { game.pause() }
+      some(:pause) => if not event.repeat { game.toggle_pause() }
       some(:mute) => if not event.repeat { sound.toggle() }
-      none => input.press_key(event)
+      none => if game.phase == :playing { input.press_key(event) }
     }
   }
 
@@ -56,7 +56,8 @@ view Page() {
       :playing | :paused => <Instruments/>
       :ended => <Ending/>
     }
-    if game.phase == :paused { <PauseMenu/> }
+    // A key that's pressed in a dialog doesn't reach <main>.
+    if game.phase == :paused { <PauseMenu on.key={press_key(value)}/> }
     if game.phase != :ended { <toasts.ToastList/> }
   </main>
 }

@@ -43,6 +43,10 @@ pub fn pause() {
   if @phase == :playing and not @season.is_over() { @phase = :paused }
 }
 
+pub fn toggle_pause() {
+  if @phase == :paused { play() } else { pause() }
+}
+
 pub fn start_in_new_scrub() { start_in(Random.below(scrub_count)) }
 
 pub fn start_in(number: Int) {

@@ -14,12 +14,12 @@ pub view Title() {
   </div>
 }
 
-pub view PauseMenu() {
+pub view PauseMenu(on.key: KeyEvent) {
   <dialog.Dialog
     class="pause"
     aria-label="Paused"
     on.close={game.play()}
-    on.keydown={if event.key == "p" and not event.repeat { game.play() }}
+    on.keydown={on.key(event)}
   >
     <header>
       <h1>"Paused"</h1>
