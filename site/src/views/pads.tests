@@ -39,3 +39,15 @@ test "a finger swings her tail by how far it's dragged, until it lifts" {
   wait(1s)
   expect text_of(tab, ".debt") == "Tail straight"
 }
+
+test "a thumb that misses a pad doesn't take her tail from the finger that has it" {
+  set_time_limit(120s)
+  tab = start_on_phone()
+  tab.tap("Run")
+  tab.finger_down(css("canvas"), 300.0, 400.0)
+  tab.finger_move(css("canvas"), 235.0, 400.0)
+  tab.finger_down(css("canvas"), 160.0, 720.0, finger: 2)
+  tab.finger_up(finger: 2)
+  wait(1s)
+  expect text_of(tab, ".debt") == "Borrowed 18° left"
+}
