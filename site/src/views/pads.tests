@@ -51,3 +51,30 @@ test "a thumb that misses a pad doesn't take her tail from the finger that has i
   wait(1s)
   expect text_of(tab, ".debt") == "Borrowed 18° left"
 }
+
+test "a finger that only rests on the sand never changes the tail, whenever it comes and goes" {
+  set_time_limit(120s)
+  tab = start_on_phone()
+  tab.set_frame_rate(4)
+  tab.tap("Run")
+
+  // The other finger lands, drags twice and lifts. This is the debt after each of those steps.
+  debts = ["Tail straight", "Borrowed 18° left", "Borrowed 36° right", "Tail straight"]
+  for lands in 0..4 {
+    for lifts in lands..4 {
+      for step, debt in debts {
+        if step == lands { tab.finger_down(css("canvas"), 50.0, 500.0, finger: 2) }
+        match step {
+          0 => tab.finger_down(css("canvas"), 200.0, 400.0)
+          1 => tab.finger_move(css("canvas"), 135.0, 400.0)
+          2 => tab.finger_move(css("canvas"), 330.0, 400.0)
+          else => tab.finger_up()
+        }
+
+        if step == lifts { tab.finger_up(finger: 2) }
+        wait(750ms)
+        expect (lands, lifts, text_of(tab, ".debt")) == (lands, lifts, debt)
+      }
+    }
+  }
+}
