@@ -21,8 +21,8 @@ const pointer_slack = 30.0
 const pointer_travel = 250.0
 const finger_travel = 130.0
 
-// The finger that holds her tail, and where it came down.
-data Grip { finger: Int, x: F64 }
+// How far across the screen a finger came down, and where it is now.
+data Drag { from: F64, to: F64 }
 
 // Moves are listed by what's holding them down, since two keys can hold the same one.
 var held = Map<Text, Move>()
@@ -31,7 +31,9 @@ var held = Map<Text, Move>()
 var tapped = Set<Move>()
 
 var pointer_curl: Curl = 0
-var grip: Grip? = none
+
+// Each finger that's on the sand, by its id.
+var drags = Map<Int, Drag>()
 
 pub fn hold(holder: Str, move: Move) {
   @held[holder] = move
@@ -46,7 +48,7 @@ pub fn let_go() {
   @held = Map()
   @tapped = Set()
   @pointer_curl = 0
-  @grip = none
+  @drags = Map()
 }
 
 pub fn press_key(event: KeyEvent) {
@@ -71,19 +73,22 @@ pub fn point_at_menu(event: PointerEvent) {
 
 // A finger swings it by how far it has been dragged.
 pub fn grab_tail(event: PointerEvent) {
-  if event.touch { @grip = Grip { finger: event.id, x: event.x } }
+  if event.touch { @drags[event.id] = Drag { from: event.x, to: event.x } }
 }
 
 pub fn drag_tail(event: PointerEvent) {
-  if @grip is some(grip) and grip.finger == event.id {
-    @pointer_curl = curl_for((event.x - grip.x) / finger_travel)
-  }
+  if not @drags.has(event.id) { return }
+  @drags[event.id].to = event.x
+  follow_fingers()
 }
 
 pub fn drop_tail(event: PointerEvent) {
-  if @grip?.finger != event.id { return }
-  @grip = none
-  @pointer_curl = 0
+  if @drags.swap_remove(event.id) is not none { follow_fingers() }
+}
+
+// The drags add up, so a thumb that only rests on the sand makes no difference.
+fn follow_fingers() {
+  @pointer_curl = curl_for(@drags.values().sum(drag => drag.to - drag.from) / finger_travel)
 }
 
 fn curl_for(share: F64) -> Curl {
