@@ -1,3 +1,5 @@
+import test_tabs { becomes_true, css, wait }
+import ./playing { stand_up, start_season }
 import ./rules/runner { Controls }
 import ./rules/season { charge, hold, unguarded }
 
@@ -21,3 +23,14 @@ test "a stolen egg is announced as stolen" {
 }
 
 expect headlines([:hatched(2)], Season(1)) == ["Clay has hatched!"]
+
+test "the news of a clutch that freezes all at once doesn't bury the screen" with test_tabs {
+  set_time_limit(10m)
+  tab = start_season(frame_rate: 4)
+  tab.resize(320, 320)
+  stand_up(tab)
+  wait(290s)
+  expect becomes_true(10s, () => tab.texts(css(".tally li")).has("12 lost"))
+  wait(500ms)
+  expect 1 <= tab.texts(css(".toast")).size <= 3
+}
