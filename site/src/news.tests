@@ -1,5 +1,5 @@
 import test_tabs { becomes_true, css, wait }
-import ./playing { stand_up, start_season }
+import ./playing { hold_key, stand_up, start_season, text_of }
 import ./rules/runner { Controls }
 import ./rules/season { charge, hold, unguarded }
 
@@ -33,4 +33,34 @@ test "the news of a clutch that freezes all at once doesn't bury the screen" wit
   expect becomes_true(10s, () => tab.texts(css(".tally li")).has("12 lost"))
   wait(500ms)
   expect 1 <= tab.texts(css(".toast")).size <= 3
+}
+
+// Each heading leaves other eggs bare, which freeze together or a moment apart.
+test "the news names every egg that has just been lost, and keeps clear of her" with test_tabs {
+  set_time_limit(10m)
+  tab = start_season(frame_rate: 4)
+  tab.resize(320, 320)
+  stand_up(tab)
+  hold_key(tab, each("x", "q", "e"), 250ms)
+  tab.press("down")
+  wait(70s)
+  tab.resize(1000, 660)
+
+  var quarter_seconds_lost = List.filled(12, 0)
+  for _ in 0..40 {
+    wait(250ms)
+    shown = text_of(tab, ".toast")
+    for slot, name in names {
+      quarter_seconds_lost[slot] += tab.count(css(".egg[aria-label='{name}: lost']"))
+      if quarter_seconds_lost[slot] == 0 { expect not shown.contains(name) }
+      if 1 <= quarter_seconds_lost[slot] <= 12 { expect shown.contains(name) }
+    }
+
+    // Her beak reaches up to 230.
+    if not shown.is_empty() {
+      expect tab.bounding_boxes(css(".toast")).all(box => box.y + box.height < 230.0)
+    }
+  }
+
+  expect quarter_seconds_lost.count(time => time > 0) >= 5
 }
