@@ -138,12 +138,13 @@ test "running back in over an egg cracks it, and the player is told which" {
   hold_key(tab, "up", 2s)
   hold_key(tab, "down", 600ms)
 
-  // This is ten degrees short of turning round, which brings her in just east of north.
+  // This is ten degrees short of turning round. It brings her in at 31°, just on Basil's side of
+  // the first pair.
   hold_key(tab, "right", 850ms)
   hold_key(tab, "up", 1400ms)
-  expect tab.has_text(css(".toast"), "She cracked Amber. One more careless step will break it.")
-  expect reading(tab, "Amber").ends_with("cracked")
-    and not reading(tab, "Loam").ends_with("cracked")
+  expect tab.has_text(css(".toast"), "She cracked Basil. One more careless step will break it.")
+  expect reading(tab, "Basil").ends_with("cracked")
+    and not reading(tab, "Amber").ends_with("cracked")
   expect text_of(tab, ".tally li") == "0 hatched | 12 waiting | 0 lost"
 }
 
