@@ -37,7 +37,7 @@ h1, h2 { font-family: var(--font-heading) }
 .toasts { --toasts-inset: 1rem 0 auto; margin-inline: auto; width: fit-content; max-width: 22rem }
 .toast { padding: 0.5rem 1rem; border: 0; background: #2b1814; color: var(--ink) }
 .toast[data-kind=success] { background: #17603a }
-.toast button { display: none }
+.toast :is(button, kbd) { display: none }
 
 @media (max-width: 700px), (max-height: 520px) {
   .instruments { inset: 0.5rem }

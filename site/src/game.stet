@@ -96,10 +96,8 @@ fn advance(seconds: F64) {
     @unspent_seconds -= tick_seconds
     events = if @phase == :playing { @season.tick(input.take_controls()) } else { [] }
     @picture.advance(@season, events, tick_seconds)
-    for event in events {
-      news.announce(event, @season)
-      sound.play(event)
-    }
+    news.announce(events, @season)
+    for event in events { sound.play(event) }
   }
 }
 

@@ -3,15 +3,15 @@ import ./playing { hold_key, stand_up, start_season, text_of }
 import ./rules/runner { Controls }
 import ./rules/season { charge, hold, unguarded }
 
-fn headlines(events: [Event], game: Season) -> List<Text> {
-  events.filter_map(event => headline(event, game)).map(news => news.1)
+fn headlines(events: [Event], game: Season) -> Text {
+  bulletin(events.filter_map(event => item_for(event, game))).1
 }
 
 test "a trampled egg is announced as trampled" {
   var game = Season(1)
   _ = charge(edit game)
   events = charge(edit game)
-  expect headlines(events, game) == ["Amber was trampled."]
+  expect headlines(events, game) == "Amber was trampled."
 }
 
 test "a stolen egg is announced as stolen" {
@@ -19,10 +19,15 @@ test "a stolen egg is announced as stolen" {
   events = hold(edit game, Controls {}, 30 * 60)
   slot = game.clutch.eggs.find_where(one => one.fate is :lost(_, :stolen))
     else panic("the thief took nothing")
-  expect headlines(events, game) == ["The thief took {names[slot]}."]
+  expect headlines(events, game) == "The thief took {names[slot]}."
 }
 
-expect headlines([:hatched(2)], Season(1)) == ["Clay has hatched!"]
+expect headlines([:hatched(2)], Season(1)) == "Clay has hatched!"
+
+expect headlines([:hatched(2), :thief_fled, :hatched(3), :hatched(0)], Season(1))
+  == "Clay, Dune and Amber have hatched! The thief has fled."
+
+expect bulletin([Item { topic: :hatched }, Item { topic: :chilled }]).0 == :error
 
 test "the news of a clutch that freezes all at once doesn't bury the screen" with test_tabs {
   set_time_limit(10m)
@@ -62,5 +67,5 @@ test "the news names every egg that has just been lost, and keeps clear of her" 
     }
   }
 
-  expect quarter_seconds_lost.count(time => time > 0) >= 5
+  expect quarter_seconds_lost.count(time => time > 0) >= 4
 }

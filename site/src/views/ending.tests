@@ -89,7 +89,8 @@ test "a season of only sitting ends in an empty nest, and leaves the best score 
   tab.resize(320, 320)
   stand_up(tab)
   tab.press("down")
-  expect becomes_true(90s, () => tab.has_text(css(".toast"), "Amber was lost to the cold."))
+  expect becomes_true(90s, () => tab.count(css(".toast")) > 0)
+  expect text_of(tab, ".toast") == "Amber, Basil and Loam were lost to the cold."
   expect becomes_true(90s, () => tab.has_text(css(".toast"), "The rains have come."))
   wait(2500ms)
   expect text_of(tab, "h1") == "An empty nest"
