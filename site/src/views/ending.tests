@@ -101,5 +101,5 @@ test "a season of only sitting ends in an empty nest, and leaves the best score 
 
   tab.click("Same scrub again")
   wait(500ms)
-  expect text_of(tab, ".almanac h2") == "Day 1, 06:00"
+  expect text_of(tab, ".almanac h2") == "Day 1, 06:00" and text_of(tab, ".toast") == ""
 }
