@@ -129,6 +129,27 @@ test "starting over brings back the first morning" {
   expect tab.count(css(".feathers.sitting")) == 1
 }
 
+test "nothing of the old season shows in a new one" {
+  set_time_limit(120s)
+  tab = start_season()
+  fresh = tab.screen()
+
+  // She cracks an egg, and the player starts over with a key down and the tail curled.
+  hold_key(tab, "up", 2s)
+  hold_key(tab, "down", 600ms)
+  hold_key(tab, "right", 850ms)
+  tab.key_down("up")
+  wait(1400ms)
+  point_tail(tab, 300.0)
+  tab.press("p")
+  expect tab.count(css(".toast")) == 1
+  tab.press_in("Start over", "enter")
+  for _ in 0..4 {
+    wait(500ms)
+    expect tab.screen() == fresh
+  }
+}
+
 test "an address with a senseless scrub still opens" {
   set_time_limit(120s)
   tab = open_tab("/?scrub={each("x", "-5", "9223372036854775807")}")
