@@ -146,6 +146,8 @@ test "running back in over an egg cracks it, and the player is told which" {
   expect reading(tab, "Basil").ends_with("cracked")
     and not reading(tab, "Amber").ends_with("cracked")
   expect text_of(tab, ".tally li") == "0 hatched | 12 waiting | 0 lost"
+  wait(4500ms)
+  expect text_of(tab, ".toast") == ""
 }
 
 test "the sound can be turned off by its button or by M, and stays as it was left" {

@@ -54,6 +54,7 @@ pub fn start_in(number: Int) {
   @season = Season(number)
   @picture = Picture()
   input.let_go()
+  news.clear()
   play()
 }
 

@@ -28,6 +28,8 @@ pub fn announce(events: [Event], game: Season) {
   show_toast(kind, text)
 }
 
+pub fn clear() { show_toast.stop() }
+
 // Only a toast with a button goes when its action is stopped. style.css hides the button.
 action show_toast(kind: toasts.Kind, text: Text) {
   restart if running
