@@ -7,7 +7,7 @@ import ./input
 import ./news
 import ./rules/plane { point }
 import ./rules/runner { tick_seconds }
-import ./rules/season { Season }
+import ./rules/season { Event, Season }
 import ./sound
 
 // A hidden tab gets no frames, so a long gap between two counts as a short one.
@@ -91,6 +91,7 @@ pub fn run_on(canvas: HTMLCanvasElement) {
 // The picture moves on with the ticks too, so that the camera can't shake against her.
 fn advance(seconds: F64) {
   @unspent_seconds += seconds
+  var to_sound = List<Event>()
 
   // Rounding to the nearest tick keeps a screen at the ticks' own rate to one in each frame.
   while @unspent_seconds > tick_seconds / 2.0 {
@@ -98,8 +99,10 @@ fn advance(seconds: F64) {
     events = if @phase == :playing { @season.tick(input.take_controls()) } else { [] }
     @picture.advance(@season, events, tick_seconds)
     news.announce(events, @season)
-    for event in events { sound.play(event) }
+    to_sound += events
   }
+
+  sound.play(to_sound)
 }
 
 // The canvas fills the window, with up to two of its own pixels to each of the page's.

@@ -43,11 +43,14 @@ fn melody(pitches: [F64], beat: F64) -> List<Note> {
 
 pub fn toggle() { @is_muted.set(not @is_muted.value) }
 
-pub fn play(event: Event) {
-  if @is_muted.value { return }
+fn notes_for(events: [Event]) -> List<Note> { events.flat_map(event => tune(event)) }
+
+// Starts the tunes of all these events at the same instant.
+pub fn play(events: [Event]) {
+  if @is_muted.value or events.is_empty() { return }
   if @audio is none and window.supports("AudioContext") { @audio = AudioContext() }
   context = @audio else return
-  for note in tune(event) { sound_note(context, note) }
+  for note in notes_for(events) { sound_note(context, note) }
 }
 
 fn sound_note(context: AudioContext, note: Note) {

@@ -1,0 +1,15 @@
+import ./rules/runner { Controls }
+import ./rules/season { Season }
+
+// Notes that start together add up, and at more than 1 the sound distorts.
+fn opening_volume(events: [Event]) -> F64 {
+  notes_for(events).filter(note => note.delay == 0.0).sum(note => note.volume)
+}
+
+test "twelve eggs that freeze in the same minute sound no louder than one" {
+  var game = Season(1), events = List<Event>()
+  _ = game.tick(Controls { run: true })
+  while not game.is_over() { events = game.tick(Controls {}) }
+  expect events.size == 12
+  expect opening_volume(events) == opening_volume([:lost(0)])
+}
