@@ -43,7 +43,15 @@ fn melody(pitches: [F64], beat: F64) -> List<Note> {
 
 pub fn toggle() { @is_muted.set(not @is_muted.value) }
 
-fn notes_for(events: [Event]) -> List<Note> { events.flat_map(event => tune(event)) }
+// Eggs often hatch or are lost together, and the same note for each would add up to a blast.
+fn notes_for(events: [Event]) -> List<Note> {
+  var notes = List<Note>()
+  for note in events.flat_map(event => tune(event)) {
+    if not notes.has(note) { notes.push(note) }
+  }
+
+  notes
+}
 
 // Starts the tunes of all these events at the same instant.
 pub fn play(events: [Event]) {
