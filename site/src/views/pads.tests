@@ -9,6 +9,15 @@ test "there are no pads without a touch screen" {
   expect start_on_phone().is_visible("Run")
 }
 
+test "on a small phone, nothing covers her belly or her pace" {
+  set_time_limit(120s)
+  (width, height, gauge, neighbor) =
+    each((320, 568, ".almanac", ".dial"), (667, 375, ".footing", "[aria-label=Leap]"))
+  tab = start_on_phone()
+  tab.resize(width, height)
+  expect not tab.bounding_box(css(gauge)).overlaps(tab.bounding_box(css(neighbor)))
+}
+
 test "one thumb runs while the other steers, and neither swings her tail" {
   set_time_limit(120s)
   tab = start_on_phone()
