@@ -18,6 +18,40 @@ test "on a small phone, nothing covers her belly or her pace" {
   expect not tab.bounding_box(css(gauge)).overlaps(tab.bounding_box(css(neighbor)))
 }
 
+test "on phones and tablets, either way up, the panels and buttons fit and keep apart" {
+  set_time_limit(120s)
+  tab = start_on_phone()
+  tab.set_frame_rate(4)
+
+  // This brings up the longest words that the gauges have.
+  tab.tap("Run")
+  tab.key_down("e")
+  wait(1s)
+  tab.press("down")
+  wait(15s)
+  expect text_of(tab, ".debt") == "Borrowed 36° right"
+    and text_of(tab, ".almanac h2").starts_with("Night")
+
+  for (short, long) in [
+    (320, 568), (360, 640), (375, 667), (360, 740), (390, 760), (393, 852), (430, 932), (600, 960),
+    (768, 1024),
+  ] {
+    for (width, height) in [(short, long), (long, short)] {
+      tab.resize(width, height)
+      boxes = tab.bounding_boxes(css(".instruments .panel, .instruments button"))
+      for i, box in boxes {
+        is_on_screen =
+          0.0 <= box.x <= F64(width) - box.width and 0.0 <= box.y <= F64(height) - box.height
+        is_clear = not boxes[..i].any(other => other.overlaps(box))
+        expect (width, height, is_on_screen, is_clear) == (width, height, true, true)
+      }
+
+      expect not tab.overflows_horizontally(css(".instruments .panel, .footing p"))
+      expect tab.bounding_boxes(css(".pads button")).all(box => box.width >= 44.0)
+    }
+  }
+}
+
 test "one thumb runs while the other steers, and neither swings her tail" {
   set_time_limit(120s)
   tab = start_on_phone()
