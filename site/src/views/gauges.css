@@ -26,7 +26,7 @@ i { position: absolute; inset-block: -3px; width: 3px; margin-left: -1.5px; bord
 .footing p { margin: 0 0 0.3rem; font-size: 0.8rem; text-align: center; white-space: nowrap }
 
 @media (max-width: 700px), (max-height: 520px) {
-  .almanac { width: 11rem; gap: 0.4rem }
+  .almanac { width: min(11rem, 50vw - 0.75rem); gap: 0.4rem }
   h2 { font-size: 1rem }
   dt { font-size: 0.65rem }
   dd { font-size: 0.95rem }
@@ -38,4 +38,5 @@ i { position: absolute; inset-block: -3px; width: 3px; margin-left: -1.5px; bord
 /* On a low screen, the nest needs all the room above the gauges. */
 @media (max-height: 520px) and (min-width: 560px) {
   .hint { position: fixed; top: 0.5rem; max-width: calc(100vw - 24rem) }
+  .footing { width: 15.5rem }
 }

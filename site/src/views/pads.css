@@ -17,5 +17,11 @@ button:active { filter: brightness(1.8) }
 
 @media (any-pointer: coarse) and (hover: none) { .pads { display: flex } }
 
-/* On a phone that's held sideways, they go in the corners beside the gauges. */
-@media (max-height: 520px) { .pads { position: absolute; bottom: 0 } }
+/* On a phone that's held sideways, they go in the corners, and leave room for the gauges between. */
+@media (max-height: 520px) and (min-width: 560px) {
+  .pads { position: absolute; bottom: 0 }
+  button { width: min(4.2rem, (100vw - 18.5rem) / 6) }
+}
+
+/* A wide tablet has room for them there too, which keeps the gauges off the nest. */
+@media (min-width: 860px) { .pads { position: absolute; bottom: 0 } }
