@@ -29,6 +29,16 @@ test "the clock waits until she gets up, and then runs four times as fast while 
   expect season.now == 50 and season.belly == 9 * hour - 50 and season.returns == 1
 }
 
+test "getting up to shift her pose isn't a return to the nest" {
+  var season = Season(1)
+  for _ in 0..5 {
+    _ = season.tick(Controls { run: true })
+    expect hold(edit season, Controls { brake: true }, 10) == [:sat]
+  }
+
+  expect season.returns == 0
+}
+
 test "the clock keeps its pace through a leap" {
   var season = with_mother(Runner(point(0.0, 500.0), 0))
   expect season.tick(Controls { leap: true }) == [:leaped]
