@@ -73,3 +73,21 @@ test "each egg's figures, chart and news are what a watcher of that egg saw" {
     expect line.grown == min(7 * (5 - slot / 2) + degree_minutes * 100 / (760 * 60), 100)
   }
 }
+
+// She plays a day, and gets up to shift her pose at some minutes of the night.
+test "the returns are the trips off the mound that end with her sitting" (seed: u8, shifts: [u8]) {
+  set_time_limit(120s)
+  var game = Season(seed), pilot = Autopilot(:thoughtful), trail = ""
+  while game.now < calendar.day {
+    if game.mother.is_sitting() and shifts.any(at => game.now == 1000 + Int(at)) {
+      _ = game.tick(Controls { run: true })
+      _ = game.tick(Controls { brake: true })
+    }
+
+    _ = game.tick(pilot.controls(game))
+    if game.mother.place.length() > 82.0 { trail.add("o") }
+    if game.mother.is_sitting() and game.has_begun { trail.add("S") }
+  }
+
+  expect game.returns == trail.split_text("oS").list().size - 1
+}
