@@ -53,6 +53,7 @@ pub type Season {
   pub readonly meals: Int,
   pub readonly returns: Int,
   pub readonly ticks_into_minute: Int,
+  has_been_away: Bool,  // Whether she has left the mound since she last sat.
   last_raid_day: Int,
   rng: Rng,
 }
@@ -86,6 +87,7 @@ pub fn Season.new(seed: Int) -> Season {
     has_begun: false,
     meals: 0,
     returns: 0,
+    has_been_away: false,
     last_raid_day: 0,
     ticks_into_minute: 0,
     rng,
@@ -162,15 +164,16 @@ fn Season.move_mother(edit self, controls: Controls, edit events: List<Event>) {
 
   claim every slot in 0..laid { promises.pays_for_careless_steps(old self, self, slot) }
 
-  was_sitting = @mother.is_sitting()
   going = Going { is_in_thicket: @land.has_thicket_at(@mother.place), is_hungry: @is_hungry() }
   @mother.tick(controls, going)
   if @mother.is_sitting() {
-    if not was_sitting { @returns += 1 }
+    if @has_been_away { @returns += 1 }
+    @has_been_away = false
     return
   }
 
   @has_begun = true
+  if not @mother.is_on_mound() { @has_been_away = true }
   if @obstacle_push() is some(push) {
     // If she lands on top of a boulder, she slides off over a few ticks.
     @mother.push_back(push * min(hardest_push / max(push.length(), 0.001), 1.0))

@@ -26,7 +26,7 @@ test "the clock waits until she gets up, and then runs four times as fast while 
   _ = hold(edit season, Controls {}, 39)
   expect season.now == 10
   expect hold(edit season, Controls { brake: true }, 40) == [:sat]
-  expect season.now == 50 and season.belly == 9 * hour - 50 and season.returns == 1
+  expect season.now == 50 and season.belly == 9 * hour - 50 and season.returns == 0
 }
 
 test "getting up to shift her pose isn't a return to the nest" {

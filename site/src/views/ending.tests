@@ -95,7 +95,7 @@ test "a season of only sitting ends in an empty nest, and leaves the best score 
   wait(2500ms)
   expect text_of(tab, "h1") == "An empty nest"
   expect text_of(tab, ".tally li") == "0 hatched | 0 waiting | 12 lost"
-  expect text_of(tab, ".summary") == "0 of 12 hatched, after 0 meals and 1 return to the nest."
+  expect text_of(tab, ".summary") == "0 of 12 hatched, after 0 meals and 0 returns to the nest."
   expect text_of(tab, ".best") == "Scrub no. 1. Your best is 7 of 12."
   expect not tab.overflows_horizontally(css(".ending"))
 
