@@ -8,6 +8,14 @@ It's written in Stet, whose pages are experimental. It has been tried only in Ch
     stet prove          # proves the claims
     stet test           # takes a few minutes, since two tests play whole seasons in Chromium
 
+## Open questions
+
+The spec leaves these to its owner.
+
+- **Should a season outlast a reload?** Today a reload loses it, or its record, and "Start over" ends it without asking. It could be saved, or the page could ask first.
+- **Should the keys be able to hold a partial curl?** Q and E send the tail all the way, so a finer trim means timing ↓ to the swing, where a pointer can hold it still. They could nudge it instead.
+- **Should the thief come to a mother who stays near home?** Today it waits until she's well out in the scrub, so short trips avoid it.
+
 ## How to play
 
 | | |
@@ -19,12 +27,13 @@ It's written in Stet, whose pages are experimental. It has been tried only in Ch
 | The pointer, or Q E | Swing her tail. It's straight when the pointer is midway across the window |
 | P or Escape, and M | Pause, and mute |
 
-A touch screen has buttons for the keys, and a dragged finger swings the tail. An address such as `/?scrub=7` always gives the same scrub. The browser keeps your best score and the sound setting, but a reload starts a new season.
+A touch screen has buttons for the keys, and a dragged finger swings the tail. A pause keeps her tail and any held keys, but the tail straightens if the pointer moves over the menu, and leaving the window lets go of everything. An address such as `/?scrub=7` always gives the same scrub. The browser keeps your best score and the sound setting, but a reload starts a new season.
 
 - **The tail** lends her up to 36° at once, and takes it back as it straightens. Holding it out slows her. Among the eggs, it's her only way to turn on the spot.
 - **Sitting** fixes her pose until she gets up, and time runs four times as fast. Facing a pair of eggs from the middle, with a straight tail, covers at least half of each of the other ten. No pose does that for more, and none covers all twelve.
-- **An egg** grows above 24° and is harmed below 18°. It can be lost to the cold, to two careless steps at speed, to a thief that comes on three of the days, or to the rains.
+- **An egg** grows above 24° and is harmed below 18°. It can be lost to the cold, to two careless steps at speed, to a thief that comes on three of the days if she strays far, or to the rains. A careless step harms only the nearest waiting egg.
 - **Her belly** holds 22 hours. When it's empty she's slower, and too cold to brood.
+- **The record** counts a return each time that she sits after leaving the mound.
 
 ## The rules that it keeps
 
@@ -32,9 +41,10 @@ The rules are in site/src/rules, and know nothing of the page. A proof covers ev
 
 **In midair, swinging the tail turns the body the opposite way without adding overall spin.**
 - Proved, of a whole tick of the season with any keys held: her body's turn and her tail's, weighted by their inertias, add up to exactly the spin that she already had, and a swing turns the two opposite ways.
-- Proved, of a whole tick, on the ground and in midair: unless she's sitting, the tail moves toward where it's sent, promptly and never past it. She's only ever ahead by what its present curl has lent her, which is 36° at a full curl, so every turn is paid back. Her spin on the ground dies away unless a key steers her that way.
+- Proved, of a whole tick, on the ground and in midair: unless she's sitting, the tail moves toward where it's sent, promptly and never past it. She's only ever ahead by what its present curl has lent her, which is 36° at a full curl, so every turn is paid back. Her spin on the ground dies away unless a key steers her that way, and is never over 4° in a tick, even as she sits down.
+- Proved, of her own movement in a tick: where the tail is sent changes neither the turn that she keeps nor, if she stays up, her spin.
 - Proved: she sits only in the center, and her pose is then fixed until she gets up.
-- Only tested: that the pointer, the keys and a finger send the tail to the right place.
+- Only tested: that the pointer, the keys and a finger send the tail to the right place, and that the keys make her get up, leap and sit.
 
 **Each egg warms according to its own actual cover.**
 - Proved, of a whole tick: the clock waits until she first gets up, and then never stalls or skips until the season is over. A minute passes in every tick that leaves her sitting, and in every fourth otherwise, in midair too. Her belly empties with the clock, and only a meal adds to it.
@@ -48,10 +58,11 @@ The rules are in site/src/rules, and know nothing of the page. A proof covers ev
 - Proved: the three counts are those of the eggs' own fates, and they add up to twelve.
 - Proved: an egg that has hatched or been lost never changes again, an egg has hatched exactly when it's fully grown, and none is left waiting after the rains.
 - Proved, of a whole tick: an egg is lost only for the cause that its fate names, and at the time that it names. The cold takes it only below 18°, once its harm has reached the limit. It's trampled only if it was cracked already, and it's cracked or trampled only by her standing on it, at more than a safe speed. It's stolen only by a thief that's prying at that very egg, with her too far off to scare it. The rains take it only as the sixth night ends.
-- Only tested: how much growth hatches an egg, how much harm kills it, and what speed is safe. So is that a careless step does crack an egg, and that the thief does come, on its three days.
+- Proved, of a whole tick: she's never left on a waiting egg at more than a safe speed, and a careless step always cracks or breaks the nearest one.
+- Only tested: how much growth hatches an egg, how much harm kills it, and what speed is safe. So is that a sprint does reach the eggs at speed, and that the thief does come, on its three days.
 - Proved: the record has one line for each egg, with its own name, the words for its own fate, and the time of that fate. A line is marked as hatched, and says 100% grown, exactly when its egg hatched. Its other figures and its charts are only tested, against a separate tally of whole seasons. So are the news of each egg, the marks on the dial, and the class that colors a row. No test reads the style sheet's colors.
 
-Running, collisions, prey, the thief, the advice and all that's drawn are tested, and not proved as a whole. An autopilot plays whole seasons, to check that all twelve can hatch and that ignoring the heading loses eggs. It also plays the real page by its keys, and the record on the page is compared with the rules' own. The sounds are run in tests, but nobody has listened to them, and the difficulty was tuned with the autopilot rather than with people.
+Running, collisions, prey, the thief, the advice and all that's drawn are tested, and not proved as a whole. An autopilot plays whole seasons, to check that all twelve can hatch and that ignoring the heading loses eggs. It also plays the real page by its keys, and the record on the page is compared with the rules' own. The panels and pads are checked not to overlap on phones and tablets from 320 by 568, though on a low screen they can hide some of the eggs' name tags. The sounds are run in tests, which check that no note is doubled, but nobody has listened to them, and the difficulty was tuned with the autopilot rather than with people.
 
 ## The code
 
