@@ -8,14 +8,6 @@ It's written in Stet, whose pages are experimental. It has been tried only in Ch
     stet prove          # proves the claims
     stet test           # takes a few minutes, since two tests play whole seasons in Chromium
 
-## Open questions
-
-The spec leaves these to its owner.
-
-- **Should a season outlast a reload?** Today a reload loses it, or its record, and "Start over" ends it without asking. It could be saved, or the page could ask first.
-- **Should the keys be able to hold a partial curl?** Q and E send the tail all the way, so a finer trim means timing ↓ to the swing, where a pointer can hold it still. They could nudge it instead.
-- **Should the thief come to a mother who stays near home?** Today it waits until she's well out in the scrub, so short trips avoid it.
-
 ## How to play
 
 | | |
@@ -25,15 +17,28 @@ The spec leaves these to its owner.
 | ↓ or S | Brake. Once she has stopped in the center, she sits |
 | Space | Leap. Landing on the brakes takes off more than half her speed |
 | The pointer, or Q E | Swing her tail. It's straight when the pointer is midway across the window |
+| Z C | Trim her tail: each press borrows 3° more to the left or the right, up to 36°. A held key repeats |
 | P or Escape, and M | Pause, and mute |
 
-A touch screen has buttons for the keys, and a dragged finger swings the tail. A pause keeps her tail and any held keys, but the tail straightens if the pointer moves over the menu, and leaving the window lets go of everything. An address such as `/?scrub=7` always gives the same scrub. The browser keeps your best score and the sound setting, but a reload starts a new season.
+A touch screen has buttons for the keys, and a dragged finger swings the tail. A pause keeps her tail and any held keys, but the tail straightens if the pointer moves over the menu, and leaving the window lets go of everything. An address such as `/?scrub=7` always gives the same scrub. The browser keeps your best score, the sound setting and one season.
 
 - **The tail** lends her up to 36° at once, and takes it back as it straightens. Holding it out slows her. Among the eggs, it's her only way to turn on the spot.
+- **A trim** starts from wherever the tail was being sent. It stays, through a pause too, until Q, E, a move of the pointer or a finger's drag takes over, she next leaves the mound, or you leave the window. Z and C do nothing while she sits, or while Q or E is down.
 - **Sitting** fixes her pose until she gets up, and time runs four times as fast. Facing a pair of eggs from the middle, with a straight tail, covers at least half of each of the other ten. No pose does that for more, and none covers all twelve.
 - **An egg** grows above 24° and is harmed below 18°. It can be lost to the cold, to two careless steps at speed, to a thief that comes on three of the days if she strays far, or to the rains. A careless step harms only the nearest waiting egg.
+- **The thief** never comes to a mother who stays near home.
 - **Her belly** holds 22 hours. When it's empty she's slower, and too cold to brood.
-- **The record** counts a return each time that she sits after leaving the mound.
+- **The record** counts a return each time that she sits after leaving the mound. On a phone, each egg's figures and chart fit in 100 pixels.
+- **The name tags** of all the waiting eggs can be read whenever she's in the center. They're wholly on the screen, and clear of the panels, the buttons, the signs and each other. The signs for home and the thief are clear too, whichever way they point. That goes for screens from 320 by 568, either way up, with or without touch. The nest is drawn smaller if it has to be, but the lettering isn't. Passing news may cover them.
+
+## A season outlasts a reload
+
+- The browser keeps one season, from when she first gets up. After a reload or a closed tab, the title offers "Carry on" first, with that season's scrub number, day and time, whatever the address says.
+- Carrying on opens it paused, just as it was left. No time has passed, and the keys, the pointer and any trim are let go. It then goes exactly as if you had only left the window. A crash may lose the last two seconds of play.
+- If that season was over, the title offers "See the last record" instead.
+- "Begin the season" replaces the kept season only when she first gets up in the new one, and so do the record's buttons. With two tabs, the one that was played last is kept.
+- "Start over" asks first, once she has got up. Declining is the default, and goes back to the pause menu. Agreeing forgets the kept season. Before she has got up, it neither asks nor forgets.
+- If what's kept can't be read, or isn't a season that the rules allow, the title says so and offers a new one. With storage full the game still plays, and whatever was last kept stays. Neither harms the best score or the sound setting.
 
 ## The rules that it keeps
 
