@@ -2,7 +2,7 @@
 import browser
 import ../rules/egg { Condition, Cover, Egg }
 import ../rules/feathers { Pose }
-import ../rules/plane { along, origin, point }
+import ../rules/plane { Point, along, origin, point }
 import ../rules/ring { Slot, laid }
 import ../rules/season { Season }
 import ./camera { Frame }
@@ -59,32 +59,38 @@ pub fn draw_warmth(pen: Pen, game: Season) {
   }
 }
 
-// These are in screen pixels, so that they stay the same size as the camera moves.
+// An egg's name, over its cover. It's in screen pixels, as is the `size` of its lettering.
+pub data Tag { place: Point, size: F64 }
+
+pub fn tag_for(slot: Slot, frame: Frame) -> Tag {
+  size = (frame.scale * 7.0).round().clamp(11.0, 16.0)
+
+  // The tags are spread a little wider than a pair's eggs, so that they never touch.
+  offset = along(15.0 + 30.0 * F64(slot), ring.mound_radius * frame.scale + size * 3.0)
+  Tag { place: frame.on_screen(origin) + offset, size }
+}
+
 pub fn draw_name_tags(pen: Pen, game: Season, frame: Frame) {
   opacity = ramp(game.mother.place.length(), 330.0, 250.0)
   if opacity == 0.0 { return }
   covers = game.mother.landing_pose().covers()
-  size = (frame.scale * 7.0).round().clamp(11.0, 16.0)
   for slot in game.clutch.waiting_slots() {
-    // The tags are spread a little wider than a pair's eggs, so that they never touch.
-    place = frame.on_screen(origin)
-      + along(15.0 + 30.0 * F64(slot), ring.mound_radius * frame.scale + size * 3.0)
     faded(
       pen,
       opacity,
-      () => draw_name_tag(pen, place, size, slot, game.clutch.eggs[slot], covers[slot]),
+      () => draw_name_tag(pen, tag_for(slot, frame), slot, game.clutch.eggs[slot], covers[slot]),
     )
   }
 }
 
-fn draw_name_tag(pen: Pen, place: plane.Point, size: F64, slot: Slot, one: Egg, cover: Cover) {
-  half_line = point(0.0, size * 0.58)
-  label(pen, ring.names[slot], place - half_line, size, color_of(one.condition()))
+fn draw_name_tag(pen: Pen, tag: Tag, slot: Slot, one: Egg, cover: Cover) {
+  half_line = point(0.0, tag.size * 0.58)
+  label(pen, ring.names[slot], tag.place - half_line, tag.size, color_of(one.condition()))
   label(
     pen,
     if cover == 0 { "bare" } else { "{cover}%" },
-    place + half_line,
-    size * 0.9,
+    tag.place + half_line,
+    tag.size * 0.9,
     if cover < 50 { "#ffa596" } else { "#c8f7cf" },
   )
 }

@@ -1,5 +1,7 @@
-import test_tabs { BrowserTab, TestColor, css, wait }
-import ../playing { hold_key, start_on_phone, start_season }
+import test_tabs { BoundingBox, BrowserTab, TestColor, css, wait }
+import ../playing { hold_key, start_on_phone, start_season, text_of }
+import ../rules/plane { along, distance, origin, point }
+import ../rules/runner { Controls, Going, Runner, tick_seconds }
 
 with test_tabs
 
@@ -37,4 +39,131 @@ test "with home due south, the hint leaves the tip of its sign showing" {
   hold_key(tab, "up", 3500ms)
   hold_key(tab, "down", 2s)
   expect not hides(tab, ".hint", tip_color)
+}
+
+// How wide each egg's name is, for lettering of size 1, in DejaVu Sans Bold. That's wider than the
+// usual system fonts. A cover of "100%" is 2.78.
+const name_widths = [3.70, 2.72, 2.40, 2.93, 3.61, 2.57, 2.14, 2.77, 1.80, 3.53, 1.60, 3.04]
+
+fn box_round(middle: Point, width: F64, height: F64) -> BoundingBox {
+  BoundingBox { x: middle.x - width / 2.0, y: middle.y - height / 2.0, width, height }
+}
+
+// Each includes the dark edge of its letters.
+fn tag_boxes(frame: Frame) -> List<BoundingBox> {
+  List.filled_by(12, slot => {
+    tag = guides.tag_for(slot, frame)
+    box_round(tag.place, (max(name_widths[slot], 2.78) + 0.26) * tag.size, 2.42 * tag.size)
+  })
+}
+
+// Points all round a sign's rim, and along its tip.
+fn outline(sign: signposts.Sign) -> List<Point> {
+  List.filled_by(24, i => sign.place + along(15.0 * F64(i), sign.radius + 1.0))
+    + [0.6, 0.8, 1.0].map(
+      part => sign.place + along(sign.bearing, part * (1.5 * sign.radius + 5.0))
+    )
+}
+
+fn is_clear(box: BoundingBox, others: [BoundingBox], screen: Point) -> Bool {
+  0.0 <= box.x <= screen.x - box.width
+    and 0.0 <= box.y <= screen.y - box.height
+    and not others.any(other => other.overlaps(box))
+}
+
+fn shows_whole(sign: signposts.Sign, others: [BoundingBox], screen: Point) -> Bool {
+  outline(sign).all(spot => is_clear(box_round(spot, 0.01, 0.01), others, screen))
+}
+
+// The camera at rest, and at moments when she's in the center after sprinting in from each side.
+// It lags behind her then.
+fn cameras_in_center() -> List<Camera> {
+  var cameras = [Camera {}].list()
+  for bearing in 0..360 by 45 {
+    var mother = Runner(along(F64(bearing), 900.0), bearing + 180), camera = Camera {}
+    for tick in 0..300 {
+      mother.tick(Controls { run: true, leap: 100.0 < mother.place.length() < 130.0 }, Going {})
+      camera.follow(mother, tick_seconds)
+      if mother.is_in_center() and tick % 4 == 0 { cameras.push(camera) }
+    }
+  }
+
+  cameras
+}
+
+// What can't be read in the center, with the thief on any side.
+fn faults_in_center(frame: Frame, panels: [BoundingBox]) -> List<Text> {
+  var faults = List<Text>()
+  tags = tag_boxes(frame)
+  for slot, tag in tags {
+    if not is_clear(tag, panels + tags[..slot], frame.size) { faults.push(ring.names[slot]) }
+  }
+
+  for bearing in 0..360 by 5 {
+    sign = signposts.thief_sign(frame, along(F64(bearing), 2000.0)) else panic("it's far off")
+    if not shows_whole(sign, panels + tags, frame.size) { faults.push("thief at {bearing}°") }
+  }
+
+  faults
+}
+
+// What can't be seen from far away, with the thief in line with the nest or to one side of it.
+fn faults_from_afar(frame: Frame, panels: [BoundingBox]) -> List<Text> {
+  var faults = List<Text>()
+  home = signposts.home_sign(frame) else panic("it's far off")
+  if not shows_whole(home, panels, frame.size) { faults.push("home") }
+  for aside in [-1200.0, -400.0, -50.0, 0.0, 50.0, 400.0, 1200.0] {
+    thief = signposts.thief_sign(frame, along(home.bearing + 90.0, aside)) else panic("so is it")
+    are_apart = outline(thief).all(spot => distance(spot, home.place) > home.radius + 1.0)
+      and outline(home).all(spot => distance(spot, thief.place) > thief.radius + 1.0)
+    if not (are_apart and shows_whole(thief, panels, frame.size)) { faults.push("thief") }
+  }
+
+  faults
+}
+
+// Common screens, and those on each side of a size at which the panels or the lettering change.
+fn screens() -> List<(Int, Int)> {
+  var sizes: List<(Int, Int)> = [(360, 640), (375, 667), (390, 664), (393, 852), (760, 1280)]
+  sides = [320, 420, 520, 521, 542, 568, 590, 640, 700, 701, 740, 859, 860, 900, 999, 1000, 1400]
+  for long in sides {
+    for short in sides {
+      if short <= long and long >= 568 { sizes.push((short, long)) }
+    }
+  }
+
+  sizes.flat_map(((short, long)) => [(short, long), (long, short)])
+}
+
+test "on every screen, the tags and the signs are whole, and clear of all else" {
+  set_time_limit(10m)
+  tab = if each(true, false) { start_on_phone() } else { start_season() }
+
+  // This is the longest hint.
+  hold_key(tab, "up", 2s)
+  hold_key(tab, "down", 600ms)
+  hold_key(tab, "right", 900ms)
+  hold_key(tab, "up", 500ms)
+  tab.press("p")
+  expect text_of(tab, ".hint").starts_with("Too fast for the eggs!")
+
+  cameras = cameras_in_center()
+  expect cameras.size > 8
+  for (width, height) in screens() {
+    tab.resize(width, height)
+    screen = point(F64(width), F64(height))
+    panels = tab.bounding_boxes(css(".instruments .panel, .instruments button"))
+    for camera in cameras {
+      expect (screen, faults_in_center(camera.frame(screen), panels)) == (screen, [])
+    }
+
+    for bearing in 0..360 by 5 {
+      frame = Camera { center: along(F64(bearing), 2000.0), span: 640.0 }.frame(screen)
+      expect (screen, bearing, faults_from_afar(frame, panels)) == (screen, bearing, [])
+    }
+
+    // The lettering goes by the screen, and not by the room that's left for the nest.
+    size = guides.tag_for(0, Camera {}.frame(screen)).size
+    expect size == (min(screen.x, screen.y) * 7.0 / 330.0).round().clamp(11.0, 16.0)
+  }
 }

@@ -8,35 +8,48 @@ import ./shapes { Pen, disc, label, oval, placed, polygon, stroke }
 
 const food_signs = 3
 
+// A disc with a tip that points along `bearing`. It's in screen pixels.
+pub data Sign { place: Point, bearing: F64, radius: F64 }
+
 pub fn draw_signposts(pen: Pen, game: Season, frame: Frame) {
   nearest = game.prey.sorted_by(one => distance(one.place, game.mother.place))
   for one in nearest[..min(nearest.size, food_signs)] {
     if game.mother.is_on_mound() or frame.shows(one.place, 0.0) { continue }
-    _ = draw_sign(pen, frame, one.place, 7.0, animals.color_of(one.kind))
+    draw_sign(pen, sign_to(frame, one.place, 7.0), animals.color_of(one.kind))
   }
 
-  if not frame.shows(origin, 30.0) {
-    place = draw_sign(pen, frame, origin, 19.0, "#5c3620")
+  if home_sign(frame) is some(sign) {
+    draw_sign(pen, sign, "#5c3620")
     for bearing in 0..360 by 45 {
-      oval(pen, place + along(F64(bearing), 10.5), 2.6, 4.8, "#8fd0c0", bearing: F64(bearing))
+      oval(pen, sign.place + along(F64(bearing), 10.5), 2.6, 4.8, "#8fd0c0", bearing: F64(bearing))
     }
   }
 
-  if game.thief is some(raider) and raider.is_a_threat() and not frame.shows(raider.place, 0.0) {
-    label(pen, "!", draw_sign(pen, frame, raider.place, 13.0, "#e5281e"), 17.0, "white")
+  raider = game.thief else return
+  if raider.is_a_threat() and thief_sign(frame, raider.place) is some(sign) {
+    draw_sign(pen, sign, "#e5281e")
+    label(pen, "!", sign.place, 17.0, "white")
   }
 }
 
-// Signs stand on a circle that's small enough to keep clear of the panels.
-fn sign_place(frame: Frame, target: Point) -> Point {
-  frame.size / 2.0
-    + along(bearing_of(target - frame.center), 0.33 * min(frame.size.x, frame.size.y))
+pub fn home_sign(frame: Frame) -> Sign? {
+  if frame.shows(origin, 30.0) { none } else { sign_to(frame, origin, 19.0) }
 }
 
-// Returns where it was drawn.
-fn draw_sign(pen: Pen, frame: Frame, target: Point, radius: F64, color: Str) -> Point {
-  place = sign_place(frame, target)
-  placed(pen, place, bearing_of(target - frame.center), () => {
+pub fn thief_sign(frame: Frame, thief: Point) -> Sign? {
+  if frame.shows(thief, 0.0) { none } else { sign_to(frame, thief, 13.0) }
+}
+
+// Signs stand on a circle that's small enough to keep clear of the panels.
+fn sign_to(frame: Frame, target: Point, radius: F64) -> Sign {
+  bearing = bearing_of(target - frame.center)
+  place = frame.size / 2.0 + along(bearing, 0.33 * min(frame.size.x, frame.size.y))
+  Sign { place, bearing, radius }
+}
+
+fn draw_sign(pen: Pen, sign: Sign, color: Str) {
+  radius = sign.radius
+  placed(pen, sign.place, sign.bearing, () => {
     polygon(
       pen,
       [
@@ -49,13 +62,11 @@ fn draw_sign(pen: Pen, frame: Frame, target: Point, radius: F64, color: Str) -> 
     disc(pen, origin, radius, color)
     stroke(pen, "#fffaf0", 2.0)
   })
-
-  place
 }
 
 test "a sign stands on the line to what it points at, well inside the screen" {
   frame = Frame { center: point(600.0, 800.0), scale: 1.0, size: point(1000.0, 600.0) }
-  place = sign_place(frame, origin)
+  place = sign_to(frame, origin, 19.0).place
   expect bearing_of(place - point(500.0, 300.0)).is_near(-36.87, 0.01)
   expect distance(place, point(500.0, 300.0)).is_near(198.0, 0.01)
 }
