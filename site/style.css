@@ -24,13 +24,35 @@ h1, h2 { font-family: var(--font-heading) }
 
 .panel { box-sizing: border-box; padding: 0.75rem 1rem; border-radius: var(--radius); background: var(--panel) }
 
-/* The panels lie over the canvas, and let the pointer through to it. */
-.instruments { position: absolute; inset: 1rem; pointer-events: none; user-select: none }
+/* The panels lie over the canvas, and let the pointer through to it. The stage is the room that they
+   leave, and game.stet fits the nest into it. */
+.instruments {
+  position: absolute;
+  inset: 1rem;
+  display: grid;
+  grid: "left . right" auto "stage stage stage" 1fr "bottom bottom bottom" auto / auto minmax(0, 1fr) auto;
+  gap: 0.5rem;
+  pointer-events: none;
+  user-select: none;
+}
+
 .instruments button { pointer-events: auto; border: 0; background: var(--panel); color: var(--ink) }
-.instruments > * { position: absolute }
-.top-left { top: 0; left: 0; display: grid; justify-items: start; gap: 0.5rem }
-.top-right { top: 0; right: 0 }
-.bottom { inset: auto 0 0; display: grid; justify-items: center; gap: 0.5rem }
+.top-left { grid-area: left; align-self: start; display: grid; justify-items: start; gap: 0.5rem }
+.top-right { grid-area: right; align-self: start }
+.stage { grid-area: stage }
+
+/* The first row has room for the longest hint, so that the nest stays still as the hints change. */
+.bottom {
+  grid-area: bottom;
+  display: grid;
+  grid: minmax(var(--hint-room, 0), auto) / minmax(0, 1fr);
+  place-items: end center;
+  gap: inherit;
+}
+
+@media (orientation: landscape) {
+  .instruments { grid-template-rows: 1fr auto; grid-template-areas: "left stage right" "bottom bottom bottom" }
+}
 
 /* The pointer is busy with her tail, so it mustn't hold a toast open by passing over it. */
 .toasts, .toast { pointer-events: none }
@@ -39,10 +61,25 @@ h1, h2 { font-family: var(--font-heading) }
 .toast[data-kind=success] { background: #17603a }
 .toast :is(button, kbd) { display: none }
 
-@media (max-width: 700px), (max-height: 520px) {
-  .instruments { inset: 0.5rem }
+@media (max-width: 700px), (max-height: 520px), (max-width: 999px) and (max-height: 899px) {
+  .instruments { inset: 0.5rem; gap: 0.25rem; --corner-width: min(11rem, 50vw - 0.75rem, 26.5vmax) }
   .panel { padding: 0.5rem 0.6rem }
 }
+
+@media (max-width: 559px) { .instruments { --hint-room: 2.625rem } }
+
+/* On a low screen the hint goes between the top panels, so that the nest has the height. */
+@media (max-height: 520px) and (min-width: 560px) {
+  .instruments {
+    grid-template-rows: minmax(var(--hint-room), auto) 1fr auto;
+    grid-template-areas: "left hint right" "left stage right" "bottom bottom bottom";
+    --hint-room: 2.625rem;
+  }
+
+  .bottom { display: contents }
+}
+
+@media (max-height: 520px) and (560px <= width < 700px) { .instruments { --hint-room: 3.625rem } }
 
 @media (max-width: 700px), (max-height: 520px) {
   .toasts { --toasts-inset: 11rem auto auto 0.5rem; max-width: 11rem; font-size: 0.8rem }

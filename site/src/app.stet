@@ -92,6 +92,7 @@ view Instruments() {
         is_sitting={@mother.is_sitting()}
       />
     </div>
+    <div class="stage"></div>
     <div class="bottom">
       <Hint advice={advice.advise(game.season)}/>
       <Footing balance={@mother.balance} speed={@mother.speed}/>

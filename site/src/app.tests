@@ -167,10 +167,11 @@ test "once the nest is out of sight, a sign points back to it" {
   set_time_limit(120s)
   tab = start_season()
 
-  // She runs north, so the sign belongs a third of the window's height below its middle.
-  expect tab.color_at(css("canvas"), 500.0, 548.0) != sign_color
+  // She runs north, so the sign belongs below the middle, with its tip just short of the hint.
+  above_hint = tab.bounding_box(css(".hint")).y - 42.0
+  expect tab.color_at(css("canvas"), 500.0, above_hint) != sign_color
   hold_key(tab, "up", 3s)
-  expect tab.color_at(css("canvas"), 500.0, 548.0) == sign_color
+  expect tab.color_at(css("canvas"), 500.0, above_hint) == sign_color
 }
 
 test "no run of clicks, keys and reloads breaks the page" {

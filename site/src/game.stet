@@ -1,11 +1,13 @@
 // The game's state, and the loop that plays and paints it.
 import browser
+import page
 import router
 import storage
 import ./draw/picture { Picture }
+import ./draw/stage { Stage }
 import ./input
 import ./news
-import ./rules/plane { point }
+import ./rules/plane { Point, point }
 import ./rules/runner { tick_seconds }
 import ./rules/season { Event, Season }
 import ./sound
@@ -117,11 +119,14 @@ fn paint(canvas: HTMLCanvasElement, pen: CanvasRenderingContext2D) {
   }
 
   pen.set_transform(density, 0, 0, density, 0, 0)
-  share = if @phase == :ended and width >= 1200 { 0.36 } else { 1.0 }  // The record has the rest.
-  @picture.draw(
-    pen,
-    @season,
-    point(size.x * share, size.y),
-    shows_guides: @phase is :playing | :paused,
-  )
+  @picture.draw(pen, @season, stage_on(size), shows_guides: @phase is :playing | :paused)
+}
+
+// While there are panels, the style sheet leaves an empty element in the room between them.
+fn stage_on(size: Point) -> Stage {
+  if page.rect(".stage") is some(clear) { return Stage(size, clear) }
+
+  // The record has the rest.
+  share = if @phase == :ended and size.x >= 1200.0 { 0.36 } else { 1.0 }
+  Stage.bare(point(size.x * share, size.y))
 }

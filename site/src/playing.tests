@@ -1,11 +1,14 @@
 // Helpers for the page's tests.
+import page { Rect }
 import test_tabs { BrowserTab, TestColor, css, open_blank_tab, wait }
+import ./draw/camera { Camera }
+import ./draw/stage { Stage }
 import ./rules/autopilot { Autopilot }
-import ./rules/plane { Point }
+import ./rules/plane { Point, point }
 import ./rules/runner { Controls }
 import ./rules/season { Season }
 
-// A season that's ready to play, in a window where the nest is drawn at twice its size.
+// A season that's ready to play, in a window where the nest is drawn at about twice its size.
 pub fn start_season(frame_rate: Int = 20) -> BrowserTab {
   tab = open_blank_tab()
   tab.resize(1000, 660)
@@ -48,9 +51,21 @@ pub fn point_tail(tab: BrowserTab, pixels: F64) {
 
 pub fn text_of(tab: BrowserTab, selector: Str) -> Text { tab.texts(css(selector)).join(" | ") }
 
+// What the page fits the nest into, as the window is now.
+pub fn stage_of(tab: BrowserTab) -> Stage {
+  (canvas, clear) = (tab.bounding_box(css("canvas")), tab.bounding_box(css(".stage")))
+  Stage(point(canvas.width, canvas.height), Rect {
+    x: clear.x,
+    y: clear.y,
+    width: clear.width,
+    height: clear.height,
+  })
+}
+
 // The color of a place on the ground, while the camera is on the nest.
 pub fn color_on_nest(tab: BrowserTab, place: Point) -> TestColor {
-  tab.color_at(css("canvas"), 500.0 + 2.0 * place.x, 330.0 + 2.0 * place.y)
+  spot = Camera {}.frame(stage_of(tab)).on_screen(place)
+  tab.color_at(css("canvas"), spot.x, spot.y)
 }
 
 // Plays the page with the autopilot's choice of keys until `is_done`, and plays `game` beside it

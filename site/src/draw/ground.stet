@@ -72,7 +72,7 @@ fn draw_tufts(pen: Pen, cells: [Cell]) {
 const strata = ["#9c4526", "#bb5a2e", "#a94c28", "#cf7040", "#b85a32", "#dc8750"]
 
 pub fn draw_cliffs(pen: Pen, frame: Frame, shadow: Point) {
-  if frame.center.length() + frame.reach().length() < scrub.radius - 40.0 { return }
+  if frame.center().length() + frame.reach().length() < scrub.radius - 40.0 { return }
   draw_ledge(pen, 0, shadow * 2.0, "rgb(84 36 22 / 0.28)")
   for level, color in strata { draw_ledge(pen, level, plane.origin, color) }
 }

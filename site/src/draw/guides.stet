@@ -8,6 +8,7 @@ import ../rules/season { Season }
 import ./camera { Frame }
 import ./mother { add_fan }
 import ./shapes { Pen, add_circle, faded, fill, glow, label, oval, ramp, stroke, wave }
+import ./stage
 
 pub table color_of(condition: Condition) -> Literal {
   :growing  => "#ffc861"
@@ -63,11 +64,9 @@ pub fn draw_warmth(pen: Pen, game: Season) {
 pub data Tag { place: Point, size: F64 }
 
 pub fn tag_for(slot: Slot, frame: Frame) -> Tag {
-  size = (frame.scale * 7.0).round().clamp(11.0, 16.0)
-
   // The tags are spread a little wider than a pair's eggs, so that they never touch.
-  offset = along(15.0 + 30.0 * F64(slot), ring.mound_radius * frame.scale + size * 3.0)
-  Tag { place: frame.on_screen(origin) + offset, size }
+  offset = along(15.0 + 30.0 * F64(slot), stage.tag_ring(frame.scale, frame.lettering))
+  Tag { place: frame.on_screen(origin) + offset, size: frame.lettering }
 }
 
 pub fn draw_name_tags(pen: Pen, game: Season, frame: Frame) {

@@ -14,6 +14,7 @@ import ./nest
 import ./scenery
 import ./shapes { Pen }
 import ./signposts
+import ./stage { Stage }
 import ./traces { Traces }
 
 data Chick { slot: Slot, hatched_at: F64 }
@@ -39,15 +40,14 @@ pub fn Picture.advance(edit self, game: Season, events: [Event], seconds: F64) {
   }
 }
 
-// The size is the screen's, in CSS pixels.
-pub fn Picture.draw(self, pen: Pen, game: Season, size: Point, shows_guides: Bool = true) {
-  frame = @camera.frame(size)
+pub fn Picture.draw(self, pen: Pen, game: Season, stage: Stage, shows_guides: Bool = true) {
+  frame = @camera.frame(stage)
   pen.line_cap = :round
   pen.line_join = :round
   pen.save()
-  pen.translate(size.x / 2.0, size.y / 2.0)
+  pen.translate(stage.middle.x, stage.middle.y)
   pen.scale(frame.scale, frame.scale)
-  pen.translate(-frame.center.x, -frame.center.y)
+  pen.translate(-frame.focus.x, -frame.focus.y)
   @draw_land(pen, game, frame)
   guides.draw_landing(pen, game, @seconds)
   @draw_animals(pen, game, frame)

@@ -1,16 +1,21 @@
 import test_tabs { BoundingBox, BrowserTab, TestColor, css, wait }
-import ../playing { hold_key, start_on_phone, start_season, text_of }
+import ../playing { hold_key, stage_of, stand_up, start_on_phone, start_season, text_of }
 import ../rules/plane { along, distance, origin, point }
 import ../rules/runner { Controls, Going, Runner, tick_seconds }
 
 with test_tabs
 
 const name_color = TestColor { r: 0xff, g: 0xc8, b: 0x61, a: 255 }
+const bare_color = TestColor { r: 0xff, g: 0xa5, b: 0x96, a: 255 }
+const covered_color = TestColor { r: 0xc8, g: 0xf7, b: 0xcf, a: 255 }
 const tip_color = TestColor { r: 0xff, g: 0xfa, b: 0xf0, a: 255 }
 
-// Whether the canvas has this color anywhere under a panel.
 fn hides(tab: BrowserTab, panel: Str, color: TestColor) -> Bool {
-  box = tab.bounding_box(css(panel))
+  has_color(tab, tab.bounding_box(css(panel)), color)
+}
+
+// Whether the canvas has this color anywhere in a box, whatever lies over it.
+fn has_color(tab: BrowserTab, box: BoundingBox, color: TestColor) -> Bool {
   for down in 0..box.height.to_int_clamped() by 3 {
     for across in 0..box.width.to_int_clamped() by 2 {
       if tab.color_at(css("canvas"), box.x + F64(across), box.y + F64(down)) == color {
@@ -57,6 +62,18 @@ fn tag_boxes(frame: Frame) -> List<BoundingBox> {
   })
 }
 
+test "on a phone, all twelve tags are drawn where they're meant to be, Amber bare and Clay covered" {
+  set_time_limit(120s)
+  (width, height) = each((390, 664), (320, 568), (667, 375))
+  tab = start_on_phone()
+  tab.resize(width, height, pixel_ratio: 2.0)
+  tab.tap("Run")
+  wait(500ms)
+  tags = tag_boxes(Camera {}.frame(stage_of(tab)))
+  expect tags.all(tag => has_color(tab, tag, name_color))
+  expect has_color(tab, tags[0], bare_color) and has_color(tab, tags[2], covered_color)
+}
+
 // Points all round a sign's rim, and along its tip.
 fn outline(sign: signposts.Sign) -> List<Point> {
   List.filled_by(24, i => sign.place + along(15.0 * F64(i), sign.radius + 1.0))
@@ -96,12 +113,12 @@ fn faults_in_center(frame: Frame, panels: [BoundingBox]) -> List<Text> {
   var faults = List<Text>()
   tags = tag_boxes(frame)
   for slot, tag in tags {
-    if not is_clear(tag, panels + tags[..slot], frame.size) { faults.push(ring.names[slot]) }
+    if not is_clear(tag, panels + tags[..slot], frame.stage.size) { faults.push(ring.names[slot]) }
   }
 
   for bearing in 0..360 by 5 {
     sign = signposts.thief_sign(frame, along(F64(bearing), 2000.0)) else panic("it's far off")
-    if not shows_whole(sign, panels + tags, frame.size) { faults.push("thief at {bearing}°") }
+    if not shows_whole(sign, panels + tags, frame.stage.size) { faults.push("thief at {bearing}°") }
   }
 
   faults
@@ -111,12 +128,12 @@ fn faults_in_center(frame: Frame, panels: [BoundingBox]) -> List<Text> {
 fn faults_from_afar(frame: Frame, panels: [BoundingBox]) -> List<Text> {
   var faults = List<Text>()
   home = signposts.home_sign(frame) else panic("it's far off")
-  if not shows_whole(home, panels, frame.size) { faults.push("home") }
+  if not shows_whole(home, panels, frame.stage.size) { faults.push("home") }
   for aside in [-1200.0, -400.0, -50.0, 0.0, 50.0, 400.0, 1200.0] {
     thief = signposts.thief_sign(frame, along(home.bearing + 90.0, aside)) else panic("so is it")
     are_apart = outline(thief).all(spot => distance(spot, home.place) > home.radius + 1.0)
       and outline(home).all(spot => distance(spot, thief.place) > thief.radius + 1.0)
-    if not (are_apart and shows_whole(thief, panels, frame.size)) { faults.push("thief") }
+    if not (are_apart and shows_whole(thief, panels, frame.stage.size)) { faults.push("thief") }
   }
 
   faults
@@ -135,35 +152,57 @@ fn screens() -> List<(Int, Int)> {
   sizes.flat_map(((short, long)) => [(short, long), (long, short)])
 }
 
-test "on every screen, the tags and the signs are whole, and clear of all else" {
-  set_time_limit(10m)
-  tab = if each(true, false) { start_on_phone() } else { start_season() }
-
-  // This is the longest hint.
+fn pause_on_longest_hint(tab: BrowserTab) {
   hold_key(tab, "up", 2s)
   hold_key(tab, "down", 600ms)
   hold_key(tab, "right", 900ms)
   hold_key(tab, "up", 500ms)
   tab.press("p")
   expect text_of(tab, ".hint").starts_with("Too fast for the eggs!")
+}
 
+test "on every screen, the tags and the signs are whole, and clear of all else" {
+  set_time_limit(10m)
+  tab = if each(true, false) { start_on_phone() } else { start_season() }
+  pause_on_longest_hint(tab)
   cameras = cameras_in_center()
   expect cameras.size > 8
   for (width, height) in screens() {
     tab.resize(width, height)
-    screen = point(F64(width), F64(height))
+    (screen, stage) = (point(F64(width), F64(height)), stage_of(tab))
     panels = tab.bounding_boxes(css(".instruments .panel, .instruments button"))
+    for i, panel in panels {
+      expect (screen, i, is_clear(panel, panels[..i], screen)) == (screen, i, true)
+    }
+
     for camera in cameras {
-      expect (screen, faults_in_center(camera.frame(screen), panels)) == (screen, [])
+      expect (screen, faults_in_center(camera.frame(stage), panels)) == (screen, [])
     }
 
     for bearing in 0..360 by 5 {
-      frame = Camera { center: along(F64(bearing), 2000.0), span: 640.0 }.frame(screen)
+      frame = Camera { center: along(F64(bearing), 2000.0), span: 640.0 }.frame(stage)
       expect (screen, bearing, faults_from_afar(frame, panels)) == (screen, bearing, [])
     }
 
     // The lettering goes by the screen, and not by the room that's left for the nest.
-    size = guides.tag_for(0, Camera {}.frame(screen)).size
+    size = guides.tag_for(0, Camera {}.frame(stage)).size
     expect size == (min(screen.x, screen.y) * 7.0 / 330.0).round().clamp(11.0, 16.0)
+  }
+}
+
+test "the nest stays still when a short hint gives way to the longest" {
+  set_time_limit(120s)
+  tab = start_on_phone()
+  sizes = [(320, 568), (390, 664), (560, 600), (568, 320), (700, 360), (740, 600), (1024, 768)]
+  stand_up(tab)
+  stages = sizes.map(((width, height)) => {
+    tab.resize(width, height)
+    stage_of(tab)
+  })
+
+  pause_on_longest_hint(tab)
+  for i, (width, height) in sizes {
+    tab.resize(width, height)
+    expect stage_of(tab) == stages[i]
   }
 }

@@ -1,12 +1,16 @@
 // Arrows that point to the nest, the thief and the nearest food when they're off the screen.
 import browser
-import ../rules/plane { Point, along, bearing_of, distance, origin, point }
+import ../rules/plane { Point, along, bearing_of, distance, origin, point, turn_between }
 import ../rules/season { Season }
 import ./animals
 import ./camera { Frame }
-import ./shapes { Pen, disc, label, oval, placed, polygon, stroke }
+import ./shapes { Pen, disc, label, mix, oval, placed, polygon, ramp, stroke }
+import ./stage { Stage, half_tag, shorter_side, tag_ring }
 
 const food_signs = 3
+
+const home_radius = 19.0
+const thief_radius = 13.0
 
 // A disc with a tip that points along `bearing`. It's in screen pixels.
 pub data Sign { place: Point, bearing: F64, radius: F64 }
@@ -33,19 +37,39 @@ pub fn draw_signposts(pen: Pen, game: Season, frame: Frame) {
 }
 
 pub fn home_sign(frame: Frame) -> Sign? {
-  if frame.shows(origin, 30.0) { none } else { sign_to(frame, origin, 19.0) }
+  if frame.shows(origin, 30.0) { none } else { sign_to(frame, origin, home_radius) }
 }
 
+// It keeps off the sign for home, and off the name tags while she's at the nest.
 pub fn thief_sign(frame: Frame, thief: Point) -> Sign? {
-  if frame.shows(thief, 0.0) { none } else { sign_to(frame, thief, 13.0) }
+  if frame.shows(thief, 0.0) { return none }
+  sign = sign_to(frame, thief, thief_radius)
+  circle = circle_for(frame.stage)
+  if home_sign(frame) is some(home) {
+    least_turn = 2.0 * ((home_radius + 2.0 * thief_radius) / 2.0).atan2(circle).to_degrees()
+    turn = turn_between(home.bearing, sign.bearing)
+    aside = home.bearing + max(turn.abs(), least_turn).copysign(turn)
+    return Sign { ..sign, place: frame.stage.middle + along(aside, circle) }
+  }
+
+  inside_tags = tag_ring(frame.scale, frame.lettering)
+    - half_tag.length() * frame.lettering
+    - tip_length(thief_radius)
+  reach = mix(inside_tags, circle, ramp(frame.focus.length(), 0.0, 100.0))
+  Sign { ..sign, place: frame.stage.middle + along(sign.bearing, reach) }
 }
 
-// Signs stand on a circle that's small enough to keep clear of the panels.
 fn sign_to(frame: Frame, target: Point, radius: F64) -> Sign {
-  bearing = bearing_of(target - frame.center)
-  place = frame.size / 2.0 + along(bearing, 0.33 * min(frame.size.x, frame.size.y))
-  Sign { place, bearing, radius }
+  bearing = bearing_of(target - frame.focus)
+  Sign { place: frame.stage.middle + along(bearing, circle_for(frame.stage)), bearing, radius }
 }
+
+// Signs stand on a circle that's small enough to keep their tips clear of the panels.
+fn circle_for(stage: Stage) -> F64 {
+  min(0.33 * shorter_side(stage.size), stage.room - tip_length(home_radius))
+}
+
+fn tip_length(radius: F64) -> F64 { radius * 1.5 + 5.0 }
 
 fn draw_sign(pen: Pen, sign: Sign, color: Str) {
   radius = sign.radius
@@ -54,7 +78,7 @@ fn draw_sign(pen: Pen, sign: Sign, color: Str) {
       pen,
       [
         point(-radius * 0.75, -radius * 0.7),
-        point(0.0, -radius * 1.5 - 5.0),
+        point(0.0, -tip_length(radius)),
         point(radius * 0.75, -radius * 0.7),
       ],
       "#fffaf0",
@@ -65,8 +89,8 @@ fn draw_sign(pen: Pen, sign: Sign, color: Str) {
 }
 
 test "a sign stands on the line to what it points at, well inside the screen" {
-  frame = Frame { center: point(600.0, 800.0), scale: 1.0, size: point(1000.0, 600.0) }
-  place = sign_to(frame, origin, 19.0).place
+  frame = camera.Camera { center: point(600.0, 800.0) }.frame(Stage.bare(point(1000.0, 600.0)))
+  place = sign_to(frame, origin, home_radius).place
   expect bearing_of(place - point(500.0, 300.0)).is_near(-36.87, 0.01)
   expect distance(place, point(500.0, 300.0)).is_near(198.0, 0.01)
 }

@@ -3,7 +3,7 @@
 
 button {
   width: min(4.2rem, 16.5vw);
-  height: 4.2rem;
+  height: min(4.2rem, 10.2vmax);
   padding: 0;
   border-radius: 1.2rem;
   font-size: 1.6rem;
@@ -24,4 +24,4 @@ button:active { filter: brightness(1.8) }
 }
 
 /* A wide tablet has room for them there too, which keeps the gauges off the nest. */
-@media (min-width: 860px) { .pads { position: absolute; bottom: 0 } }
+@media (min-height: 521px) and (min-width: 860px) { .pads { grid-area: 2 / 1 } }

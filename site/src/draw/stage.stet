@@ -1,0 +1,54 @@
+// Fits the nest and its name tags into the part of the screen that the panels leave clear. All of
+// it is in CSS pixels.
+import page { Rect }
+import ../rules/plane { Point, along, point }
+import ../rules/ring { mound_radius }
+
+// How much ground fits across the shorter side of the screen, if there's room for the nest.
+pub const nest_span = 330.0
+
+// These are in sizes of the tags' lettering: half of the largest tag, how far each stands from the
+// mound, and the smallest ring on which twelve don't touch.
+pub const half_tag = point(2.0, 1.25)
+const tag_gap = 3.0
+const tightest_ring = 8.0
+
+// The nest is drawn at `middle`, and at no more than `nest_scale`. No panel is within `room` of it.
+pub data Stage { size: Point, middle: Point, room: F64, nest_scale: F64 }
+
+// The nest shrinks, and leaves the middle of the screen, no more than it has to.
+pub fn Stage.new(size: Point, clear: Rect) -> Stage {
+  full_scale = shorter_side(size) / nest_span
+  lettering = lettering_at(full_scale)
+  half_clear = point(clear.width, clear.height) / 2.0
+  clear_middle = point(clear.x, clear.y) + half_clear
+
+  // No tag is nearer than 15° to a point of the compass.
+  outermost = along(75.0, 1.0).x
+  widest_ring = shorter_side(half_clear - half_tag * lettering) / outermost
+  ring_radius = min(tag_ring(full_scale, lettering), max(widest_ring, tightest_ring * lettering))
+
+  slack = (half_clear - half_tag * lettering).map(half => max(half - ring_radius * outermost, 0.0))
+  wanted = size / 2.0 - clear_middle
+  shift = point(wanted.x.clamp(-slack.x, slack.x), wanted.y.clamp(-slack.y, slack.y))
+  Stage {
+    size,
+    middle: clear_middle + shift,
+    room: shorter_side(half_clear - shift.abs()),
+    nest_scale: min((ring_radius - tag_gap * lettering) / mound_radius, full_scale),
+  }
+}
+
+// A screen that has no panels.
+pub fn Stage.bare(size: Point) -> Stage {
+  Stage(size, Rect { x: 0.0, y: 0.0, width: size.x, height: size.y })
+}
+
+pub fn shorter_side(size: Point) -> F64 { max(min(size.x, size.y), 1.0) }
+
+pub fn lettering_at(scale: F64) -> F64 { (scale * 7.0).round().clamp(11.0, 16.0) }
+
+// How far the tags stand from the middle of the nest.
+pub fn tag_ring(scale: F64, lettering: F64) -> F64 {
+  max(mound_radius * scale + tag_gap * lettering, tightest_ring * lettering)
+}
