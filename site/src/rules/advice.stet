@@ -28,7 +28,7 @@ pub fn Advice.text(self) -> Text {
     :chase_thief(slot) => "A thief is creeping up on {ring.names[slot]}. Chase it off!"
     :slow_down => "Too fast for the eggs! Brake with ↓, or leap the ring and land on the brakes."
     :sit => "Trim her heading with her tail, then hold ↓ to sit."
-    :find_center => "Tiptoe into the bare center. Facing a pair of eggs covers the most."
+    :find_center => "Tiptoe into the bare center. Facing a pair covers the most eggs."
     :turn_to(slot) => "{ring.names[slot]} is freezing. Get up and come in on a new heading."
     :eat_now => "Her belly is empty, and she’s too cold to brood. Go and eat."
     :eat_while_warm => "The air is warm. This is the time to forage."

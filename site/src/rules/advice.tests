@@ -18,6 +18,9 @@ test "the first day's advice leads out to the food, and home again" {
   expect advice_over(1, :thoughtful).filter(advice => lessons.has(advice)) == lessons
 }
 
+expect Advice.find_center.text()
+  == "Tiptoe into the bare center. Facing a pair covers the most eggs."
+
 test "a careless player is warned of the thief, and of an egg that's always left out" {
   given = advice_over(3, :careless)
   expect given.has(:eat_while_warm) and given.has(:turn_to(0))
