@@ -30,7 +30,7 @@ h1, h2 { font-family: var(--font-heading) }
   position: absolute;
   inset: 1rem;
   display: grid;
-  grid: "left . right" auto "stage stage stage" 1fr "bottom bottom bottom" auto / auto minmax(0, 1fr) auto;
+  grid: "left . right" minmax(0, auto) "stage stage stage" 1fr "bottom bottom bottom" auto / auto minmax(0, 1fr) auto;
   gap: 0.5rem;
   pointer-events: none;
   user-select: none;
@@ -51,7 +51,7 @@ h1, h2 { font-family: var(--font-heading) }
 }
 
 @media (orientation: landscape) {
-  .instruments { grid-template-rows: 1fr auto; grid-template-areas: "left stage right" "bottom bottom bottom" }
+  .instruments { grid-template-rows: minmax(0, 1fr) auto; grid-template-areas: "left stage right" "bottom bottom bottom" }
 }
 
 /* The pointer is busy with her tail, so it mustn't hold a toast open by passing over it. */
@@ -71,7 +71,7 @@ h1, h2 { font-family: var(--font-heading) }
 /* On a low screen the hint goes between the top panels, so that the nest has the height. */
 @media (max-height: 520px) and (min-width: 560px) {
   .instruments {
-    grid-template-rows: minmax(var(--hint-room), auto) 1fr auto;
+    grid-template-rows: minmax(var(--hint-room), auto) minmax(0, 1fr) auto;
     grid-template-areas: "left hint right" "left stage right" "bottom bottom bottom";
     --hint-room: 2.625rem;
   }

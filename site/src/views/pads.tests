@@ -52,6 +52,14 @@ test "on phones and tablets, either way up, the panels and buttons fit and keep 
   }
 }
 
+test "in a window that's too small for all the panels, the pads are still on the screen" {
+  set_time_limit(120s)
+  (width, height) = each((320, 320), (480, 260), (568, 220))
+  tab = start_on_phone()
+  tab.resize(width, height)
+  expect tab.bounding_boxes(css(".pads button")).all(box => box.y + box.height <= F64(height))
+}
+
 test "one thumb runs while the other steers, and neither swings her tail" {
   set_time_limit(120s)
   tab = start_on_phone()
