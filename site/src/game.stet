@@ -98,13 +98,20 @@ fn advance(seconds: F64) {
   // Rounding to the nearest tick keeps a screen at the ticks' own rate to one in each frame.
   while @unspent_seconds > tick_seconds / 2.0 {
     @unspent_seconds -= tick_seconds
-    events = if @phase == :playing { @season.tick(input.take_controls()) } else { [] }
+    events = if @phase == :playing { play_tick() } else { [] }
     @picture.advance(@season, events, tick_seconds)
     news.announce(events, @season)
     to_sound += events
   }
 
   sound.play(to_sound)
+}
+
+fn play_tick() -> List<Event> {
+  was_on_mound = @season.mother.is_on_mound()
+  events = @season.tick(input.take_controls())
+  if was_on_mound and not @season.mother.is_on_mound() { input.end_trim() }
+  events
 }
 
 // The canvas fills the window, with up to two of its own pixels to each of the page's.

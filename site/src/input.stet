@@ -1,5 +1,5 @@
 // Turns keys, the pointer and fingers into the controls that the rules take.
-import ./rules/balance { Curl, full_curl }
+import ./rules/balance { Curl, Side, full_curl, nudged }
 import ./rules/runner { Controls, Turn }
 
 pub type Move = run | brake | left | right | leap | curl_left | curl_right
@@ -14,6 +14,12 @@ table move_for(code: Str) -> Move? {
   "KeyQ"                 => :curl_left
   "KeyE"                 => :curl_right
   else                   => none
+}
+
+table nudge_for(code: Str) -> Side? {
+  "KeyZ" => -1
+  "KeyC" => 1
+  else   => none
 }
 
 // In pixels. The slack is around the middle of the screen, and the travel is to a full curl.
@@ -32,13 +38,16 @@ var tapped = Set<Move>()
 
 var pointer_curl: Curl = 0
 
+// Where Z and C have sent the tail, until something else takes it over.
+var trim: Curl? = none
+
 // Each finger that's on the sand, by its id.
 var drags = Map<Int, Drag>()
 
 pub fn hold(holder: Str, move: Move) {
   @held[holder] = move
   @tapped.add(move)
-  if move is :curl_left | :curl_right { @pointer_curl = 0 }
+  if move is :curl_left | :curl_right { (@pointer_curl, @trim) = (0, none) }
 }
 
 pub fn release(holder: Str) { _ = @held.swap_remove(holder) }
@@ -48,14 +57,27 @@ pub fn let_go() {
   @held = Map()
   @tapped = Set()
   @pointer_curl = 0
+  @trim = none
   @drags = Map()
 }
 
-pub fn press_key(event: KeyEvent) {
+pub fn press_key(event: KeyEvent, is_sitting: Bool) {
   if event.ctrl or event.meta or event.alt { return }
+  if nudge_for(event.code) is some(side) and not is_sitting { return nudge(side) }
   move = move_for(event.code) else return
   event.prevent_default()
   if not (event.repeat and move == :leap) { hold(event.code, move) }
+}
+
+// Q and E have the tail for as long as they're held.
+fn nudge(side: Side) {
+  if @held.any((_, move) => move is :curl_left | :curl_right) { return }
+  @trim = nudged(@trim else @pointer_curl, side)
+}
+
+// The tail straightens, rather than going back to where the pointer had it before the trim.
+pub fn end_trim() {
+  if @trim is not none { (@pointer_curl, @trim) = (0, none) }
 }
 
 // A mouse or a pen swings the tail by how far it is from the middle of the screen.
@@ -64,6 +86,7 @@ pub fn point_tail(event: PointerEvent) {
   offset = event.x - event.width / 2.0
   travel = min(pointer_travel, event.width * 0.35)
   @pointer_curl = curl_for(max(offset.abs() - pointer_slack, 0.0).copysign(offset) / travel)
+  @trim = none
 }
 
 // On its way to a menu's button, it isn't swinging the tail.
@@ -78,6 +101,7 @@ pub fn grab_tail(event: PointerEvent) {
 
 pub fn drag_tail(event: PointerEvent) {
   if not @drags.has(event.id) { return }
+  if event.x != @drags[event.id].to { @trim = none }
   @drags[event.id].to = event.x
   follow_fingers()
 }
@@ -103,7 +127,11 @@ pub fn take_controls() -> Controls {
     brake: is_down(:brake),
     leap: @tapped.has(:leap),
     turn: axis(:left, :right),
-    curl: if is_curling { axis(:curl_left, :curl_right) * full_curl } else { @pointer_curl },
+    curl: if is_curling {
+      axis(:curl_left, :curl_right) * full_curl
+    } else {
+      @trim else @pointer_curl
+    },
   }
 
   if @tapped.size > 0 { @tapped = Set() }

@@ -1,5 +1,5 @@
-import test_tabs { BrowserTab, css, wait }
-import ./playing { hold_key, start_on_phone, text_of }
+import test_tabs { BrowserTab, becomes_true, css, wait }
+import ./playing { hold_key, stand_up, start_on_phone, start_season, text_of }
 
 with test_tabs
 
@@ -58,4 +58,114 @@ test "a pause makes no difference to her, whether a control is held through it o
   expect kept != dropped
   expect outcome(control, true, false) == kept
   expect outcome(control, true, true) == dropped
+}
+
+// Presses these keys, and says what she has borrowed once her tail has settled.
+fn debt_after(tab: BrowserTab, keys: Str) -> Text {
+  for key in keys.words() { tab.press(key) }
+  wait(1s)
+  text_of(tab, ".debt")
+}
+
+fn heading(tab: BrowserTab) -> Text { tab.attribute(css(".beak"), "transform") else "" }
+
+test "each press of Z or C trims her by 3°, up to 36°, and Q pays it all back" {
+  set_time_limit(120s)
+  tab = start_season()
+  stand_up(tab)
+  expect debt_after(tab, "c c c") == "Borrowed 9° right" and heading(tab) == "rotate(9)"
+  wait(1s)
+  expect debt_after(tab, "") == "Borrowed 9° right"
+  expect debt_after(tab, "z") == "Borrowed 6° right"
+  expect debt_after(tab, "c ".repeat(11)) == "Borrowed 36° right"
+  expect debt_after(tab, "z ctrl+z") == "Borrowed 33° right"
+  expect debt_after(tab, "q") == "Tail straight" and heading(tab) == "rotate(0)"
+}
+
+test "a held Z repeats" {
+  set_time_limit(120s)
+  tab = start_season()
+  stand_up(tab)
+  tab.key_down("z")
+  for _ in 0..4 { tab.key_repeat("z") }
+  tab.key_up("z")
+  expect debt_after(tab, "") == "Borrowed 15° left"
+}
+
+test "a trim starts from where the pointer has the tail, and the pointer takes it back" {
+  set_time_limit(120s)
+  tab = start_season()
+  stand_up(tab)
+  playing.point_tail(tab, 155.0)
+  expect debt_after(tab, "c") == "Borrowed 21° right"
+  playing.point_tail(tab, -155.0)
+  expect debt_after(tab, "") == "Borrowed 18° left"
+}
+
+test "a finger takes over a trim by dragging, and not by resting on the sand" {
+  set_time_limit(120s)
+  tab = start_on_phone()
+  stand_up(tab)
+  tab.press("c")
+  tab.finger_down(css("canvas"), 300.0, 400.0)
+  tab.finger_up()
+  expect debt_after(tab, "") == "Borrowed 3° right"
+  tab.finger_down(css("canvas"), 300.0, 400.0)
+  tab.finger_move(css("canvas"), 235.0, 400.0)
+  expect debt_after(tab, "") == "Borrowed 18° left"
+  tab.finger_up()
+  expect debt_after(tab, "") == "Tail straight"
+}
+
+test "a trim lasts through a pause and a sitting, where the keys do nothing, but not a leaving" {
+  set_time_limit(120s)
+  tab = start_season()
+  tab.press("z")
+  stand_up(tab)
+  expect debt_after(tab, "c c p z") == "Tail straight"  // It was paused before the tail could move.
+  tab.click("Resume")
+  expect debt_after(tab, "") == "Borrowed 6° right"
+  expect debt_after(tab, "down") == "Borrowed 6° right"
+  expect debt_after(tab, "c c up") == "Borrowed 6° right"
+  tab.hide()
+  tab.show()
+  expect debt_after(tab, "p") == "Tail straight" and heading(tab) == "rotate(0)"
+}
+
+test "a nudge does nothing while E is held" {
+  set_time_limit(120s)
+  tab = start_season()
+  stand_up(tab)
+  tab.key_down("e")
+  expect debt_after(tab, "z") == "Borrowed 36° right"
+  tab.key_up("e")
+  expect debt_after(tab, "") == "Tail straight"
+}
+
+test "a trim ends as she leaves the mound, and one that's made outside lasts until she next does" {
+  set_time_limit(120s)
+  tab = start_season()
+  stand_up(tab)
+  playing.point_tail(tab, 155.0)
+  expect debt_after(tab, "z z z z z") == "Borrowed 3° right"
+  hold_key(tab, "up", 1600ms)
+  expect debt_after(tab, "down") == "Tail straight"
+
+  // She turns round, and walks back over the mound and off its far side.
+  hold_key(tab, "right", 900ms)
+  expect debt_after(tab, "z") == "Borrowed 3° left"
+  tab.key_down("up")
+  expect becomes_true(4s, () => text_of(tab, ".hint").starts_with("Trim her heading"))
+  expect text_of(tab, ".debt") == "Borrowed 3° left"
+  wait(1s)
+  expect debt_after(tab, "") == "Tail straight"
+}
+
+test "the title and the pause menu list Z and C" {
+  set_time_limit(120s)
+  tab = start_season()
+  tab.press("p")
+  expect tab.has_text(css(".for-keys"), "Z and C trim it by 3°")
+  tab.reload()
+  expect tab.has_text(css(".for-keys"), "Z and C trim it by 3°")
 }

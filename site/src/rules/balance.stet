@@ -39,6 +39,19 @@ pub fn Balance.borrowed(self) -> Int {
   @curl * tail_inertia
 }
 
+// Her left is -1, and her right is 1.
+pub type Side = Int where it == -1 or it == 1
+
+// Where a nudge sends the tail, if it was being sent to `curl`.
+pub fn nudged(curl: Curl, side: Side) -> Curl {
+  // Each asks for 3 degrees more of borrowed turn, up to the 36 of a full curl.
+  spec before = 36 * degree * curl / full_curl
+  spec after = 36 * degree * result / full_curl
+  claim side * after == min(side * before + 3 * degree, 36 * degree)
+
+  (curl + side * 3 * degree / tail_inertia).clamp(-full_curl, full_curl)
+}
+
 // The angular momentum that shows in a tick's movement: how far each part turned, by its inertia.
 pub spec fn momentum_between(before: Balance, after: Balance) -> Int {
   body_inertia * (after.heading - before.heading)
