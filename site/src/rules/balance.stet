@@ -2,6 +2,7 @@
 //
 // Angles are whole hundredths of a degree, clockwise from north, so that no turn is ever gained or
 // lost by rounding.
+import json { Json }
 
 pub const degree = 100
 
@@ -21,6 +22,8 @@ pub const fastest_spin = 4 * degree
 pub type Spin = Int where -fastest_spin <= it <= fastest_spin
 
 pub type Balance { pub readonly heading: Int, pub readonly curl: Curl, pub readonly spin: Spin }
+
+pub Balance is Json
 
 pub fn Balance.new(heading: Int) -> Balance { Balance { heading, curl: 0, spin: 0 } }
 

@@ -1,4 +1,5 @@
 // All the eggs that she laid, and what has become of them.
+import json { Json }
 import ./calendar { Minute }
 import ./egg { Climate, Egg, Loss, follows_cover }
 import ./feathers { Covers }
@@ -10,6 +11,8 @@ pub type Clutch { pub readonly eggs: List<Egg> }
   claim @eggs.size == laid
 
 pub data Tally { hatched: Int, waiting: Int, lost: Int }
+
+pub Clutch is Json
 
 // She laid a pair at a time, clockwise, so the first pairs have a head start.
 pub fn Clutch.new() -> Clutch {

@@ -1,13 +1,16 @@
 // What one egg went through while it waited, for the hatching record.
+import json { Json }
 import ./calendar { Warmth, hour }
 import ./egg { Cover }
 
 pub type Diary {
-  minutes: Int,
-  cover_total: Int,
+  pub readonly minutes: Int,
+  pub readonly cover_total: Int,
   pub readonly coldest: Warmth,
   pub readonly hourly_warmth: List<Warmth>,
 }
+
+pub Diary is Json
 
 pub fn Diary.new(warmth: Warmth) -> Diary {
   Diary { minutes: 0, cover_total: 0, coldest: warmth, hourly_warmth: [warmth] }

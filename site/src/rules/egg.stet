@@ -1,4 +1,5 @@
 // One egg: how it warms, grows, and comes to hatch or be lost.
+import json { Json }
 import ./calendar { Minute, Warmth, celsius, hour }
 
 // How much of an egg is under feathers, as a percentage.
@@ -39,6 +40,8 @@ pub type Egg {
 
   // Once an egg has hatched or been lost, nothing changes it.
   claim every method { old @is_waiting() or self == old self }
+
+pub Egg is Json
 
 pub fn Egg.new(growth: Int) -> Egg {
   require 0 <= growth < full_growth

@@ -18,6 +18,7 @@ const scare_distance = 150.0
 const dart_speed = 215.0
 const dart_ticks = 36
 const rest_ticks = 50
+pub const fright_ticks = dart_ticks + rest_ticks
 
 // `fright` counts down through a lizard's dart, and then through the rest that it needs afterward.
 pub data Prey { kind: Kind, place: Point, heading: F64, age: Int = 0, fright: Int = 0 }
@@ -65,7 +66,7 @@ fn Prey.pace(self) -> F64 {
 fn Prey.dodge(edit self, hunter: Runner) {
   away = bearing_of(@place - hunter.place)
   @heading = away + (if turn_between(hunter.heading(), away) < 0.0 { -48.0 } else { 48.0 })
-  @fright = dart_ticks + rest_ticks
+  @fright = fright_ticks
 }
 
 // Nothing wanders into the clearing, so no meal comes to the nest by itself.

@@ -1,4 +1,5 @@
 // How the mother runs, leaps, brakes and sits. Speeds are distances in a second.
+import json { Json }
 import ./balance { Balance, Curl, Spin, degree, keeps_spin, turns_against_tail }
 import ./clutch { Clutch }
 import ./feathers { Pose }
@@ -47,6 +48,8 @@ pub type Runner {
   pub readonly balance: Balance,
   pub readonly stance: Stance,
 }
+
+pub Runner is Json
 
 pub fn Runner.new(place: Point, heading: Int, stance: Stance = :standing) -> Runner {
   Runner { place, speed: 0.0, course: F64(heading), balance: Balance(heading * degree), stance }

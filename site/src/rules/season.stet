@@ -1,4 +1,5 @@
 // A whole season, which moves on a tick at a time. The same seed and controls give the same season.
+import json { Json }
 import random { Rng }
 import ./balance { keeps_spin, turns_against_tail }
 import ./calendar { Minute, celsius, day, hour, season_length }
@@ -54,11 +55,11 @@ pub type Season {
   pub readonly returns: Int,
   pub readonly ticks_into_minute: Int,
   has_been_away: Bool,  // Whether she has left the mound since she last sat.
-  last_raid_day: Int,
+  pub readonly last_raid_day: Int,
   rng: Rng,
 }
   // No egg is left waiting once the rains have come.
-  claim @now < season_length or @is_over()
+  claim @now < season_length or every one in @clutch.eggs { one.fate is not :waiting }
 
   // The clock stands at zero until she first gets up.
   claim @has_begun or (@now == 0 and @mother.is_sitting())
@@ -69,6 +70,8 @@ pub type Season {
 
   // Nothing that the page can call changes an egg that has hatched or been lost.
   claim every pub method { keeps_fates(old @clutch, @clutch) }
+
+pub Season is Json
 
 pub fn Season.new(seed: Int) -> Season {
   var rng = random.new(seed), stock = List<Prey>()

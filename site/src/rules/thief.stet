@@ -1,4 +1,5 @@
 // A monitor lizard, which creeps up on the nest while she's far away.
+import json { Json }
 import ./plane { Point, along, bearing_of, distance }
 import ./ring { Slot }
 import ./runner { tick_seconds }
@@ -25,6 +26,8 @@ pub type Thief {
 }
   // It can't pry at an egg from afar.
   claim @errand is not :prying(_) or distance(@place, ring.place(@target)) < 38.0
+
+pub Thief is Json
 
 // It comes from the side of the nest that its egg is on.
 pub fn Thief.new(target: Slot) -> Thief {

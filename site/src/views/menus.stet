@@ -58,7 +58,9 @@ view Keys() {
       "Move it left or right to swing her tail. She turns at once, even in midair, and turns back as it straightens."
     </dd>
   </dl>
-  <p class="for-keys">"W A S D work too. Q and E swing the tail, and Z and C trim it by 3°. P pauses and M mutes."</p>
+  <p class="for-keys">
+    "W A S D work too. Q and E swing the tail, and Z and C trim it by 3°. P pauses and M mutes."
+  </p>
   <p class="for-touch">
     "Use the buttons for the keys, and drag across the sand to swing her tail."
   </p>

@@ -1,0 +1,110 @@
+// A season as text, for the browser to keep.
+//
+// The text may have been damaged or edited. Reading it checks the ranges and the claims of every
+// type in a season, and the functions here check what play keeps true besides.
+import json { Json }
+import ./calendar { Minute, day_number, hour }
+import ./clutch { Clutch }
+import ./diary { Diary }
+import ./egg { Egg }
+import ./prey { Kind, Prey }
+import ./ring { laid }
+import ./runner { Runner }
+import ./season { Season }
+import ./thief { Thief }
+import ./plane
+import ./scrub
+
+pub data Kept { scrub_number: Int, season: Season }
+Kept is Json { is_saved = true }
+
+// Bearings aren't wrapped at 360°, but nothing can turn this far in a season.
+const furthest_bearing = 1_000_000.0
+
+pub fn Kept.text(self) -> Text { json.encode(self) }
+
+// Gives none unless the text is a season that has begun, and that the rules allow.
+pub fn Kept.read(text: Str) -> Kept? {
+  kept = try json.try_decode<Kept>(text)
+  if is_allowed(kept.season, Season(kept.scrub_number)) { kept } else { none }
+}
+
+// Being written and read gives her no turn and no spin, and changes no egg. The prover can't say so
+// of a whole season, since it doesn't know that a random generator reads back.
+pub proof fn reads_back(mother: Runner, clutch: Clutch) {
+  claim identical(json.try_decode<Runner>(json.encode(mother)), some(mother))
+  claim json.try_decode<Clutch>(json.encode(clutch)) == clutch
+}
+
+fn is_allowed(game: Season, start: Season) -> Bool {
+  game.has_begun
+    and game.land == start.land
+    and is_possible_mother(game.mother)
+    and has_possible_meals(game, start)
+    and has_possible_thief(game)
+    and 0 <= game.returns <= game.now
+    and game.diaries.size == laid
+    and List.filled_by(laid, slot => slot).all(slot => {
+      is_possible_egg(game.clutch.eggs[slot], start.clutch.eggs[slot], game.diaries[slot], game.now)
+    })
+}
+
+fn is_in_scrub(place: plane.Point, heading: F64) -> Bool {
+  place.length() <= scrub.radius and heading.abs() < furthest_bearing
+}
+
+fn is_possible_mother(mother: Runner) -> Bool {
+  // Sliding along a boulder can round her speed up by a hair.
+  0.0 <= mother.speed < runner.sprint_speed + 0.001
+    and is_in_scrub(mother.place, mother.heading())
+    and mother.course.abs() < furthest_bearing
+    and match mother.stance {
+      :sitting => mother.speed == 0.0 and mother.balance.spin == 0
+      :standing => true
+      :leaping(ticks_left) => 1 <= ticks_left <= runner.leap_ticks
+    }
+}
+
+// Whatever is missing from the scrub has been eaten, and only a meal adds to her belly.
+fn has_possible_meals(game: Season, start: Season) -> Bool {
+  Kind.all.all(kind => game.prey.count(one => one.kind == kind) <= kind.count)
+    and game.prey.all(one => is_possible_prey(one))
+    and start.prey.size - game.prey.size
+      <= game.meals
+      <= start.prey.size * day_number(game.now) - game.prey.size
+    and game.belly <= max(start.belly - game.now, 0) + game.meals * Kind.lizard.hours * hour
+}
+
+fn is_possible_prey(one: Prey) -> Bool {
+  is_in_scrub(one.place, one.heading)
+    and 0 <= one.age < 5 * calendar.season_length
+    and 0 <= one.fright <= prey.fright_ticks
+}
+
+fn has_possible_thief(game: Season) -> Bool {
+  has_raided =
+    thief.raid_days.has(game.last_raid_day) and game.last_raid_day <= day_number(game.now)
+  raider = game.thief else return has_raided or game.last_raid_day == 0
+  has_raided and is_in_scrub(raider.place, raider.heading) and match raider.errand {
+    :prying(ticks) => 0 <= ticks <= thief.prying_ticks
+    else => true
+  }
+}
+
+// An egg's diary has every minute that it has waited, and it can only change so much in each.
+fn is_possible_egg(one: Egg, as_laid: Egg, diary: Diary, now: Minute) -> Bool {
+  minutes = match one.fate {
+    :hatched(at) | :lost(at, _) => at
+    :waiting => now
+  }
+
+  minutes <= now
+    and diary.minutes == minutes
+    and diary.hourly_warmth.size == minutes / hour + 1
+    and 0 <= diary.cover_total <= 100 * minutes
+    and (diary.hourly_warmth + [one.warmth]).all(it => diary.coldest <= it <= season.fed_warmth)
+    and 0 <= one.growth - as_laid.growth <= minutes * (season.fed_warmth - egg.growing_warmth)
+    and one.chill <= minutes * max(egg.chilling_warmth - diary.coldest, 0)
+    and (one.is_cracked or one.fate is not :lost(_, :trampled))
+    and (minutes == calendar.season_length or one.fate is not :lost(_, :too_late))
+}

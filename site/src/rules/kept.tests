@@ -1,0 +1,178 @@
+import ./autopilot { Autopilot, Skill }
+import ./runner { Controls }
+import ./season { hold }
+import ./record
+
+// The text that the browser would keep of a season in scrub 1.
+pub fn text_for(game: Season) -> Text { Kept { scrub_number: 1, season: game }.text() }
+
+// A careless player's season in scrub 1, up to the first tick at which `is_done`.
+pub fn play_until(is_done: fn(Season) -> Bool) -> Season {
+  var game = Season(1), pilot = Autopilot(:careless)
+  while not is_done(game) {
+    if game.is_over() { panic("the season ended first") }
+    _ = game.tick(pilot.controls(game))
+  }
+
+  game
+}
+
+// She runs north until the cliffs stop her, and stays there until the thief is at work.
+pub fn with_thief_prying() -> Season {
+  var game = Season(1)
+  while game.thief?.errand != :prying(20) { _ = game.tick(Controls { run: game.now < 90 }) }
+  game
+}
+
+fn reloaded(number: Int, game: Season) -> Season {
+  kept = Kept.read(Kept { scrub_number: number, season: game }.text()) else panic("it was refused")
+  expect kept.scrub_number == number
+  kept.season
+}
+
+test "a whole season is allowed at every tick, and goes the same way however often it's reloaded" {
+  set_time_limit(120s)
+  (number, skill) = each((1, Skill.careless), (Int.max_value(), Skill.thoughtful))
+  start = Season(number)
+  var steady = copy start, broken = copy start, pilot = Autopilot(skill), ticks = 0
+  while not steady.is_over() {
+    controls = pilot.controls(steady)
+    expect broken.tick(controls) == steady.tick(controls)
+    expect not steady.has_begun or is_allowed(steady, start)
+    ticks += 1
+    if ticks % 211 == 0 { broken = reloaded(number, broken) }
+  }
+
+  expect json.encode(reloaded(number, broken)) == json.encode(steady)
+}
+
+test "whatever the player does, a reload changes nothing" (number: Int, moves: [(Controls, u8)]) {
+  set_time_limit(120s)
+  var steady = Season(number)
+  _ = steady.tick(Controls { run: true })
+  var broken = copy steady
+  for (controls, ticks) in moves[..min(moves.size, 8)] {
+    broken = reloaded(number, broken)
+    expect hold(edit broken, controls, ticks) == hold(edit steady, controls, ticks)
+    expect json.encode(broken) == json.encode(steady)
+  }
+}
+
+test "a season is allowed while the thief steals an egg, and after she has trampled one" {
+  set_time_limit(120s)
+  start = Season(1)
+  var robbed = with_thief_prying()
+  while robbed.thief is not none {
+    _ = robbed.tick(Controls {})
+    expect is_allowed(robbed, start)
+  }
+
+  expect robbed.clutch.eggs.any(one => one.fate is :lost(_, :stolen))
+
+  // She sprints to and fro, aiming at Amber.
+  var game = copy start
+  while not game.clutch.eggs.any(one => one.fate is :lost(_, :trampled)) {
+    mother = game.mother
+    turn = plane.turn_between(mother.heading(), plane.bearing_of(ring.place(0) - mother.place))
+    is_turning = mother.place.length() > 150.0 and turn.abs() > 5.0
+    _ = game.tick(
+      if is_turning { Controls { brake: true, turn: 1 } } else { Controls { run: true } }
+    )
+    expect is_allowed(game, start) and not game.is_over()
+  }
+}
+
+test "a season that hasn't begun isn't kept, and nor is part of one" (share: u8) {
+  expect Kept.read(text_for(Season(1))) is none
+  text = text_for(play_until(game => game.has_begun))
+  expect Kept.read(text) is not none
+  expect Kept.read(text.first_bytes(text.size * Int(share) / 256)) is none
+}
+
+// Puts `value` in place of the number or the word that follows the first `before`.
+fn forged(text: Str, before: Str, value: Str) -> Text {
+  (head, some(rest)) = text.cut_text(before) else panic("there's no {before}")
+  length = rest.bytes.find_where(byte => byte is ',' | '}' | ']') else panic("it has no end")
+  "{head}{before}{value}{rest[length..]}"
+}
+
+test "a season that play couldn't lead to is refused" {
+  set_time_limit(120s)
+  text = text_for(with_thief_prying())
+  expect Kept.read(forged(text, `"stance":`, `{"leaping":34}`)) is not none
+  for (before, value) in [
+    (`"scrub_number":`, "2"),
+    (`"radius":`, "1"),
+    (`"mother":{"place":{"x":`, "1200"),
+    (`"speed":`, "311"),
+    (`"speed":`, `"NaN"`),
+    (`"curl":`, "901"),
+    (`"spin":`, "401"),
+    (`"stance":`, `"sitting"`),
+    (`"stance":`, `{"leaping":35}`),
+    (`"stance":`, `{"leaping":0}`),
+    (`"belly":`, "1320"),
+    (`"kind":`, `"lizard"`),
+    (`"fright":`, "87"),
+    (`"target":`, "12"),
+    (`"prying":`, "201"),
+    (`"thief":{"place":{"x":`, "500"),
+    (
+      `"eggs":[{"warmth":`,
+      `20000,"growth":0,"chill":0,"is_cracked":false,"fate":"waiting"},{"warmth":20000`,
+    ),
+    (`"warmth":`, "39000"),
+    (`"warmth":`, "0"),
+    (`"growth":`, "0"),
+    (`"growth":`, "45000000"),
+    (`"chill":`, "3600000"),
+    (`"fate":`, `{"hatched":100}`),
+    (`"fate":`, `{"lost":[100,"chilled"]}`),
+    (`"fate":`, `{"lost":[100,"stolen"]}`),
+    (`"fate":`, `{"lost":[8640,"too_late"]}`),
+    (`"minutes":`, "5"),
+    (`"cover_total":`, "-1"),
+    (`"hourly_warmth":[`, "33000,33000"),
+    (`"now":`, "8640"),
+    (`"has_begun":`, "false"),
+    (`"meals":`, "-1"),
+    (`"returns":`, "-1"),
+    (`"ticks_into_minute":`, "4"),
+    (`"last_raid_day":`, "0"),
+    (`"last_raid_day":`, "4"),
+  ] {
+    expect (before, value, Kept.read(forged(text, before, value)) is none) == (before, value, true)
+  }
+
+  // A generator of all zeros would never find a spot for the morning's prey.
+  expect Kept.read(text.cut_text(`"rng":`).0 + `"rng":[0,0,0,0]}}`) is none
+}
+
+test "any figure that's far out of range is refused, and one that's only odd can still be played" {
+  set_time_limit(120s)
+  text = text_for(with_thief_prying())
+
+  // Each name that has a number after it, with enough before it to tell the thief's from hers.
+  var names = Set<Text>()
+  for part in ["mother", "prey", "thief", "clutch", "diaries"] {
+    rest = text.cut_text("\"{part}\":").1 else panic("there's no {part}")
+    for at in 2..min(rest.size, 260) {
+      if rest[at - 1] == ':' and rest[at] is '0'..='9' | '-' {
+        names.add("\"{part}\":{rest[..at]}")
+      }
+    }
+  }
+
+  expect names.size > 30
+  for name in names.keys() + [`"now":`, `"meals":`, `"returns":`, `"last_raid_day":`] {
+    for value in ["9223372036854775807", "-9223372036854775808", "1e300", "null"] {
+      expect (name, value, Kept.read(forged(text, name, value)) is none) == (name, value, true)
+    }
+
+    for value in ["-1", "0"] {
+      var game = Kept.read(forged(text, name, value))?.season else continue
+      _ = hold(edit game, Controls { run: true, leap: true, turn: 1 }, 40)
+      expect record.entries(game).size == 12
+    }
+  }
+}
