@@ -6,9 +6,11 @@ import storage
 import ./draw/picture { Picture }
 import ./draw/stage { Stage }
 import ./input
+import ./keeping
 import ./news
+import ./rules/kept { Kept }
 import ./rules/plane { Point, point }
-import ./rules/runner { tick_seconds }
+import ./rules/runner { tick_seconds, ticks_per_second }
 import ./rules/season { Event, Season }
 import ./sound
 
@@ -25,7 +27,7 @@ pub var phase = Phase.title
 pub var scrub_number = router.query("scrub")?.to_int() else Random.below(scrub_count)
 
 pub var season = Season(@scrub_number)
-var picture = Picture()
+var picture = Picture(@season)
 
 // The most eggs that have hatched in one season.
 pub live best = storage.slot("best", 0)
@@ -33,8 +35,12 @@ pub live best = storage.slot("best", 0)
 // Time that has passed, and that the rules have yet to spend on ticks.
 var unspent_seconds = 0.0
 
+// How many ticks this tab has played since it last kept its season.
+var unkept_ticks = 0
+
 pub fn play() {
   @phase = :playing
+  @unspent_seconds = 0.0  // It isn't kept, so a pause drops it just as a reload does.
   take_focus()
 }
 
@@ -42,7 +48,16 @@ pub fn play() {
 pub fn take_focus() { Window.focus("game") }
 
 pub fn pause() {
-  if @phase == :playing and not @season.is_over() { @phase = :paused }
+  if @phase != :playing or @season.is_over() { return }
+  @phase = :paused
+  keep_season()
+}
+
+// A tab that hasn't been played since mustn't write over another that has.
+fn keep_season() {
+  if @unkept_ticks == 0 { return }
+  @unkept_ticks = 0
+  keeping.keep(Kept { scrub_number: @scrub_number, season: @season })
 }
 
 pub fn toggle_pause() {
@@ -52,29 +67,44 @@ pub fn toggle_pause() {
 pub fn start_in_new_scrub() { start_in(Random.below(scrub_count)) }
 
 pub fn start_in(number: Int) {
+  open(number, Season(number))
+  play()
+}
+
+// Opens a kept season paused, or at its record if it's over.
+pub fn go_back_to(kept: Kept) {
+  open(kept.scrub_number, kept.season)
+  @phase = if @season.is_over() { :ended } else { :paused }
+}
+
+fn open(number: Int, take opened: Season) {
   @scrub_number = number
-  @season = Season(number)
-  @picture = Picture()
+  @picture = Picture(opened)
+  @season = opened
   input.let_go()
   news.clear()
-  play()
 }
 
 // A key that's let go in another window is never reported, and nor would the player see the eggs.
 task pause_when_unwatched {
   loop {
-    await Window.wait_for(["blur", "visibilitychange"])
+    await Window.wait_for(["blur", "visibilitychange", "pagehide"])
     input.let_go()
     pause()
   }
+}
+
+task note_best {
+  run while @season.is_over()
+
+  hatched = @season.clutch.tally().hatched
+  @best.change(it => it = max(it, hatched))
 }
 
 // The last chick gets a moment to itself before the record appears.
 task end_season {
   run while @season.is_over() and @phase == :playing
 
-  hatched = @season.clutch.tally().hatched
-  @best.change(it => it = max(it, hatched))
   await sleep(2s)
   @phase = :ended
 }
@@ -107,10 +137,14 @@ fn advance(seconds: F64) {
   sound.play(to_sound)
 }
 
+// A season is kept as she first gets up, as it ends, and every second in between.
 fn play_tick() -> List<Event> {
-  was_on_mound = @season.mother.is_on_mound()
+  if @season.is_over() { return [] }
+  (had_begun, was_on_mound) = (@season.has_begun, @season.mother.is_on_mound())
   events = @season.tick(input.take_controls())
   if was_on_mound and not @season.mother.is_on_mound() { input.end_trim() }
+  if @season.has_begun { @unkept_ticks += 1 }
+  if not had_begun or @season.is_over() or @unkept_ticks >= ticks_per_second { keep_season() }
   events
 }
 

@@ -3,6 +3,7 @@ import page { Rect }
 import test_tabs { BrowserTab, TestColor, css, open_blank_tab, wait }
 import ./draw/camera { Camera }
 import ./draw/stage { Stage }
+import ./keeping
 import ./rules/autopilot { Autopilot }
 import ./rules/plane { Point, point }
 import ./rules/runner { Controls }
@@ -16,6 +17,17 @@ pub fn start_season(frame_rate: Int = 20) -> BrowserTab {
   tab.visit("/?scrub=1")
   tab.click("Begin the season")
   wait(500ms)
+  tab
+}
+
+// The title, in a browser that has kept this text as its season.
+pub fn open_with_kept(text: Str, frame_rate: Int = 4, browser: Str = "tab") -> BrowserTab {
+  tab = open_blank_tab(browser: browser)
+  tab.resize(1000, 660)
+  tab.set_frame_rate(frame_rate)
+  tab.visit("/?scrub=1")
+  tab.store(:unsent, keeping.key, text)
+  tab.reload()
   tab
 }
 

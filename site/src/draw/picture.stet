@@ -27,12 +27,28 @@ pub type Picture {
   seconds: F64 = 0.0,
 }
 
-pub fn Picture.new() -> Picture { Picture {} }
+// The picture once it has settled on a season, which may be one that's being carried on.
+pub fn Picture.new(game: Season) -> Picture {
+  long_enough = 60.0
+  var picture = Picture {}
+  picture.follow(game, long_enough)
+  for slot, one in game.clutch.eggs {
+    if one.fate is :hatched(_) {
+      picture.chicks.push(Chick { slot, hatched_at: -long_enough })
+    }
+  }
+
+  picture
+}
+
+fn Picture.follow(edit self, game: Season, seconds: F64) {
+  if game.is_over() { @camera.go_home(seconds) } else { @camera.follow(game.mother, seconds) }
+  @posture.follow(game.mother, seconds)
+}
 
 pub fn Picture.advance(edit self, game: Season, events: [Event], seconds: F64) {
   @seconds += seconds
-  if game.is_over() { @camera.go_home(seconds) } else { @camera.follow(game.mother, seconds) }
-  @posture.follow(game.mother, seconds)
+  @follow(game, seconds)
   @traces.follow(game.mother, @posture.strides, seconds)
   for event in events {
     @traces.note(event, game.mother)

@@ -1,5 +1,6 @@
 import test_tabs { BoundingBox, BrowserTab, TestColor, css, wait }
 import ../playing { hold_key, stage_of, stand_up, start_on_phone, start_season, text_of }
+import ../rules/kept { play_until }
 import ../rules/plane { along, distance, origin, point }
 import ../rules/runner { Controls, Going, Runner, tick_seconds }
 
@@ -205,4 +206,13 @@ test "the nest stays still when a short hint gives way to the longest" {
     tab.resize(width, height)
     expect stage_of(tab) == stages[i]
   }
+}
+
+test "a season that's carried on opens with the camera on her, and the chicks that have hatched" {
+  set_time_limit(120s)
+  game = play_until(now => now.clutch.tally().hatched > 0 and now.mother.place.length() > 500.0)
+  picture = Picture(game)
+  expect picture.camera.frame(Stage.bare(point(400.0, 400.0))).shows(game.mother.place, -50.0)
+  expect picture.chicks.size == game.clutch.tally().hatched
+  expect picture.chicks.all(chick => game.clutch.eggs[chick.slot].fate is :hatched(_))
 }

@@ -2,7 +2,7 @@
   position: absolute;
   inset: 0;
   display: grid;
-  grid: "head head head" auto "rules . keys" 1fr ". start ." auto / minmax(15rem, 19rem) minmax(12rem, 1fr) minmax(15rem, 19rem);
+  grid: "head head head" auto "rules . keys" 1fr "start start start" auto / minmax(15rem, 19rem) minmax(12rem, 1fr) minmax(15rem, 19rem);
   place-items: center;
   gap: 1rem;
   padding: 4vh max(1.5rem, 50vw - 40rem) 8vh;
@@ -17,8 +17,10 @@
 .rules { grid-area: rules }
 .keys { grid-area: keys }
 
+.start { grid-area: start; display: flex; flex-wrap: wrap; align-items: center; justify-content: center; gap: 0.6rem }
+.title .start p { width: auto; margin: 0; padding: 0.5rem 1rem }
+
 .title button {
-  grid-area: start;
   height: auto;
   padding: 0.8rem 2rem;
   border: 0;
@@ -29,6 +31,9 @@
   outline-color: var(--ink);
 }
 
+.title button:has(small) { display: grid; gap: 0; padding: 0.35rem 1.5rem }
+.title button small { font-size: 0.8rem; color: inherit }
+.title button:not(.primary) { padding-block: 0.5rem; background: var(--panel); font-size: 1rem }
 .title button:hover { background: #3f4290 }
 
 h2 { margin: 0 0 0.6rem; font-size: 1.3rem; color: var(--warm) }

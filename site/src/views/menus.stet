@@ -1,6 +1,9 @@
 // The title screen and the pause menu, which share their instructions.
+import storage
 import widgets/dialog
 import ../game
+import ../keeping
+import ../rules/calendar
 
 pub view Title() {
   <div class="title">
@@ -10,7 +13,45 @@ pub view Title() {
     </header>
     <div class="panel rules"><Rules/></div>
     <div class="panel keys"><Keys/></div>
-    <button class="primary" autofocus on.click={game.play()}>"Begin the season"</button>
+    <Start/>
+  </div>
+}
+
+view Start() {
+  var found = keeping.find()
+  live other_tabs = storage.watch(keeping.key, on.outside_change: @found = keeping.find())
+
+  // A tab that was frozen may have missed what another has played since.
+  fn go_back() {
+    @found = keeping.find()
+    if @found is :readable(kept) { game.go_back_to(kept) }
+  }
+
+  <div class="start">
+    match @found {
+      :readable(kept) => {
+        label = if kept.season.is_over() { "See the last record" } else { "Carry on" }
+        <button
+          class="primary"
+          autofocus
+          aria-label={label}
+          aria-describedby="kept"
+          on.click={go_back()}
+        >
+          <span>{label}</span>
+          <small id="kept">"Scrub no. {kept.scrub_number}, {calendar.date(kept.season.now)}"</small>
+        </button>
+      }
+      :unreadable => <p class="panel" role="status">"Your last season couldn’t be read."</p>
+      :nothing => {}
+    }
+    <button
+      class.primary={@found is not :readable(_)}
+      autofocus={@found is not :readable(_)}
+      on.click={game.play()}
+    >
+      "Begin the season"
+    </button>
   </div>
 }
 

@@ -1,0 +1,250 @@
+import test_tabs { BrowserTab, becomes_true, css, open_blank_tab, role, wait }
+import ./playing { hold_key, open_with_kept, stand_up, start_season, text_of }
+import ./rules/calendar { day, hour }
+import ./rules/kept { play_until, text_for, with_thief_prying }
+import ./rules/ring
+import ./rules/season { Season }
+
+with test_tabs
+
+// The title's buttons, and what it says of the kept season.
+fn offers(tab: BrowserTab) -> Text {
+  text_of(tab, ".start :is(span, small, p, button:not(:has(span)))")
+}
+
+// All that the panels show, with the dial's reading of each egg and her heading.
+fn readings(tab: BrowserTab) -> List<Text> {
+  ring.names.map(name => tab.attribute(css(".egg[aria-label^={name}]"), "aria-label") else "")
+    + [text_of(tab, ".instruments .panel"), tab.attribute(css(".beak"), "transform") else ""]
+}
+
+fn kept_in(tab: BrowserTab) -> Season {
+  Kept.read(tab.stored(:unsent, key) else "")?.season else panic("no season is kept")
+}
+
+fn on_day_two() -> Text { text_for(play_until(game => game.now == day + hour)) }
+
+test "a first visit offers only a new season, and so does one after she never got up" {
+  set_time_limit(120s)
+  tab = start_season()
+  tab.press("p")
+  tab.reload()
+  expect offers(tab) == "Begin the season" and tab.is_focused("Begin the season")
+}
+
+test "a season is carried on paused, as it was left, and her borrowed turn is still paid back" {
+  set_time_limit(120s)
+  tab = start_season()
+  stand_up(tab)
+  tab.key_down("e")
+  wait(1s)
+  hold_key(tab, "down", 100ms)
+  tab.key_up("e")
+  wait(5s)
+  tab.press("p")
+  (time, before) = (text_of(tab, ".almanac h2"), readings(tab))
+
+  tab.reload()
+  tab.set_frame_rate(4)
+  wait(1m)
+  expect time == "Day 1, 11:28"
+  expect offers(tab) == "Carry on | Scrub no. 1, {time} | Begin the season"
+  expect tab.is_focused("Carry on") and tab.browser_messages().is_empty()
+  tab.click("Carry on")
+  wait(2s)
+  expect tab.is_visible(role(:dialog, "Paused")) and readings(tab) == before
+  expect text_of(tab, ".debt") == "Borrowed 36° right"
+
+  tab.click("Resume")
+  stand_up(tab)
+  wait(500ms)
+  expect text_of(tab, ".debt") == "Tail straight"
+  expect tab.attribute(css(".beak"), "transform") == "rotate(0)"
+}
+
+type Crisis = in_midair | while_prying
+type Break = leaving | reloading | closing
+
+// The season a little after a break at that moment, and the record that it ends with.
+fn after_break(moment: Crisis, break_by: Break) -> (Text, Text, Text) {
+  browser = "{moment.name} {break_by.name}"
+  text = text_for(if moment == :in_midair { Season(1) } else { with_thief_prying() })
+  var tab = open_with_kept(text, frame_rate: 20, browser: browser)
+  tab.resize(320, 320)
+  if moment == :in_midair {
+    tab.click("Begin the season")
+    tab.key_down("up")
+    wait(1800ms)
+    tab.key_down("right")
+    wait(200ms)
+    tab.key_down("e")
+    tab.press("space")
+  } else {
+    tab.click("Carry on")
+    tab.press("p")
+  }
+
+  wait(250ms)
+  match break_by {
+    :leaving => {
+      tab.hide()
+      wait(1s)
+      tab.show()
+    }
+    :reloading => tab.reload()
+    :closing => {
+      tab.close()
+      tab = open_blank_tab(browser: browser)
+      tab.set_frame_rate(20)
+      tab.visit("/?scrub=5")
+      tab.resize(320, 320)
+    }
+  }
+
+  if break_by != :leaving { tab.click("Carry on") }
+  left = kept_in(tab)
+  expect if moment == :in_midair {
+    left.mother.is_airborne() and left.mother.balance.spin > 0 and left.mother.balance.curl > 800
+  } else {
+    left.thief?.errand == :prying(35)
+  }
+
+  tab.press("p")
+  wait(1s)
+  tab.press("p")
+  soon_after = tab.stored(:unsent, key) else ""
+  tab.set_frame_rate(4)
+  tab.press("p")
+  expect becomes_true(10m, () => tab.count(css(".ending")) == 1)
+  outcome = (soon_after, tab.screen().cut('\n').1 else "", charts(tab))
+  tab.close()
+  outcome
+}
+
+fn charts(tab: BrowserTab) -> Text {
+  List
+    .filled_by(12, slot => {
+      tab.attribute(css("tbody tr:nth-of-type({slot + 1}) polyline"), "points") else ""
+    })
+    .join("\n")
+}
+
+test "after a reload or a closed tab, a season goes just as it does after leaving the window" {
+  set_time_limit(10m)
+  (moment, break_by) = each((Crisis.in_midair, Break.reloading), (:while_prying, :closing))
+  expect after_break(moment, break_by) == after_break(moment, :leaving)
+}
+
+test "what's kept is never two seconds behind the play, so a crash can't lose more" {
+  set_time_limit(120s)
+  tab = start_season()
+  tab.press("up")
+  wait(50ms)
+  expect kept_in(tab).has_begun
+  tab.press("down")
+  for minutes in 15..=300 by 15 {
+    wait(250ms)
+    expect minutes - 120 < kept_in(tab).now <= minutes + 1
+  }
+}
+
+test "a season that's over is offered as its record, which is the same as before" {
+  set_time_limit(10m)
+  tab = start_season(frame_rate: 4)
+  tab.resize(320, 320)
+  stand_up(tab)
+  tab.press("down")
+  expect becomes_true(3m, () => tab.count(css(".ending")) == 1)
+  expect text_of(tab, ".tally li") == "0 hatched | 0 waiting | 12 lost"
+  before = (tab.screen(), charts(tab))
+  tab.reload()
+  expect offers(tab) == "See the last record | Scrub no. 1, Night 6, 06:00 | Begin the season"
+  tab.click("See the last record")
+  expect (tab.screen(), charts(tab)) == before
+
+  // It stays until she gets up in another.
+  tab.click("New season")
+  wait(3s)
+  tab.reload()
+  expect tab.is_visible("See the last record")
+}
+
+test "a new season replaces the kept one only when she gets up, whatever the address" {
+  set_time_limit(120s)
+  tab = open_with_kept(on_day_two())
+  tab.visit("/?scrub=7")
+  tab.click("Begin the season")
+  wait(3s)
+  expect text_of(tab, ".almanac h2") == "Day 1, 06:00"
+  tab.reload()
+  expect offers(tab) == "Carry on | Scrub no. 1, Day 2, 07:00 | Begin the season"
+  tab.click("Begin the season")
+  stand_up(tab)
+  tab.reload()
+  expect offers(tab) == "Carry on | Scrub no. 7, Day 1, 06:07 | Begin the season"
+}
+
+test "of two tabs, the one that was played last is kept, whichever is closed last" {
+  set_time_limit(120s)
+  (first, second, watcher) = (start_season(), open_blank_tab(), open_blank_tab())
+  watcher.set_frame_rate(4)
+  watcher.visit("/")
+  stand_up(first)
+  first.hide()
+  expect offers(watcher) == "Carry on | Scrub no. 1, Day 1, 06:07 | Begin the season"
+
+  second.set_frame_rate(4)
+  second.visit("/?scrub=7")
+  second.click("Begin the season")
+  stand_up(second)
+  second.press("p")
+  first.show()
+  first.hide()
+  expect text_of(watcher, "#kept") == "Scrub no. 7, Day 1, 06:07"
+
+  first.show()
+  first.click("Resume")
+  wait(500ms)
+  first.close()
+  second.close()
+  expect text_of(watcher, "#kept") == "Scrub no. 1, Day 1, 06:15"
+}
+
+test "a title that missed another tab's play still carries on the newest season" {
+  set_time_limit(120s)
+  tab = open_with_kept(text_for(play_until(game => game.has_begun)))
+  tab.store(:unsent, key, on_day_two(), is_heard: false)
+  tab.click("Carry on")
+  expect text_of(tab, ".almanac h2") == "Day 2, 07:00"
+}
+
+test "a kept season that's damaged or impossible is owned up to, and harms nothing else" {
+  set_time_limit(120s)
+  text = on_day_two()
+  tab = open_with_kept(
+    each(text.first_bytes(text.size / 2), text.replace(`"meals":`, `"meals":-`), "")
+  )
+  tab.store(:local, "best", "7")
+  tab.store(:local, "muted", "true")
+  tab.reload()
+  expect offers(tab) == "Your last season couldn’t be read. | Begin the season"
+  tab.click("Begin the season")
+  stand_up(tab)
+  expect text_of(tab, ".almanac h2") == "Day 1, 06:07" and kept_in(tab).has_begun
+  expect tab.stored(:local, "best") == "7" and tab.stored(:local, "muted") == "true"
+}
+
+test "with storage full the game plays on, and what was kept stays" {
+  set_time_limit(120s)
+  tab = open_with_kept(text_for(play_until(game => game.now == hour)))
+  tab.store(:local, "best", "7")
+  tab.store(:local, "muted", "true")
+  tab.set_storage_full(true)
+  tab.click("Carry on")
+  tab.click("Resume")
+  wait(8s)
+  expect text_of(tab, ".almanac h2") == "Day 1, 09:00" and tab.count(role(:alert)) == 0
+  tab.reload()
+  expect offers(tab).starts_with("Carry on | Scrub no. 1, Day 1, ")
+  expect tab.stored(:local, "best") == "7" and tab.stored(:local, "muted") == "true"
+}
