@@ -1,5 +1,6 @@
 import browser
 import icons { Icon }
+import widgets/dialog
 import widgets/shortcuts
 import widgets/toasts
 import ./game
@@ -58,6 +59,7 @@ view Page() {
     }
     // A key that's pressed in a dialog doesn't reach <main>.
     if game.phase == :paused { <PauseMenu on.key={press_key(value)}/> }
+    <dialog.ConfirmDialog/>
     if game.phase != :ended { <toasts.ToastList/> }
   </main>
 }

@@ -3,6 +3,7 @@ import browser
 import page
 import router
 import storage
+import widgets/dialog
 import ./draw/picture { Picture }
 import ./draw/stage { Stage }
 import ./input
@@ -62,6 +63,26 @@ fn keep_season() {
 
 pub fn toggle_pause() {
   if @phase == :paused { play() } else { pause() }
+}
+
+// Until she has got up, there's nothing to lose, and what's kept is an earlier season.
+pub action start_over() {
+  skip if running
+
+  if @season.has_begun {
+    is_agreed = await dialog.confirm(
+      "Start over?",
+      detail: "This season and its eggs will be forgotten.",
+      accept: "Yes, start over",
+      decline: "Keep this season",
+      is_destructive: true,
+    )
+
+    if not is_agreed { return }
+    keeping.forget()
+  }
+
+  start_in_new_scrub()
 }
 
 pub fn start_in_new_scrub() { start_in(Random.below(scrub_count)) }

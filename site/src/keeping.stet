@@ -16,3 +16,5 @@ pub fn find() -> Found {
 
 // If storage is full, whatever was last kept stays, and the game goes on.
 pub fn keep(kept: Kept) { _ = Storage.set(area, key, kept.text()) }
+
+pub fn forget() { _ = Storage.set(area, key, none) }

@@ -248,3 +248,48 @@ test "with storage full the game plays on, and what was kept stays" {
   expect offers(tab).starts_with("Carry on | Scrub no. 1, Day 1, ")
   expect tab.stored(:local, "best") == "7" and tab.stored(:local, "muted") == "true"
 }
+
+test "starting over asks first, and declining goes back to the pause menu" {
+  set_time_limit(120s)
+  text = on_day_two()
+  tab = open_with_kept(text)
+  tab.click("Carry on")
+  before = tab.screen()
+  for key_name in ["escape", "enter", "space"] {
+    tab.click("Start over")
+    expect tab.is_focused("Keep this season")
+    tab.key_down(key_name)
+    if key_name == "escape" { tab.key_repeat(key_name) }
+    tab.key_up(key_name)
+    wait(1s)
+    expect tab.is_visible(role(:dialog, "Paused")) and tab.screen() == before
+    expect tab.stored(:unsent, key) == text
+  }
+}
+
+test "agreeing to start over forgets the kept season" {
+  set_time_limit(120s)
+  tab = open_with_kept(on_day_two())
+  tab.click("Carry on")
+  tab.click("Resume")
+  wait(500ms)
+  tab.press("p")
+  tab.click("Start over")
+  tab.click("Yes, start over")
+  wait(2s)
+  expect text_of(tab, ".almanac h2") == "Day 1, 06:00" and tab.is_focused(css("main"))
+  tab.reload()
+  wait(2s)
+  expect offers(tab) == "Begin the season"
+}
+
+test "before she has got up, starting over neither asks nor forgets an earlier season" {
+  set_time_limit(120s)
+  tab = open_with_kept(on_day_two())
+  tab.click("Begin the season")
+  tab.press("p")
+  tab.click("Start over")
+  expect tab.count(role(:dialog)) == 0
+  tab.reload()
+  expect offers(tab) == "Carry on | Scrub no. 1, Day 2, 07:00 | Begin the season"
+}

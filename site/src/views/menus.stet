@@ -64,7 +64,7 @@ pub view PauseMenu(on.key: KeyEvent) {
   >
     <header>
       <h1>"Paused"</h1>
-      <button on.click={game.start_in_new_scrub()}>"Start over"</button>
+      <button on.click={game.start_over()}>"Start over"</button>
       <button class="primary" autofocus on.click={game.play()}>"Resume"</button>
     </header>
     <div class="both">

@@ -124,6 +124,7 @@ test "starting over brings back the first morning" {
   hold_key(tab, "up", 2s)
   tab.click("Pause")
   tab.click("Start over")
+  tab.click("Yes, start over")
   wait(1s)
   expect text_of(tab, ".almanac h2") == "Day 1, 06:00"
   expect tab.count(css(".feathers.sitting")) == 1
@@ -144,6 +145,7 @@ test "nothing of the old season shows in a new one" {
   tab.press("p")
   expect tab.count(css(".toast")) == 1
   tab.press_in("Start over", "enter")
+  tab.press_in("Yes, start over", "enter")
   for _ in 0..4 {
     wait(500ms)
     expect tab.screen() == fresh
