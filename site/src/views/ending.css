@@ -36,3 +36,15 @@ svg.hatched { color: var(--good) }
 polyline { fill: none; stroke: currentColor; stroke-width: 1.5; stroke-linejoin: round; vector-effect: non-scaling-stroke }
 .growing { fill: rgb(255 200 97 / 0.16) }
 .chilling { fill: rgb(110 170 255 / 0.2) }
+
+/* Here the table draws a card for each egg. Its name, fate and time take one line, and its figures
+   and chart another. */
+@media (max-width: 48rem) {
+  .ending :global(tbody tr) { display: grid; grid-template-columns: 3.4rem 4.6rem 3.2rem minmax(0, 1fr); gap: 0.2rem 0.4rem; padding: 0.5rem 0 }
+  .ending :global(tbody td) { all: unset; white-space: nowrap }
+  .ending :global(tbody tr::before), .ending :global(tbody tr::after), .ending :global(tbody td::before) { all: unset }
+  .ending :global(tbody td:nth-child(n + 4):nth-child(-n + 6)::before) { content: attr(data-label); display: block; font-size: 0.7rem; color: var(--faint) }
+  .ending :global(tbody td:nth-child(2)) { grid-column: span 2 }
+  .ending :global(tbody td:nth-child(3)) { text-align: end }
+  svg { width: 100%; height: 2.3rem }
+}

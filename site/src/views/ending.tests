@@ -1,6 +1,8 @@
 import test_tabs { BrowserTab, becomes_true, css, role, wait }
-import ../playing { play_beside, stand_up, start_season, text_of }
+import ../playing { open_with_kept, play_beside, stand_up, start_season, text_of }
+import ../rules/autopilot { play_season }
 import ../rules/calendar { day }
+import ../rules/kept { text_for }
 import ../rules/runner { Controls }
 import ../rules/season { Season }
 
@@ -46,6 +48,34 @@ fn check_record(tab: BrowserTab, played: Season) {
     expect points.starts_with("0,7 ") and points.words().list().size == diary.hourly_warmth.size
     expect points.contains(" 20,{(40.0 - F64(diary.hourly_warmth[20]) / 1000.0).round_to(1)} ")
   }
+}
+
+// Each egg fits in 100 pixels, with its six texts and its chart whole and apart.
+fn check_cards(tab: BrowserTab, width: Int, height: Int) {
+  tab.resize(width, height)
+  (rows, cells) = (tab.bounding_boxes(css("tbody tr")), tab.bounding_boxes(css("tbody td")))
+  expect rows.size == 12 and cells.size == 12 * 7
+  expect rows.all(row => row.height <= 100.0) and rows[11].y - rows[0].y <= 1100.0
+  for i, cell in cells {
+    expect cell.overlaps(rows[i / 7]) and not cells[..i].any(other => other.overlaps(cell))
+  }
+
+  expect not tab.overflows_horizontally(css(".ending, tbody td"))
+  expect tab.bounding_boxes(css("tbody svg")).count(it => it.width > 80.0 and it.height > 30.0)
+    == 12
+}
+
+test "a kept record is true, and on a phone each egg fits in 100 pixels with all its figures" {
+  set_time_limit(120s)
+  played = play_season(1, :careless)
+  tab = open_with_kept(text_for(played))
+  tab.click("See the last record")
+  for (width, height) in [(320, 568), (667, 375), (768, 1024), (769, 1024), (390, 664)] {
+    check_cards(tab, width, height)
+  }
+
+  check_record(tab, played)
+  expect text_of(tab, ".best") == "Scrub no. 1. Your best is 6 of 12."
 }
 
 test "a season played with the keys ends in a true record of every egg, and another can begin" {
@@ -98,6 +128,7 @@ test "a season of only sitting ends in an empty nest, and leaves the best score 
   expect text_of(tab, ".summary") == "0 of 12 hatched, after 0 meals and 0 returns to the nest."
   expect text_of(tab, ".best") == "Scrub no. 1. Your best is 7 of 12."
   expect not tab.overflows_horizontally(css(".ending"))
+  check_cards(tab, 390, 664)
 
   tab.click("Same scrub again")
   wait(500ms)
