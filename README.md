@@ -6,7 +6,7 @@ It's written in Stet, whose pages are experimental. It has been tried only in Ch
 
     stet run --watch    # serves it at http://127.0.0.1:8080, and needs Node 22.15 or later
     stet prove          # proves the claims
-    stet test           # takes a few minutes, since two tests play whole seasons in Chromium
+    stet test           # takes a few minutes, since some tests play whole seasons in Chromium
 
 ## How to play
 
@@ -42,14 +42,15 @@ A touch screen has buttons for the keys, and a dragged finger swings the tail. A
 
 ## The rules that it keeps
 
-The rules are in site/src/rules, and know nothing of the page. A proof covers every call that returns. An index or a sum that isn't proved safe is checked at run time, but none of the rules below relies on a check at run time. The page changes a season only by `Season.tick`, and what's proved of a whole tick holds until the season is over. After that, it's proved that a tick changes nothing.
+The rules are in site/src/rules, and know nothing of the page. A proof covers every call that returns. An index or a sum that isn't proved safe is checked at run time, but none of the rules below relies on a check at run time. The page changes a season only by `Season.tick`, whether it's new or carried on, and what's proved of a whole tick holds until the season is over. After that, it's proved that a tick changes nothing.
 
 **In midair, swinging the tail turns the body the opposite way without adding overall spin.**
 - Proved, of a whole tick of the season with any keys held: her body's turn and her tail's, weighted by their inertias, add up to exactly the spin that she already had, and a swing turns the two opposite ways.
 - Proved, of a whole tick, on the ground and in midair: unless she's sitting, the tail moves toward where it's sent, promptly and never past it. She's only ever ahead by what its present curl has lent her, which is 36° at a full curl, so every turn is paid back. Her spin on the ground dies away unless a key steers her that way, and is never over 4° in a tick, even as she sits down.
 - Proved, of her own movement in a tick: where the tail is sent changes neither the turn that she keeps nor, if she stays up, her spin.
 - Proved: she sits only in the center, and her pose is then fixed until she gets up.
-- Only tested: that the pointer, the keys and a finger send the tail to the right place, and that the keys make her get up, leap and sit.
+- Proved: a nudge sends the tail 3° of borrowed turn further, up to 36°. A trim is only a place where the tail is sent, so by the rules above it earns her no turn and no spin.
+- Only tested: that the pointer, the keys and a finger send the tail to the right place, when a trim begins and ends, and that the keys make her get up, leap and sit.
 
 **Each egg warms according to its own actual cover.**
 - Proved, of a whole tick: the clock waits until she first gets up, and then never stalls or skips until the season is over. A minute passes in every tick that leaves her sitting, and in every fourth otherwise, in midair too. Her belly empties with the clock, and only a meal adds to it.
@@ -67,13 +68,23 @@ The rules are in site/src/rules, and know nothing of the page. A proof covers ev
 - Only tested: how much growth hatches an egg, how much harm kills it, and what speed is safe. So is that a sprint does reach the eggs at speed, and that the thief does come, on its three days.
 - Proved: the record has one line for each egg, with its own name, the words for its own fate, and the time of that fate. A line is marked as hatched, and says 100% grown, exactly when its egg hatched. Its other figures and its charts are only tested, against a separate tally of whole seasons. So are the news of each egg, the marks on the dial, and the class that colors a row. No test reads the style sheet's colors.
 
-Running, collisions, prey, the thief, the advice and all that's drawn are tested, and not proved as a whole. An autopilot plays whole seasons, to check that all twelve can hatch and that ignoring the heading loses eggs. It also plays the real page by its keys, and the record on the page is compared with the rules' own. The panels and pads are checked not to overlap on phones and tablets from 320 by 568, though on a low screen they can hide some of the eggs' name tags. The sounds are run in tests, which check that no note is doubled, but nobody has listened to them, and the difficulty was tuned with the autopilot rather than with people.
+**A season that's carried on goes exactly as if you had only left the window.**
+- Proved: the mother and the clutch, each written as JSON and read again, are just as they were, with her place, heading, tail and spin, and every egg's warmth, growth and fate.
+- Checked on every read: a kept season has to meet every range and claim of its types, so the proofs above hold for it too. It also has to have its own scrub's land, and figures that fit its clock and each other, as kept.stet says. An edit that stays within all of those isn't noticed.
+- Only tested: that the whole season reads back, and that real play is never refused. Whole seasons are checked at every tick, and played beside a copy that's reloaded again and again. On the page, a reload in midair and a closed tab while the thief pries are compared with leaving the window, through to the record. So is all that the title offers, and when a season is kept or forgotten.
+- Tried by hand, in Chromium: killing the browser lost under a second of play. A season is kept once a second, takes about 23 KB at most, and adds about a millisecond to that frame.
+- The picture isn't kept. The camera opens settled on her, and footprints, dust and news are gone.
+
+**In the center, every waiting egg's name and cover can be read.**
+- Only tested: the tags, the signs, the panels and the buttons are checked against each other on some 280 screens, with and without touch, with the longest hint, and just after a sprint home. The test takes the tags' widths from a wide font, and the browser's text at its usual size.
+
+Running, collisions, prey, the thief, the advice and all that's drawn are tested, and not proved as a whole. An autopilot plays whole seasons, to check that all twelve can hatch and that ignoring the heading loses eggs. It also plays the real page by its keys, and the record on the page is compared with the rules' own. The sounds are run in tests, which check that no note is doubled, but nobody has listened to them, and the difficulty was tuned with the autopilot rather than with people.
 
 ## The code
 
-- site/src/rules is the simulation. Start at season.stet. promises.stet states what a tick is proved to do. balance.stet has the tail, feathers.stet the cover, and egg.stet and clutch.stet the eggs.
-- site/src/draw paints the canvas, starting at picture.stet.
+- site/src/rules is the simulation. Start at season.stet. promises.stet states what a tick is proved to do. balance.stet has the tail, feathers.stet the cover, and egg.stet and clutch.stet the eggs. kept.stet turns a season into text and back.
+- site/src/draw paints the canvas, starting at picture.stet. stage.stet fits the nest into the room that style.css leaves between the panels.
 - site/src/views has the panels and screens.
-- game.stet holds the state and the frame loop, and input.stet turns keys and pointers into controls.
+- game.stet holds the state and the frame loop, input.stet turns keys and pointers into controls, and keeping.stet has the browser's kept season.
 
-The page uses Stet's look, icons, dialog, toasts, shortcuts and data_table. It leaves the shortcuts widget for the keys that move her, and for the list of them, because that widget hears presses and these keys are held.
+The page uses Stet's look, icons, dialog, toasts, shortcuts and data_table. It leaves the shortcuts widget for the keys that move her, and for the list of them, because that widget hears presses and these keys are held. Z and C go with those, by their places on the keyboard.
