@@ -29,13 +29,31 @@ A touch screen has buttons for the keys, and a dragged finger swings the tail. A
 - **The thief** never comes to a mother who stays near home.
 - **Her belly** holds 22 hours. When it's empty she's slower, and too cold to brood.
 - **The record** counts a return each time that she sits after leaving the mound. On a phone, each egg's figures and chart fit in 100 pixels.
-- **The name tags** of all the waiting eggs can be read whenever she's in the center. They're wholly on the screen, and clear of the panels, the buttons, the signs and each other. The signs for home and the thief are clear too, whichever way they point. That goes for screens from 320 by 568, either way up, with or without touch. The nest is drawn smaller if it has to be, but the lettering isn't. Passing news may cover them.
+- **The signs** for home and the thief show when their target is off the screen, or a panel or a button hides its middle. The slits between the panels, and between a panel and the edge of the screen, count as hidden, so that a sign doesn't blink.
+- **The name tags** of all the waiting eggs can be read whenever she's in the center, all three lines of each. They're wholly on the screen, and clear of the panels, the buttons, the signs and each other. The signs for home and the thief are clear too, whichever way they point. That goes for screens from 320 by 568, either way up, with or without touch. The nest is drawn smaller if it has to be, but the lettering isn't. Passing news may cover them.
+
+## What the night will do
+
+An egg's **outlook** is what would become of it if she sat down now, with the cover that its tag shows, and stayed until the next noon, or the rains if they come first. At 12:00 exactly, the next noon is tomorrow's. Her belly empties as usual. Each tag gives it under the cover, in lettering as large.
+
+| | |
+|-|-|
+| hatches, freezes | It would hatch, or be lost to the cold, by then |
+| too late | The rains would take it |
+| frail | It would still be waiting, but frail, with half of the harm that would kill it |
+| safe | It would still be waiting, and not frail |
+
+- **The hint** is urgent when she's in the center, sitting or not, and any outlook is "freezes": "Amber would freeze at 07:27, and 4 more by noon." It names the first to freeze, and a tie goes to the first in the ring. It goes on "Go and eat." if none would freeze were her belly full now, and otherwise "Try another heading." Only the warnings of the thief and of her speed outrank it. It says "by noon" on the last night too, though the rains come first.
+- **The dial** puts a snowflake beside each waiting egg that would freeze by the next noon if it lay bare from now on, wherever she is. That egg's spoken label ends "needs cover".
+- **The record** has a small plan of the ring for each night whose 03:00 the season reached, below the twelve lines. It shows her feathers, if she was sitting, and which eggs were waiting, hatched or lost once 03:00 had struck. "Night 2: covered 6 of 12" counts the waiting eggs that were at least half covered, out of all that waited. If she wasn't sitting, it's "Night 2: she was up". An egg that hatched or froze in that very minute no longer counts as waiting.
+- Looking ahead changes nothing in the season.
 
 ## A season outlasts a reload
 
 - The browser keeps one season, from when she first gets up. After a reload or a closed tab, the title offers "Carry on" first, with that season's scrub number, day and time, whatever the address says.
 - Carrying on opens it paused, just as it was left. No time has passed, and the keys, the pointer and any trim are let go. It then goes exactly as if you had only left the window. A crash may lose the last two seconds of play.
 - If that season was over, the title offers "See the last record" instead.
+- The plans of the nights are kept too. A season that was kept before there were plans still carries on, or shows its record, and its earlier nights say "Night 2: not recorded".
 - "Begin the season" replaces the kept season only when she first gets up in the new one, and so do the record's buttons. With two tabs, the one that was played last is kept.
 - "Start over" asks first, once she has got up. Declining is the default, and goes back to the pause menu. Agreeing forgets the kept season. Before she has got up, it neither asks nor forgets.
 - If what's kept can't be read, or isn't a season that the rules allow, the title says so and offers a new one. With storage full the game still plays, and whatever was last kept stays. Neither harms the best score or the sound setting.
