@@ -20,6 +20,7 @@ pub type Minute = Int where 0 <= it <= season_length
 
 const sunrise = 6 * hour
 pub const daylight = 14 * hour
+const noon = 6 * hour
 const warmest_time = 8 * hour
 const coldest_time = 21 * hour
 
@@ -36,6 +37,9 @@ pub fn is_night(now: Minute) -> Bool { now % day >= daylight or now == season_le
 pub fn date(now: Minute) -> Text {
   "{if is_night(now) { "Night" } else { "Day" }} {day_number(now)}, {time_of_day(now)}"
 }
+
+// At 12:00 exactly, it's tomorrow's. After the last noon, it's the end of the season.
+pub fn next_noon(now: Minute) -> Minute { min(now + day - (now + day - noon) % day, season_length) }
 
 // In whole degrees.
 pub fn low_tonight(now: Minute) -> Int { night_lows[day_number(now) - 1] }

@@ -4,6 +4,10 @@ expect date(day) == "Day 2, 06:00"
 expect date(season_length) == "Night 6, 06:00"
 expect whole_degrees(17_499) == 17 and whole_degrees(17_500) == 18
 
+expect date(next_noon(0)) == "Day 1, 12:00" and date(next_noon(6 * hour - 1)) == "Day 1, 12:00"
+expect date(next_noon(6 * hour)) == "Day 2, 12:00" and date(next_noon(day)) == "Day 2, 12:00"
+expect next_noon(5 * day + 6 * hour) == season_length and next_noon(season_length) == season_length
+
 test "each night falls to the low that was forecast that morning" {
   index = each(0..days)
   readings = List.filled_by(16 * hour, minute => air(index * day + 8 * hour + minute))

@@ -25,3 +25,7 @@ test "an egg can be lost only once" {
   expect clutch.eggs[3].fate == :lost(10, :stolen)
   expect clutch.tally() == Tally { hatched: 0, waiting: 11, lost: 1 }
 }
+
+pub fn all_grown_to(percent: Int) -> Clutch {
+  Clutch { eggs: List.filled(laid, Egg(egg.full_growth * percent / 100)) }
+}

@@ -110,7 +110,7 @@ pub fn Season.covers(self) -> Covers {
   if @mother.is_sitting() { @mother.pose().covers() } else { feathers.uncovered }
 }
 
-fn climate(now: Minute, belly: Belly) -> Climate {
+pub fn climate(now: Minute, belly: Belly) -> Climate {
   Climate { air: calendar.air(now), mother: if belly == 0 { hungry_warmth } else { fed_warmth } }
 }
 

@@ -18,6 +18,32 @@ fn with_mother(mother: Runner) -> Season {
   }
 }
 
+// The minute at which the clock shows this time, on a day or in the night that follows it.
+pub fn time_on(day_number: Int, hours: Int, minutes: Int = 0) -> Minute {
+  (day_number - 1) * day + (hours - 6).floor_mod(24) * hour + minutes
+}
+
+// She gets up, sits again at once, facing north with a straight tail, and never eats.
+pub fn idle_until(time: Minute) -> Season {
+  var season = Season(1)
+  _ = season.tick(Controls { run: true })
+  while season.now < time { _ = season.tick(Controls { brake: true }) }
+  season
+}
+
+// She gets up if she has to, and sends her tail this many nudges to the right, in ten minutes.
+pub fn stand_with_trim(edit season: Season, nudges: Int) {
+  _ = season.tick(Controls { run: season.mother.is_sitting() })
+  _ = hold(edit season, Controls { curl: 75 * nudges }, 39)
+}
+
+// She sits facing north, which wholly covers Clay. Every egg is unharmed, and at 33°.
+pub fn brooding_at(now: Minute, belly: Belly, percent_grown: Int) -> Season {
+  var season = Season { ..with_mother(Runner(plane.origin, 0, stance: :sitting)), now, belly }
+  season.clutch = clutch.all_grown_to(percent_grown)
+  season
+}
+
 test "the clock waits until she gets up, and then runs four times as fast while she sits" {
   var season = Season(1)
   _ = hold(edit season, Controls {}, 100)
