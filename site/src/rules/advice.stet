@@ -1,7 +1,12 @@
 // The one thing that the player most needs to be told just now.
-import ./calendar { day, hour }
-import ./ring { Slot }
+import ./calendar { Minute, day, hour }
+import ./outlook { Outlooks }
+import ./ring { Slot, laid }
 import ./season { Season }
+
+// The first egg that would freeze, and how many more would.
+pub data Frost { first: Slot, at: Minute, more: Int }
+pub type Remedy = meal | heading
 
 pub type Advice =
   | get_up
@@ -10,7 +15,7 @@ pub type Advice =
   | slow_down
   | sit
   | find_center
-  | turn_to(slot: Slot)
+  | save_eggs(frost: Frost, remedy: Remedy)
   | eat_now
   | eat_while_warm
   | brood(covered: Int, waiting: Int)
@@ -18,7 +23,7 @@ pub type Advice =
   | forage(day_number: Int)
 
 pub fn Advice.is_urgent(self) -> Bool {
-  self is :chase_thief(_) | :slow_down | :turn_to(_) | :eat_now
+  self is :chase_thief(_) | :slow_down | :save_eggs(_, _) | :eat_now
 }
 
 pub fn Advice.text(self) -> Text {
@@ -29,7 +34,8 @@ pub fn Advice.text(self) -> Text {
     :slow_down => "Too fast for the eggs! Brake with ↓, or leap the ring and land on the brakes."
     :sit => "Trim her heading with her tail, then hold ↓ to sit."
     :find_center => "Tiptoe into the bare center. Facing a pair covers the most eggs."
-    :turn_to(slot) => "{ring.names[slot]} is freezing. Get up and come in on a new heading."
+    :save_eggs(frost, :meal) => "{frost.text()} Go and eat."
+    :save_eggs(frost, :heading) => "{frost.text()} Try another heading."
     :eat_now => "Her belly is empty, and she’s too cold to brood. Go and eat."
     :eat_while_warm => "The air is warm. This is the time to forage."
     :brood(covered, waiting) =>
@@ -37,6 +43,11 @@ pub fn Advice.text(self) -> Text {
     :go_home => "Home to the eggs. Line up early, and face the pair that can best bear the cold."
     :forage(day_number) => tips[(day_number - 1) % tips.size]
   }
+}
+
+fn Frost.text(self) -> Text {
+  others = if @more > 0 { ", and {@more} more by noon" } else { "" }
+  "{ring.names[@first]} would freeze at {calendar.time_of_day(@at)}{others}."
 }
 
 const tips: List<Text> = [
@@ -51,6 +62,10 @@ pub fn advise(game: Season) -> Advice {
   if game.is_over() { return :rest }
   if mother.is_rushing_the_nest() { return :slow_down }
   if game.thief is some(thief) and thief.is_a_threat() { return :chase_thief(thief.target) }
+  if mother.is_in_center() and frost_in(outlook.as_shown(game)) is some(frost) {
+    return :save_eggs(frost, if frost_in(outlook.if_fed(game)) is none { :meal } else { :heading })
+  }
+
   if mother.is_sitting() { return advise_sitter(game) }
 
   is_leaving = mother.velocity().dot(mother.place) > 0.0
@@ -63,16 +78,24 @@ pub fn advise(game: Season) -> Advice {
   :forage(calendar.day_number(game.now))
 }
 
-fn advise_sitter(game: Season) -> Advice {
-  if game.is_hungry() { return :eat_now }
-  (covers, waiting) = (game.covers(), game.clutch.waiting_slots())
-  for slot in waiting {
-    one = game.clutch.eggs[slot]
-    if one.is_frail() and one.condition() == :chilling and covers[slot] < 50 {
-      return :turn_to(slot)
+// A tie goes to the first in the ring.
+fn frost_in(outlooks: Outlooks) -> Frost? {
+  var found: Frost? = none
+  for slot in 0..laid {
+    some(:freezes(at)) = outlooks[slot] else continue
+    found = match found {
+      some(frost) if frost.at <= at => Frost { ..frost, more: frost.more + 1 }
+      some(frost) => Frost { first: slot, at, more: frost.more + 1 }
+      none => Frost { first: slot, at, more: 0 }
     }
   }
 
+  found
+}
+
+fn advise_sitter(game: Season) -> Advice {
+  if game.is_hungry() { return :eat_now }
   if 3 * hour <= game.now % day < 10 * hour and game.belly < 14 * hour { return :eat_while_warm }
+  (covers, waiting) = (game.covers(), game.clutch.waiting_slots())
   :brood(waiting.count(slot => covers[slot] >= 50), waiting.size)
 }

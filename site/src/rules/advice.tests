@@ -1,5 +1,7 @@
 import ./autopilot { Autopilot }
 import ./runner { Controls }
+import ./season { idle_until, stand_with_trim, time_on }
+import ./plane
 
 // The advice that's given over some days of play, without repeats.
 fn advice_over(days: Int, skill: autopilot.Skill) -> List<Advice> {
@@ -23,7 +25,8 @@ expect Advice.find_center.text()
 
 test "a careless player is warned of the thief, and of an egg that's always left out" {
   given = advice_over(3, :careless)
-  expect given.has(:eat_while_warm) and given.has(:turn_to(0))
+  expect given.has(:eat_while_warm)
+  expect given.any(advice => advice is :save_eggs(frost, :heading) and frost.first == 0)
   expect given.any(advice => advice is :chase_thief(_))
 }
 
@@ -37,4 +40,56 @@ test "a sitter is told how many eggs she covers, and then when she has to eat" {
   expect advise(game) == :eat_now
   while not game.is_over() { _ = game.tick(Controls {}) }
   expect advise(game) == :rest
+}
+
+test "from noon, the first egg to freeze is named, ahead of her empty belly" {
+  var game = idle_until(time_on(3, 11, minutes: 59))
+  expect advise(game) == :eat_now
+  _ = game.tick(Controls {})
+  expect advise(game).is_urgent()
+  expect advise(game).text()
+    == "Amber would freeze at 07:27, and 4 more by noon. Try another heading."
+}
+
+test "as she trims her tail, she's told to turn, then to eat, and then nothing of freezing" {
+  var game = idle_until(time_on(5, 13))
+  stand_with_trim(edit game, 0)
+  expect advise(game).text() == "Ember would freeze at 03:16. Try another heading."
+  stand_with_trim(edit game, 1)
+  expect advise(game).text() == "Ember would freeze at 04:41. Go and eat."
+  stand_with_trim(edit game, 2)
+  expect advise(game) == :sit
+}
+
+test "the earliest egg is named wherever it lies, and a tie goes to the first in the ring" {
+  var outlooks: Outlooks = List.filled(laid, some(outlook.Outlook.safe))
+  expect frost_in(outlooks) is none
+  outlooks[0] = none
+  outlooks[2] = :freezes(900)
+  outlooks[5] = :freezes(700)
+  outlooks[9] = :freezes(700)
+  outlooks[11] = :freezes(800)
+  expect frost_in(outlooks) == Frost { first: 5, at: 700, more: 3 }
+}
+
+test "the warning of frost lasts while she's in the center, and no longer" {
+  var game = idle_until(time_on(3, 13))
+  while game.mother.is_on_mound() {
+    expect (advise(game) is :save_eggs(_, _)) == game.mother.is_in_center()
+    _ = game.tick(Controls { run: true })
+  }
+}
+
+test "the warnings of her speed and of the thief outrank that of frost" {
+  doomed = idle_until(time_on(4, 6))
+  expect advise(doomed) is :save_eggs(_, _)
+  expect advise(season.with_thief(doomed, 7)) == :chase_thief(7)
+
+  // She leaps the ring, and sails over the center.
+  var game = season.with_mother_at(doomed, plane.point(0.0, 400.0))
+  while not game.mother.is_in_center() {
+    _ = game.tick(Controls { run: true, leap: game.mother.place.length() < 130.0 })
+  }
+
+  expect advise(game) == :slow_down
 }

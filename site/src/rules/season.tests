@@ -18,6 +18,14 @@ fn with_mother(mother: Runner) -> Season {
   }
 }
 
+pub fn with_mother_at(season: Season, place: Point) -> Season {
+  Season { ..season, mother: Runner(place, 0), land: Scrub { boulders: [], thickets: [] } }
+}
+
+pub fn with_thief(season: Season, target: Slot) -> Season {
+  Season { ..season, thief: Thief(target) }
+}
+
 // The minute at which the clock shows this time, on a day or in the night that follows it.
 pub fn time_on(day_number: Int, hours: Int, minutes: Int = 0) -> Minute {
   (day_number - 1) * day + (hours - 6).floor_mod(24) * hour + minutes
