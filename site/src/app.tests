@@ -1,5 +1,7 @@
 import test_tabs { BrowserTab, TestColor, css, wait }
-import ./playing { color_on_nest, hold_key, point_tail, stand_up, start_season, text_of }
+import ./playing {
+  color_on_nest, colors_on_tag, hold_key, point_tail, stand_up, start_season, text_of,
+}
 import ./rules/plane { point }
 import ./rules/ring
 
@@ -22,8 +24,7 @@ fn eggs_in_sight(tab: BrowserTab) -> Text {
 fn green_tags(tab: BrowserTab) -> Text {
   var letters = ""
   for slot in 0..ring.laid {
-    figure = plane.along(15.0 + 30.0 * F64(slot), 103.0) + point(0.0, 4.0)
-    colors = List.filled_by(16, i => color_on_nest(tab, figure + point(F64(i - 8) / 2.0, 0.0)))
+    colors = colors_on_tag(tab, slot, 0.0)
     if colors.any(color => color.g > color.r + 10) { letters.add(ring.names[slot].first_bytes(1)) }
   }
 

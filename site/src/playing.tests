@@ -2,10 +2,13 @@
 import page { Rect }
 import test_tabs { BrowserTab, TestColor, css, open_blank_tab, wait }
 import ./draw/camera { Camera }
+import ./draw/guides
 import ./draw/stage { Stage }
 import ./keeping
 import ./rules/autopilot { Autopilot }
+import ./rules/kept { text_for }
 import ./rules/plane { Point, point }
+import ./rules/ring { Slot }
 import ./rules/runner { Controls }
 import ./rules/season { Season }
 
@@ -21,13 +24,27 @@ pub fn start_season(frame_rate: Int = 20) -> BrowserTab {
 }
 
 // The title, in a browser that has kept this text as its season.
-pub fn open_with_kept(text: Str, frame_rate: Int = 4, browser: Str = "tab") -> BrowserTab {
+pub fn open_with_kept(
+  text: Str,
+  frame_rate: Int = 4,
+  browser: Str = "tab",
+  has_touch: Bool = false,
+) -> BrowserTab {
   tab = open_blank_tab(browser: browser)
+  if has_touch { tab.add_touch_screen() }
   tab.resize(1000, 660)
   tab.set_frame_rate(frame_rate)
   tab.visit("/?scrub=1")
   tab.store(:unsent, keeping.key, text)
   tab.reload()
+  tab
+}
+
+// A kept season, carried on and still paused.
+pub fn carry_on(game: Season, has_touch: Bool = false) -> BrowserTab {
+  tab = open_with_kept(text_for(game), has_touch: has_touch)
+  tab.click("Carry on")
+  wait(250ms)
   tab
 }
 
@@ -78,6 +95,33 @@ pub fn stage_of(tab: BrowserTab) -> Stage {
 pub fn color_on_nest(tab: BrowserTab, place: Point) -> TestColor {
   spot = Camera {}.frame(stage_of(tab)).on_screen(place)
   tab.color_at(css("canvas"), spot.x, spot.y)
+}
+
+// The colors along the middle of one of a tag's lines, which are -1, 0 and 1 from the top.
+pub fn colors_on_tag(tab: BrowserTab, slot: Slot, line: F64) -> List<TestColor> {
+  tag = guides.tag_for(slot, Camera {}.frame(stage_of(tab)))
+  List.filled_by(24, i => {
+    spot = tag.place + point(F64(i - 12) / 12.0, 1.1 * line) * tag.size
+    tab.color_at(css("canvas"), spot.x, spot.y)
+  })
+}
+
+const inks: List<(Text, TestColor)> = [
+  ("hatches", TestColor { r: 0x7f, g: 0xdc, b: 0xa4, a: 255 }),
+  ("freezes", TestColor { r: 0x6f, g: 0xe3, b: 0xff, a: 255 }),
+  ("too late", TestColor { r: 0xd9, g: 0xb8, b: 0xff, a: 255 }),
+  ("frail", TestColor { r: 0xff, g: 0xe1, b: 0x4d, a: 255 }),
+  ("safe", TestColor { r: 0xff, g: 0xf6, b: 0xe3, a: 255 }),
+]
+
+// The outlook on each tag round the ring, told by its ink, or "-" where there's no tag.
+pub fn tag_words(tab: BrowserTab) -> Text {
+  words = List.filled_by(ring.laid, slot => {
+    colors = colors_on_tag(tab, slot, 1.0)
+    inks.first_where(((_, ink)) => colors.has(ink))?.0 else "-"
+  })
+
+  words.join(" ")
 }
 
 // Plays the page with the autopilot's choice of keys until `is_done`, and plays `game` beside it

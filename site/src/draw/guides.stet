@@ -2,7 +2,8 @@
 import browser
 import ../rules/egg { Condition, Cover, Egg }
 import ../rules/feathers { Pose }
-import ../rules/plane { Point, along, origin, point }
+import ../rules/outlook { Outlook }
+import ../rules/plane { Point, origin, point }
 import ../rules/ring { Slot, laid }
 import ../rules/season { Season }
 import ./camera { Frame }
@@ -60,36 +61,46 @@ pub fn draw_warmth(pen: Pen, game: Season) {
   }
 }
 
-// An egg's name, over its cover. It's in screen pixels, as is the `size` of its lettering.
+// An egg's name, over its cover and its outlook. It's in screen pixels, as is the `size` of its
+// lettering.
 pub data Tag { place: Point, size: F64 }
 
 pub fn tag_for(slot: Slot, frame: Frame) -> Tag {
-  // The tags are spread a little wider than a pair's eggs, so that they never touch.
-  offset = along(15.0 + 30.0 * F64(slot), stage.tag_ring(frame.scale, frame.lettering))
+  offset = stage.tag_offset(slot, frame.scale, frame.lettering)
   Tag { place: frame.on_screen(origin) + offset, size: frame.lettering }
 }
 
 pub fn draw_name_tags(pen: Pen, game: Season, frame: Frame) {
   opacity = ramp(game.mother.place.length(), 330.0, 250.0)
   if opacity == 0.0 { return }
-  covers = game.mother.landing_pose().covers()
-  for slot in game.clutch.waiting_slots() {
+  (covers, outlooks) = (game.mother.landing_pose().covers(), outlook.as_shown(game))
+  for slot, one in game.clutch.eggs {
+    ahead = outlooks[slot] else continue
     faded(
       pen,
       opacity,
-      () => draw_name_tag(pen, tag_for(slot, frame), slot, game.clutch.eggs[slot], covers[slot]),
+      () => draw_name_tag(pen, tag_for(slot, frame), slot, one, covers[slot], ahead),
     )
   }
 }
 
-fn draw_name_tag(pen: Pen, tag: Tag, slot: Slot, one: Egg, cover: Cover) {
-  half_line = point(0.0, tag.size * 0.58)
-  label(pen, ring.names[slot], tag.place - half_line, tag.size, color_of(one.condition()))
+table ink_for(ahead: Outlook) -> Literal {
+  :hatches    => "#7fdca4"
+  :freezes(_) => "#6fe3ff"
+  :too_late   => "#d9b8ff"
+  :frail      => "#ffe14d"
+  :safe       => "#fff6e3"
+}
+
+fn draw_name_tag(pen: Pen, tag: Tag, slot: Slot, one: Egg, cover: Cover, ahead: Outlook) {
+  (line, small) = (point(0.0, tag.size * 1.1), tag.size * 0.9)
+  label(pen, ring.names[slot], tag.place - line, tag.size, color_of(one.condition()))
   label(
     pen,
     if cover == 0 { "bare" } else { "{cover}%" },
-    tag.place + half_line,
-    tag.size * 0.9,
+    tag.place,
+    small,
     if cover < 50 { "#ffa596" } else { "#c8f7cf" },
   )
+  label(pen, outlook.word_for(ahead), tag.place + line, small, ink_for(ahead))
 }

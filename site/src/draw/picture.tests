@@ -1,8 +1,11 @@
 import test_tabs { BoundingBox, BrowserTab, TestColor, css, wait }
-import ../playing { hold_key, stage_of, stand_up, start_on_phone, start_season, text_of }
+import ../playing {
+  carry_on, hold_key, stage_of, stand_up, start_on_phone, start_season, tag_words, text_of,
+}
 import ../rules/kept { play_until }
 import ../rules/plane { along, distance, origin, point }
 import ../rules/runner { Controls, Going, Runner, tick_seconds }
+import ../rules/season { idle_until, time_on }
 
 with test_tabs
 
@@ -48,7 +51,7 @@ test "with home due south, the hint leaves the tip of its sign showing" {
 }
 
 // How wide each egg's name is, for lettering of size 1, in DejaVu Sans Bold. That's wider than the
-// usual system fonts. A cover of "100%" is 2.78.
+// usual system fonts. The widest outlook, "hatches", is 4.0 in its smaller lettering.
 const name_widths = [3.70, 2.72, 2.40, 2.93, 3.61, 2.57, 2.14, 2.77, 1.80, 3.53, 1.60, 3.04]
 
 fn box_round(middle: Point, width: F64, height: F64) -> BoundingBox {
@@ -59,7 +62,7 @@ fn box_round(middle: Point, width: F64, height: F64) -> BoundingBox {
 fn tag_boxes(frame: Frame) -> List<BoundingBox> {
   List.filled_by(12, slot => {
     tag = guides.tag_for(slot, frame)
-    box_round(tag.place, (max(name_widths[slot], 2.78) + 0.26) * tag.size, 2.42 * tag.size)
+    box_round(tag.place, (max(name_widths[slot], 4.0) + 0.26) * tag.size, 3.46 * tag.size)
   })
 }
 
@@ -73,6 +76,27 @@ test "on a phone, all twelve tags are drawn where they're meant to be, Amber bar
   tags = tag_boxes(Camera {}.frame(stage_of(tab)))
   expect tags.all(tag => has_color(tab, tag, name_color))
   expect has_color(tab, tags[0], bare_color) and has_color(tab, tags[2], covered_color)
+}
+
+test "on the smallest phone, either way up, all three lines of every tag are drawn in the clear" {
+  set_time_limit(120s)
+  (width, height) = each((320, 568), (568, 320))
+  tab = carry_on(idle_until(time_on(3, 15)), has_touch: true)
+  tab.resize(width, height, pixel_ratio: 2.0)
+  tab.click("Resume")
+  wait(250ms)
+  frame = Camera {}.frame(stage_of(tab))
+  panels = tab.bounding_boxes(css(".instruments .panel, .instruments button"))
+  expect faults_in_center(frame, panels) == []
+  for slot, tag in tag_boxes(frame) {
+    third = tag.height / 3.0
+    cover_color = if slot is 2 | 3 | 5 | 6 | 8 | 9 { covered_color } else { bare_color }
+    expect has_color(tab, BoundingBox { ..tag, height: third }, name_color)
+    expect has_color(tab, BoundingBox { ..tag, y: tag.y + third, height: third }, cover_color)
+  }
+
+  expect tag_words(tab)
+    == "freezes freezes safe safe frail safe safe freezes safe safe freezes freezes"
 }
 
 // Points all round a sign's rim, and along its tip.
@@ -202,9 +226,12 @@ test "the nest stays still when a short hint gives way to the longest" {
   })
 
   pause_on_longest_hint(tab)
+  frosty = carry_on(idle_until(time_on(3, 15)), has_touch: true)
+  expect text_of(frosty, ".hint").ends_with("more by noon. Try another heading.")
   for i, (width, height) in sizes {
     tab.resize(width, height)
-    expect stage_of(tab) == stages[i]
+    frosty.resize(width, height)
+    expect stage_of(tab) == stages[i] and stage_of(frosty) == stages[i]
   }
 }
 

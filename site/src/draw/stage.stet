@@ -2,16 +2,16 @@
 // it is in CSS pixels.
 import page { Rect }
 import ../rules/plane { Point, along, point }
-import ../rules/ring { mound_radius }
+import ../rules/ring { Slot, mound_radius }
 
 // How much ground fits across the shorter side of the screen, if there's room for the nest.
 pub const nest_span = 330.0
 
 // These are in sizes of the tags' lettering: half of the largest tag, how far each stands from the
-// mound, and the smallest ring on which twelve don't touch.
-pub const half_tag = point(2.0, 1.25)
+// mound, and the smallest ring that twelve can be spread round.
+pub const half_tag = point(2.15, 1.75)
 const tag_gap = 3.0
-const tightest_ring = 8.0
+const tightest_ring = 7.0
 
 // The nest is drawn at `middle`, and at no more than `nest_scale`. No panel is within `room` of it.
 pub data Stage { size: Point, middle: Point, room: F64, nest_scale: F64 }
@@ -51,4 +51,15 @@ pub fn lettering_at(scale: F64) -> F64 { (scale * 7.0).round().clamp(11.0, 16.0)
 // How far the tags stand from the middle of the nest.
 pub fn tag_ring(scale: F64, lettering: F64) -> F64 {
   max(mound_radius * scale + tag_gap * lettering, tightest_ring * lettering)
+}
+
+// Where a tag stands, from the middle of the nest. The tags are 30° apart, which is a little wider
+// than a pair's eggs. On a tight ring they step aside toward its corners, so that they never touch.
+pub fn tag_offset(slot: Slot, scale: F64, lettering: F64) -> Point {
+  (radius, half) = (tag_ring(scale, lettering), half_tag * lettering)
+  inner = half.map(least => max(along(15.0, radius).x, least))
+  corner = (inner + half * 2.0).map(least => max(along(45.0, radius).x, least))
+  spot = along(15.0 + 30.0 * F64(slot), radius)
+  least = if slot % 3 == 1 { corner } else { inner }
+  point(max(spot.x.abs(), least.x).copysign(spot.x), max(spot.y.abs(), least.y).copysign(spot.y))
 }

@@ -48,10 +48,10 @@ test "two nudges of her tail turn Ember from freezing to frail" {
     stand_with_trim(edit game, nudges)
     expect saying(game, "freezes") == (if nudges < 2 { "Ember" } else { "" })
     expect marked(game) == seven
+    expect game.mother.landing_pose().covers()[4] == [6, 24, 48][nudges]
   }
 
-  covers = game.mother.landing_pose().covers()
-  expect (covers[4], covers[6]) == (48, 21) and saying(game, "frail") == "Ember Grit"
+  expect game.mother.landing_pose().covers()[6] == 21 and saying(game, "frail") == "Ember Grit"
   expect saying(game, "safe") == "Clay Dune Fern Iris Jasper"
 
   // She sits at once, or at 17:00.
