@@ -90,6 +90,7 @@ view Instruments() {
     <div class="top-right">
       <Dial
         clutch={game.season.clutch}
+        now={game.season.now}
         pose={@mother.landing_pose()}
         is_sitting={@mother.is_sitting()}
       />

@@ -1,14 +1,28 @@
 // The outlook as the page shows it.
-import test_tabs { BrowserTab, wait }
-import ./playing { carry_on, stand_up, start_season, tag_words, text_of }
+import test_tabs { BrowserTab, css, open_tab, wait }
+import ./playing { carry_on, hold_key, stand_up, start_season, tag_words, text_of }
 import ./rules/kept { play_until }
 import ./rules/outlook
+import ./rules/ring
 import ./rules/season { idle_until, time_on }
 
 with test_tabs
 
 const third_night = "freezes freezes safe safe frail safe safe freezes safe safe freezes freezes"
 const third_hint = "Amber would freeze at 07:27, and 4 more by noon. Try another heading."
+const third_marks = "Amber Basil Ember Haze Kit Loam"
+
+// The eggs that have a snowflake on the dial. Just those are said to need cover.
+fn marked(tab: BrowserTab) -> Text {
+  names = ring.names.filter(name => tab.count(css(".egg[aria-label^={name}] .snowflake")) == 1)
+  expect names == ring.names.filter(name => {
+    (tab.attribute(css(".egg[aria-label^={name}]"), "aria-label") else "").ends_with(
+      ", needs cover"
+    )
+  })
+
+  names.join(" ")
+}
 
 // The letters are thick enough here for their inks to be read.
 fn sharpen(tab: BrowserTab) {
@@ -16,17 +30,18 @@ fn sharpen(tab: BrowserTab) {
   wait(250ms)
 }
 
-test "at noon the tags and the hint turn to the coming night" {
+test "at noon the tags, the dial and the hint turn to the coming night" {
   set_time_limit(120s)
   before = carry_on(idle_until(time_on(3, 11, minutes: 59)))
   sharpen(before)
   expect tag_words(before) == List.filled(12, "safe").join(" ")
-  expect not text_of(before, ".hint").contains("freeze")
+  expect not text_of(before, ".hint").contains("freeze") and marked(before) == ""
   before.close()
 
   tab = carry_on(idle_until(time_on(3, 12)))
   sharpen(tab)
   expect tag_words(tab) == third_night and text_of(tab, ".hint.urgent") == third_hint
+  expect marked(tab) == third_marks
 }
 
 test "the outlook is the same after a pause and a reload" {
@@ -42,23 +57,26 @@ test "the outlook is the same after a pause and a reload" {
   tab.click("Carry on")
   sharpen(tab)
   expect tag_words(tab) == third_night and text_of(tab, ".hint.urgent") == third_hint
+  expect marked(tab) == third_marks
 }
 
 test "the tags and the hint keep up as she trims her tail" {
   set_time_limit(120s)
+  seven = "Clay Dune Ember Fern Grit Iris Jasper"
   tab = carry_on(idle_until(time_on(5, 13)))
   sharpen(tab)
   tab.click("Resume")
   stand_up(tab)
   expect text_of(tab, ".hint.urgent") == "Ember would freeze at 03:16. Try another heading."
+  expect marked(tab) == seven
   tab.press("c")
   wait(750ms)
   expect text_of(tab, ".hint.urgent") == "Ember would freeze at 04:41. Go and eat."
-  expect tag_words(tab).starts_with("- - safe safe freezes safe ")
+  expect tag_words(tab).starts_with("- - safe safe freezes safe ") and marked(tab) == seven
   tab.press("c")
   wait(750ms)
   expect tag_words(tab) == "- - safe safe frail safe frail - safe safe - -"
-  expect not text_of(tab, ".hint").contains("freez")
+  expect not text_of(tab, ".hint").contains("freez") and marked(tab) == seven
 }
 
 test "a tag tells of a hatching, and of the rains" {
@@ -66,6 +84,7 @@ test "a tag tells of a hatching, and of the rains" {
   tab = carry_on(idle_until(time_on(6, 12)))
   sharpen(tab)
   expect tag_words(tab) == "- - too late too late - too late too late - too late too late - -"
+  expect marked(tab) == ""
   tab.close()
 
   game = play_until(now => now.mother.is_sitting() and outlook.as_shown(now).has(some(:hatches)))
@@ -73,4 +92,35 @@ test "a tag tells of a hatching, and of the rains" {
   sharpen(hatching)
   expect tag_words(hatching)
     == outlook.as_shown(game).map(it => it.map(one => outlook.word_for(one)) else "-").join(" ")
+}
+
+test "the dial marks the same eggs from far off, and no mark lies over an egg's warmth" {
+  set_time_limit(120s)
+  tab = carry_on(idle_until(time_on(3, 12)))
+  tab.click("Resume")
+  hold_key(tab, "up", 4s)
+  expect marked(tab) == third_marks and not text_of(tab, ".hint").contains("freeze")
+  for (width, height) in [(1000, 900), (320, 568)] {
+    tab.resize(width, height)
+    warmths = tab.bounding_boxes(css(".egg text"))
+    flakes = tab.bounding_boxes(css(".snowflake svg"))
+    expect flakes.size == 6 and flakes.all(flake => flake.width >= 8.0)
+    expect not flakes.any(flake => warmths.any(warmth => warmth.overlaps(flake)))
+  }
+}
+
+test "the title and the pause menu explain the five words and the snowflake" {
+  set_time_limit(120s)
+  tab = open_tab("/")
+  tab.resize(1280, 600)
+  button = tab.bounding_box("Begin the season")
+  expect button.y + button.height <= 600.0 and tab.bounding_box(css("h1")).y >= 0.0
+  for menu in [".title", ".pause"] {
+    expect text_of(tab, "{menu} p b") == "hatches | freezes | too late | frail | safe"
+    expect text_of(tab, "{menu} p:has(svg)").contains("marks one that needs cover")
+    if menu == ".title" {
+      tab.click("Begin the season")
+      tab.press("p")
+    }
+  }
 }

@@ -12,6 +12,8 @@ text { fill: #2b1814; font-size: 13px; font-weight: 700; text-anchor: middle; do
 .lost { fill: #7c726d }
 .mark { fill: none; stroke: #2b1814; stroke-width: 3; stroke-linecap: round; stroke-linejoin: round }
 .frail .shell { stroke: #f0301e; stroke-width: 4; animation: shiver 0.8s infinite alternate }
+.snowflake { color: #6fe3ff }
+.snowflake circle { fill: #2b1814 }
 
 @keyframes shiver { to { opacity: 0.6 } }
 @media (prefers-reduced-motion) { .frail .shell { animation: none } }

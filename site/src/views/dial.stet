@@ -1,15 +1,19 @@
 // A small plan of the nest, so that the player can choose a heading from far away.
+import icons { Icon }
 import ../draw/guides { color_of }
-import ../rules/calendar
+import ../rules/calendar { Minute }
 import ../rules/clutch { Clutch, Tally }
 import ../rules/egg { Egg }
 import ../rules/feathers { Fan, Pose }
+import ../rules/outlook
 import ../rules/plane { along }
 import ../rules/ring { Slot, laid }
 
 const scale = 2.0
 
-pub view Dial(clutch: Clutch, pose: Pose, is_sitting: Bool) {
+pub view Dial(clutch: Clutch, now: Minute, pose: Pose, is_sitting: Bool) {
+  live needs_cover = outlook.needs_cover(clutch, now)
+
   <section class="panel dial" aria-label="The eggs">
     <svg viewBox="-128 -128 256 256">
       <g class="feathers" class.sitting={is_sitting} transform="scale({scale})">
@@ -20,7 +24,7 @@ pub view Dial(clutch: Clutch, pose: Pose, is_sitting: Bool) {
         d="M0 -34 L8 -12 L-8 -12 Z"
         transform="rotate({pose.heading.to_fixed(0)})"
       />
-      for slot in 0..laid { <Reading slot={slot} one={clutch.eggs[slot]}/> }
+      for slot in 0..laid { <Reading slot={slot} one={clutch.eggs[slot]} needs_cover={@needs_cover[slot]}/> }
     </svg>
     <Count tally={clutch.tally()}/>
   </section>
@@ -35,14 +39,14 @@ pub view Count(tally: Tally) {
 }
 
 // The number is the egg's warmth, and the ring around it is how far its chick has grown.
-view Reading(slot: Slot, one: Egg) {
+view Reading(slot: Slot, one: Egg, needs_cover: Bool) {
   live place = ring.place(slot) * scale
 
   <g
     class="egg"
     class.frail={one.is_frail()}
     role="img"
-    aria-label="{ring.names[slot]}: {describe(one)}"
+    aria-label="{ring.names[slot]}: {describe(one, needs_cover)}"
     transform="translate({@place.x.to_fixed(1)} {@place.y.to_fixed(1)})"
   >
     match one.fate {
@@ -56,6 +60,7 @@ view Reading(slot: Slot, one: Egg) {
         />
         <circle class="shell" r="14" fill={color_of(one.condition())}/>
         <text>"{calendar.whole_degrees(one.warmth)}°"</text>
+        if needs_cover { <Snowflake slot={slot}/> }
       }
       :hatched(_) => {
         <circle class="hatched" r="15"/>
@@ -69,13 +74,24 @@ view Reading(slot: Slot, one: Egg) {
   </g>
 }
 
-fn describe(one: Egg) -> Text {
+// It stands on the inner side of its egg, clear of the warmth and of the ring of growth.
+view Snowflake(slot: Slot) {
+  live place = along(ring.bearing(slot), -32.0)
+
+  <g class="snowflake" transform="translate({@place.x.to_fixed(1)} {@place.y.to_fixed(1)})">
+    <circle r="13"/>
+    <Icon name={icons.snowflake} x="-11" y="-11" width="22" height="22"/>
+  </g>
+}
+
+fn describe(one: Egg, needs_cover: Bool) -> Text {
   if one.fate is :hatched(_) { return "hatched" }
   if not one.is_waiting() { return "lost" }
   var words =
     "{calendar.whole_degrees(one.warmth)}°, {one.condition().name}, {one.percent_grown()}% grown"
   if one.is_frail() { words.add(", frail") }
   if one.is_cracked { words.add(", cracked") }
+  if needs_cover { words.add(", needs cover") }
   words
 }
 

@@ -43,7 +43,8 @@ b { color: var(--ink) }
 dl { display: grid; grid-template-columns: auto 1fr; gap: 0.45rem 0.8rem; margin: 0 }
 dt { display: flex; gap: 0.2rem; align-items: start; justify-content: end }
 dd { margin: 0 }
-dl ~ p, ol + p { margin: 0.7rem 0 0; font-size: 0.8rem; color: var(--faint) }
+dl ~ p, ol ~ p { margin: 0.7rem 0 0; font-size: 0.8rem; color: var(--faint) }
+p :global(svg) { color: #6fe3ff }
 kbd { padding: 0.1rem 0.45rem; border: 0; border-radius: 0.3rem; background: var(--ink); color: #2b1814; font: 600 0.8rem/1.4 var(--font-sans) }
 .for-touch { display: none }
 
@@ -56,6 +57,11 @@ kbd { padding: 0.1rem 0.45rem; border: 0; border-radius: 0.3rem; background: var
 .pause header { display: flex; flex-wrap: wrap; align-items: center; gap: 0.5rem }
 .pause h1 { margin: 0 auto 0 0 }
 .both { display: grid; grid-template-columns: repeat(auto-fit, minmax(15rem, 1fr)); gap: 1.5rem 2rem; margin-top: 1rem }
+
+/* In a low window the instructions reach down beside the buttons, so as not to push them off it. */
+@media (min-width: 960px) and (max-height: 700px) {
+  .title { grid-template-areas: "head head head" "rules . keys" "rules start keys"; padding-bottom: 4vh }
+}
 
 /* On a narrow screen she shows between the title and the button, and the instructions follow. */
 @media (max-width: 860px) {

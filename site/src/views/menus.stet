@@ -1,4 +1,5 @@
 // The title screen and the pause menu, which share their instructions.
+import icons { Icon }
 import storage
 import widgets/dialog
 import ../game
@@ -84,7 +85,16 @@ view Rules() {
       " Her feathers can’t cover every egg. Covered ones grow, and bare ones chill at night, so take turns."
     </li>
   </ol>
-  <p>"The dial shows each egg’s warmth, in a green ring that closes as its chick grows."</p>
+  <p>
+    "The dial shows each egg’s warmth, in a green ring that closes as its chick grows. A snowflake "
+    <Icon name={icons.snowflake}/>
+    " marks one that needs cover: left bare, it would freeze by the next noon."
+  </p>
+  <p>
+    "Each egg’s tag tells what becomes of it if she sits like this until the next noon. It "
+    <b>"hatches"</b>", or "<b>"freezes"</b>", or is "<b>"too late"</b>" to beat the rains. Or it waits on, "
+    <b>"frail"</b>" from the cold or "<b>"safe"</b>"."
+  </p>
 }
 
 view Keys() {
