@@ -41,6 +41,12 @@ pub fn date(now: Minute) -> Text {
 // At 12:00 exactly, it's tomorrow's. After the last noon, it's the end of the season.
 pub fn next_noon(now: Minute) -> Minute { min(now + day - (now + day - noon) % day, season_length) }
 
+// The minute at which 03:00 strikes in a night. Nights are counted from 1.
+pub fn dead_of_night(night: Int) -> Int { (night - 1) * day + coldest_time }
+
+// How many nights have reached their 03:00.
+pub fn nights_reached(now: Minute) -> Int { (now + day - coldest_time) / day }
+
 // In whole degrees.
 pub fn low_tonight(now: Minute) -> Int { night_lows[day_number(now) - 1] }
 

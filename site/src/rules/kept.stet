@@ -6,7 +6,9 @@ import json { Json }
 import ./calendar { Minute, day_number, hour }
 import ./clutch { Clutch }
 import ./diary { Diary }
-import ./egg { Egg }
+import ./egg { Egg, Fate }
+import ./feathers { Pose }
+import ./night { Plan }
 import ./prey { Kind, Prey }
 import ./ring { laid }
 import ./runner { Runner }
@@ -42,6 +44,7 @@ fn is_allowed(game: Season, start: Season) -> Bool {
     and is_possible_mother(game.mother)
     and has_possible_meals(game, start)
     and has_possible_thief(game)
+    and has_possible_plans(game)
     and 0 <= game.returns <= game.now
     and game.diaries.size == laid
     and List.filled_by(laid, slot => slot).all(slot => {
@@ -88,6 +91,36 @@ fn has_possible_thief(game: Season) -> Bool {
   has_raided and is_in_scrub(raider.place, raider.heading) and match raider.errand {
     :prying(ticks) => 0 <= ticks <= thief.prying_ticks
     else => true
+  }
+}
+
+// There's a plan of every night so far, apart from those before plans were first kept.
+fn has_possible_plans(game: Season) -> Bool {
+  unrecorded = calendar.nights_reached(game.now) - game.plans.size
+  unrecorded >= 0
+    and game.plans.map(plan => plan.night)
+      == List.filled_by(game.plans.size, i => unrecorded + i + 1)
+    and game.plans.all(plan => is_possible_plan(plan, game.clutch))
+}
+
+fn is_possible_plan(plan: Plan, clutch: Clutch) -> Bool {
+  if plan.pose is some(pose) and not is_possible_seat(pose) { return false }
+  plan.fates == clutch.eggs.map(one => fate_as_of(one.fate, calendar.dead_of_night(plan.night)))
+}
+
+// A full curl bends her by 81°, or a hair more once both bearings are rounded.
+fn is_possible_seat(pose: Pose) -> Bool {
+  pose.place.length() <= ring.center_radius
+    and pose.heading.abs() < furthest_bearing
+    and (pose.heading - pose.tail_heading).abs() < 81.001
+}
+
+// An egg's fate just as a minute had struck. A foot or a thief takes an egg later in its minute.
+fn fate_as_of(fate: Fate, minute: Int) -> Fate {
+  match fate {
+    :lost(at, :trampled | :stolen) if at == minute => :waiting
+    :hatched(at) | :lost(at, _) if at > minute => :waiting
+    else => fate
   }
 }
 

@@ -1,10 +1,14 @@
 import ./autopilot { Autopilot, Skill }
 import ./runner { Controls }
-import ./season { hold }
+import ./calendar { season_length }
+import ./season { hold, idle_until, time_on }
 import ./record
 
 // The text that the browser would keep of a season in scrub 1.
 pub fn text_for(game: Season) -> Text { Kept { scrub_number: 1, season: game }.text() }
+
+// The idle season on Day 3 at 15:00, as it was kept by the game before there were plans.
+pub const before_plans: Str = embed "samples/before_plans.json"
 
 // A careless player's season in scrub 1, up to the first tick at which `is_done`.
 pub fn play_until(is_done: fn(Season) -> Bool) -> Season {
@@ -175,4 +179,63 @@ test "any figure that's far out of range is refused, and one that's only odd can
       expect record.entries(game).size == 12
     }
   }
+}
+
+// The text as it would have been before there were plans.
+pub fn without_plans(text: Str) -> Text {
+  (head, some(rest)) = text.cut_text(`"plans":`) else panic("it has no plans")
+  "{head}\"now\":{rest.cut_text(`"now":`).1 else panic("it has no clock")}"
+}
+
+test "the same controls give the very season that they gave before there were plans" {
+  expect without_plans(text_for(idle_until(time_on(3, 15)))) == before_plans
+}
+
+test "a season from before there were plans carries on, and can be kept again at any hour" {
+  set_time_limit(120s)
+  var game = Kept.read(before_plans)?.season else panic("it was refused")
+  expect game.plans.is_empty()
+  while not game.is_over() {
+    _ = hold(edit game, Controls {}, hour)
+    game = reloaded(1, game)
+  }
+
+  steady = idle_until(season_length)
+  expect game.plans == steady.plans[2..] and game.clutch == steady.clutch
+}
+
+test "plans that play couldn't lead to are refused" {
+  text = text_for(idle_until(time_on(5, 12)))
+  expect Kept.read(forged(text, `"pose":{"place":{"x":`, "21")) is not none
+  (head, some(rest)) = text.cut_text(`"plans":`) else panic("it has no plans")
+  for (before, value) in [
+    (`"night":`, "0"),
+    (`"night":`, "2"),
+    (`"night":`, "9223372036854775807"),
+    (`"pose":{"place":{"x":`, "23"),
+    (`"heading":`, "1e300"),
+    (`"heading":`, `"NaN"`),
+    (`"tail_heading":`, "82"),
+    (`"fates":[`, `{"hatched":100}`),
+    (`"fates":[`, `"waiting","waiting"`),
+    (`"fates":[{"lost":[`, "100"),
+  ] {
+    is_refused = Kept.read("{head}\"plans\":{forged(rest, before, value)}") is none
+    expect (before, value, is_refused) == (before, value, true)
+  }
+}
+
+test "an egg that's trampled just after 03:00 has struck was still waiting in that night's plan" {
+  set_time_limit(120s)
+  start = idle_until(time_on(1, 2))
+  outcomes = List.filled_by(30, delay => {
+    var game = copy start
+    _ = season.charge(edit game, from: 330)
+    _ = hold(edit game, Controls { brake: true }, 40 + delay)
+    _ = season.charge(edit game, from: 330)
+    (reloaded(1, game).plans[0].fates[0] is :waiting, game.clutch.eggs[0].fate)
+  })
+
+  expect outcomes.has((true, :lost(time_on(1, 3), :trampled)))
+  expect outcomes.has((false, :lost(time_on(1, 2, minutes: 59), :trampled)))
 }

@@ -3,6 +3,7 @@ import fields
 import ./calendar { Minute, whole_degrees }
 import ./diary { Diary }
 import ./egg { Egg, Fate }
+import ./night { Plan }
 import ./ring { Slot, laid }
 import ./season { Season }
 
@@ -72,6 +73,26 @@ fn entry(slot: Slot, one: Egg, diary: Diary, now: Minute) -> Entry {
     grown: one.percent_grown(),
     cover: diary.average_cover(),
     coldest: whole_degrees(diary.coldest),
+  }
+}
+
+// There's no plan of a night that passed before plans were first kept.
+pub data Night { key number: Int, plan: Plan?, caption: Text }
+
+// Each night whose 03:00 the season has reached.
+pub fn nights(game: Season) -> List<Night> {
+  List.filled_by(calendar.nights_reached(game.now), index => {
+    number = index + 1
+    plan = copy game.plans.first_where(one => one.night == number)
+    Night { number, plan, caption: "Night {number}: {summary(plan)}" }
+  })
+}
+
+fn summary(plan: Plan?) -> Text {
+  match plan {
+    none => "not recorded"
+    some(one) if one.pose is none => "she was up"
+    some(one) => "covered {one.covered()} of {one.waiting()}"
   }
 }
 

@@ -1,6 +1,6 @@
 import ./autopilot { Autopilot, play_season }
 import ./runner { Controls }
-import ./season { Event }
+import ./season { Event, hold, idle_until, time_on }
 
 expect verdict(0) == "An empty nest" and verdict(4) == "A hard season"
 expect verdict(1) == "A hard season" and verdict(5) == "A fair brood"
@@ -90,4 +90,64 @@ test "the returns are the trips off the mound that end with her sitting" (seed: 
   }
 
   expect game.returns == trail.split_text("oS").list().size - 1
+}
+
+fn captions(game: Season) -> List<Text> { nights(game).map(night => night.caption) }
+
+test "each night's caption counts the covered eggs out of those that still waited" {
+  expect captions(idle_until(calendar.season_length)) == [
+    "Night 1: covered 6 of 12", "Night 2: covered 6 of 12", "Night 3: covered 6 of 12",
+    "Night 4: covered 6 of 7", "Night 5: covered 6 of 7", "Night 6: covered 6 of 6",
+  ]
+}
+
+test "a mother who only stands loses every egg at once, and was up on all three nights" {
+  var game = Season(1)
+  _ = game.tick(Controls { run: true })
+  while not game.is_over() { _ = game.tick(Controls {}) }
+  expect game.clutch.eggs.all(one => one.fate == :lost(time_on(4, 7, minutes: 27), :chilled))
+  expect captions(game) == ["Night 1: she was up", "Night 2: she was up", "Night 3: she was up"]
+}
+
+test "a night's plan is of the minute that ends at 03:00, and of no other" {
+  var game = idle_until(time_on(1, 2, minutes: 59))
+  expect captions(game) == []
+  var late_riser = copy game, late_sitter = copy game
+  _ = late_riser.tick(Controls {})
+  _ = hold(edit late_riser, Controls { run: true }, 8)
+  expect captions(late_riser) == ["Night 1: covered 6 of 12"]
+
+  _ = game.tick(Controls { run: true })
+  _ = hold(edit game, Controls {}, 3)
+  _ = hold(edit game, Controls { brake: true }, 5)
+  expect captions(game) == ["Night 1: she was up"]
+
+  _ = late_sitter.tick(Controls { run: true })
+  _ = late_sitter.tick(Controls { brake: true })
+  expect captions(late_sitter) == ["Night 1: covered 6 of 12"]
+}
+
+test "each plan has the cover that went into the eggs' diaries at 03:00, and their fates then" {
+  set_time_limit(120s)
+  var game = Season(2), pilot = Autopilot(each(autopilot.Skill.careless, :thoughtful)), seen = 0
+  while not game.is_over() {
+    (then, totals) = (game.now, game.diaries.map(diary => diary.cover_total))
+    _ = game.tick(pilot.controls(game))
+    if game.now == then or calendar.time_of_day(game.now) != "03:00" { continue }
+    seen += 1
+    plan = nights(game).last()?.plan else panic("it has no plan")
+    var covered = 0
+    for slot, one in game.clutch.eggs {
+      expect plan.fates[slot] == one.fate
+      if not one.is_waiting() { continue }
+      cover = game.diaries[slot].cover_total - totals[slot]
+      expect plan.covers()[slot] == cover
+      if cover >= 50 { covered += 1 }
+    }
+
+    expect captions(game).last()
+      == "Night {seen}: covered {covered} of {game.clutch.tally().waiting}"
+  }
+
+  expect seen >= 4 and nights(game).size == seen
 }

@@ -7,6 +7,7 @@ import ./clutch { Clutch, keeps_fates, only_loses }
 import ./diary { Diary }
 import ./egg { Climate }
 import ./feathers { Covers }
+import ./night { Plan }
 import ./plane { Point }
 import ./prey { Prey }
 import ./promises { has_an_egg_waiting }
@@ -49,6 +50,7 @@ pub type Season {
   pub readonly thief: Thief?,
   pub readonly clutch: Clutch,
   pub readonly diaries: List<Diary>,
+  pub readonly plans: List<Plan> = [],  // A season that was kept before there were plans has none.
   pub readonly now: Minute,
   pub readonly has_begun: Bool,  // The clock waits until she first gets up.
   pub readonly meals: Int,
@@ -85,6 +87,7 @@ pub fn Season.new(seed: Int) -> Season {
     prey: stock,
     thief: none,
     diaries: eggs.eggs.map(one => Diary(one.warmth)),
+    plans: [],
     clutch: eggs,
     now: 0,
     has_begun: false,
@@ -279,6 +282,12 @@ fn Season.pass_minute(edit self) {
   @clutch.pass_minute(covers, climate(@now, @belly), @now)
   for slot in waiting {
     @diaries[slot].note_minute(@clutch.eggs[slot].warmth, covers[slot])
+  }
+
+  today = calendar.day_number(@now)
+  if @now == calendar.dead_of_night(today) {
+    pose = if @mother.is_sitting() { @mother.pose() } else { none }
+    @plans.push(Plan { night: today, pose, fates: @clutch.eggs.map(one => one.fate) })
   }
 
   if @now == season_length { @clutch.flood(@now) }
