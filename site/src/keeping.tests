@@ -129,6 +129,13 @@ fn charts(tab: BrowserTab) -> Text {
     .join("\n")
 }
 
+// What each night's plan says of its eggs.
+fn plans(tab: BrowserTab) -> List<Text> {
+  List.filled_by(tab.count(css("figure")), index => {
+    tab.attribute(css("figure:nth-of-type({index + 1}) svg"), "aria-label") else ""
+  })
+}
+
 test "after a reload or a closed tab, a season goes just as it does after leaving the window" {
   set_time_limit(10m)
   (moment, break_by) = each((Crisis.in_midair, Break.reloading), (:while_prying, :closing))
@@ -156,11 +163,12 @@ test "a season that's over is offered as its record, which is the same as before
   tab.press("down")
   expect becomes_true(3m, () => tab.count(css(".ending")) == 1)
   expect text_of(tab, ".tally li") == "0 hatched | 0 waiting | 12 lost"
-  before = (tab.screen(), charts(tab))
+  before = (tab.screen(), charts(tab), plans(tab))
+  expect before.2.size == 6 and before.2[3].starts_with("Amber lost, Basil lost, Clay 100% covered")
   tab.reload()
   expect offers(tab) == "See the last record | Scrub no. 1, Night 6, 06:00 | Begin the season"
   tab.click("See the last record")
-  expect (tab.screen(), charts(tab)) == before
+  expect (tab.screen(), charts(tab), plans(tab)) == before
 
   // It stays until she gets up in another.
   tab.click("New season")

@@ -1,6 +1,6 @@
 // The ring as it stood on one night, once 03:00 had struck.
 import json { Json }
-import ./egg { Fate }
+import ./egg { Cover, Fate }
 import ./feathers { Covers, Pose }
 import ./ring { laid }
 
@@ -15,10 +15,14 @@ pub fn Plan.covers(self) -> Covers {
   if @pose is some(pose) { pose.covers() } else { feathers.uncovered }
 }
 
+pub fn is_covered(cover: Cover) -> Bool { cover >= 50 }
+
 // How many of the waiting eggs were at least half covered.
 pub fn Plan.covered(self) -> Int {
   covers = @covers()
-  List.filled_by(laid, slot => @fates[slot] is :waiting and covers[slot] >= 50).count(it => it)
+  List
+    .filled_by(laid, slot => @fates[slot] is :waiting and is_covered(covers[slot]))
+    .count(it => it)
 }
 
 pub fn Plan.waiting(self) -> Int { @fates.count(fate => fate is :waiting) }

@@ -8,6 +8,8 @@ svg { display: block; width: 100%; border-radius: 50%; background: rgb(255 220 1
 text { fill: #2b1814; font-size: 13px; font-weight: 700; text-anchor: middle; dominant-baseline: central }
 .track { fill: #2b1814; stroke: #5c4a44; stroke-width: 4 }
 .growth { fill: none; stroke: var(--good); stroke-width: 4; rotate: -90deg }
+.waiting { fill: #2b1814; stroke: var(--ink); stroke-width: 4 }
+.waiting.covered { fill: var(--ink) }
 .hatched { fill: var(--good) }
 .lost { fill: #7c726d }
 .mark { fill: none; stroke: #2b1814; stroke-width: 3; stroke-linecap: round; stroke-linejoin: round }

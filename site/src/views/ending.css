@@ -37,6 +37,18 @@ polyline { fill: none; stroke: currentColor; stroke-width: 1.5; stroke-linejoin:
 .growing { fill: rgb(255 200 97 / 0.16) }
 .chilling { fill: rgb(110 170 255 / 0.2) }
 
+.nights { display: grid; grid-template-columns: repeat(6, minmax(0, 6rem)); gap: 0.6rem }
+figure { margin: 0 }
+figcaption { margin-top: 0.25rem; font-size: 0.75rem; line-height: 1.25; text-align: center; text-wrap: balance; color: var(--faint) }
+.blank { box-sizing: border-box; aspect-ratio: 1; border: 1px dashed var(--border); border-radius: 50% }
+
+@media (max-width: 40rem) { .nights { grid-template-columns: repeat(3, minmax(0, 7rem)) } }
+
+/* Where the twelve lines fit the window, the plans don't push the buttons out of it. */
+@media (min-width: 769px) and (min-height: 700px) {
+  footer { position: sticky; bottom: -1.25rem; margin-block: -0.6rem; padding-block: 0.6rem; background: #2b1814 }
+}
+
 /* Here the table draws a card for each egg. Its name, fate and time take one line, and its figures
    and chart another. */
 @media (max-width: 48rem) {

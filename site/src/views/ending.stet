@@ -5,7 +5,7 @@ import ../rules/calendar { Warmth, celsius, hour, season_length }
 import ../rules/egg
 import ../rules/record { Entry }
 import ../rules/ring { laid }
-import ./dial { Count }
+import ./dial { Count, NightPlan }
 
 pub view Ending() {
   live tally = game.season.clutch.tally()
@@ -26,6 +26,7 @@ pub view Ending() {
     <p class="legend">
       "Each chart spans the six days. A chick grows in the amber band, and chills in the blue."
     </p>
+    <Nights/>
     <footer>
       <p class="best">"Scrub no. {game.scrub_number}. Your best is {game.best.value} of {laid}."</p>
       <button on.click={game.start_in(game.scrub_number)}>"Same scrub again"</button>
@@ -60,6 +61,23 @@ view Record() {
       }
     }
   </data_table.Table>
+}
+
+view Nights() {
+  live nights = record.nights(game.season)
+
+  if @nights.is_empty() { return }
+  <section class="nights" aria-label="Night by night">
+    for night in @nights {
+      <figure>
+        if night.plan is some(plan) { <NightPlan plan={plan}/> } else { <div class="blank"></div> }
+        <figcaption>{night.caption}</figcaption>
+      </figure>
+    }
+  </section>
+  <p class="legend">
+    "Each plan is the ring at 03:00. A waiting egg is solid if it was at least half covered, and hollow if not. A check marks one that had hatched, and a cross one that was lost."
+  </p>
 }
 
 // The chart is a unit across for each hour of the season, and a unit high for each degree.

@@ -1,10 +1,10 @@
 import test_tabs { BrowserTab, becomes_true, css, role, wait }
-import ../playing { open_with_kept, play_beside, stand_up, start_season, text_of }
+import ../playing { open_with_kept, play_beside, stand_up, start_season, tag_words, text_of }
 import ../rules/autopilot { play_season }
-import ../rules/calendar { day }
-import ../rules/kept { text_for }
+import ../rules/calendar { day, season_length }
+import ../rules/kept { before_plans, text_for, without_plans }
 import ../rules/runner { Controls }
-import ../rules/season { Season }
+import ../rules/season { Season, idle_until }
 
 with test_tabs
 
@@ -50,6 +50,39 @@ fn check_record(tab: BrowserTab, played: Season) {
   }
 }
 
+const idle_captions: List<Text> = [
+  "Night 1: covered 6 of 12", "Night 2: covered 6 of 12", "Night 3: covered 6 of 12",
+  "Night 4: covered 6 of 7", "Night 5: covered 6 of 7", "Night 6: covered 6 of 6",
+]
+
+// For each night's plan: its fans, and its covered, other waiting, hatched and lost eggs.
+fn plans(tab: BrowserTab) -> List<List<Int>> {
+  List.filled_by(tab.count(css("figure")), index => {
+    [".feathers path", ".covered", ".waiting:not(.covered)", ".hatched", ".lost"].map(part => {
+      tab.count(css("figure:nth-of-type({index + 1}) {part}"))
+    })
+  })
+}
+
+// Compares the page's plans with those of the same season, played without a page.
+fn check_plans(tab: BrowserTab, played: Season) {
+  expect tab.texts(css("figcaption")) == record.nights(played).map(night => night.caption)
+  for index, plan in played.plans {
+    figure = "figure:nth-of-type({index + 1})"
+    pose = plan.pose else panic("she sat out every night")
+    expect tab.attribute(css("{figure} .beak"), "transform") == "rotate({pose.heading.to_fixed(0)})"
+    for slot, fate in plan.fates {
+      class = match fate {
+        :waiting => if pose.covers()[slot] >= 50 { "covered" } else { "waiting:not(.covered)" }
+        :hatched(_) => "hatched"
+        :lost(_, _) => "lost"
+      }
+
+      expect tab.count(css("{figure} g:nth-of-type({slot + 2}) .{class}")) == 1
+    }
+  }
+}
+
 // Each egg fits in 100 pixels, with its six texts and its chart whole and apart.
 fn check_cards(tab: BrowserTab, width: Int, height: Int) {
   tab.resize(width, height)
@@ -75,6 +108,7 @@ test "a kept record is true, and on a phone each egg fits in 100 pixels with all
   }
 
   check_record(tab, played)
+  check_plans(tab, played)
   expect text_of(tab, ".best") == "Scrub no. 1. Your best is 6 of 12."
 }
 
@@ -104,6 +138,7 @@ test "a season played with the keys ends in a true record of every egg, and anot
   expect text_of(tab, ".best") == "Scrub no. 1. Your best is {hatched} of 12."
   expect tab.stored(:local, "best") == "{hatched}"
   check_record(tab, played)
+  check_plans(tab, played)
 
   tab.press("space")
   expect tab.is_visible(role(:region, "Hatching record"))
@@ -129,8 +164,76 @@ test "a season of only sitting ends in an empty nest, and leaves the best score 
   expect text_of(tab, ".best") == "Scrub no. 1. Your best is 7 of 12."
   expect not tab.overflows_horizontally(css(".ending"))
   check_cards(tab, 390, 664)
+  expect tab.texts(css("figcaption")) == idle_captions
+  expect plans(tab).map(plan => plan[2]) == [6, 6, 6, 1, 1, 0]
+  expect plans(tab)[3] == [3, 6, 1, 0, 5]
 
   tab.click("Same scrub again")
   wait(500ms)
   expect text_of(tab, ".almanac h2") == "Day 1, 06:00" and text_of(tab, ".toast") == ""
+}
+
+fn record_of(text: Str) -> BrowserTab {
+  tab = open_with_kept(text)
+  tab.click("See the last record")
+  tab
+}
+
+test "the plans fit a phone, and push neither the twelve lines down nor the buttons off a laptop" {
+  set_time_limit(120s)
+  text = text_for(idle_until(season_length))
+  tab = record_of(text)
+  for (width, height) in [(320, 568), (568, 320), (641, 900), (769, 1024), (1280, 720)] {
+    tab.resize(width, height)
+    (figures, last_line) =
+      (tab.bounding_boxes(css("figure")), tab.bounding_boxes(css("tbody tr"))[11])
+    expect figures.size == 6 and not tab.overflows_horizontally(css(".ending, figure"))
+    for i, figure in figures {
+      expect figure.width >= 80.0 and 0.0 <= figure.x <= F64(width) - figure.width
+      expect figure.y >= last_line.y + last_line.height
+      expect not figures[..i].any(other => other.overlaps(figure))
+    }
+  }
+
+  button = tab.bounding_box("New season")
+  expect button.y + button.height <= 720.0
+  expect not tab.bounding_boxes(css("tbody tr")).any(line => line.overlaps(button))
+}
+
+test "a mother who only stands has three plans, with no feathers on them" {
+  set_time_limit(120s)
+  var played = Season(1)
+  _ = played.tick(Controls { run: true })
+  while not played.is_over() { _ = played.tick(Controls {}) }
+  tab = record_of(text_for(played))
+  expect text_of(tab, "figcaption")
+    == "Night 1: she was up | Night 2: she was up | Night 3: she was up"
+  expect plans(tab) == List.filled(3, [0, 0, 12, 0, 0].list())
+}
+
+test "a season from before there were plans carries on, and its first nights aren't recorded" {
+  set_time_limit(10m)
+  tab = open_with_kept(before_plans)
+  tab.click("Carry on")
+  tab.resize(1000, 660, pixel_ratio: 2.0)
+  wait(250ms)
+  expect tag_words(tab)
+    == "freezes freezes safe safe frail safe safe freezes safe safe freezes freezes"
+  expect text_of(tab, ".hint")
+    == "Amber would freeze at 07:27, and 4 more by noon. Try another heading."
+  expect tab.count(css(".snowflake")) == 6
+  tab.resize(320, 320)
+  tab.click("Resume")
+  expect becomes_true(2m, () => tab.count(css(".ending")) == 1)
+  captions = tab.texts(css("figcaption"))
+  expect captions[..2] == ["Night 1: not recorded", "Night 2: not recorded"]
+  expect captions[2..] == idle_captions[2..] and tab.count(css("figure svg")) == 4
+}
+
+test "a record from before there were plans still shows" {
+  set_time_limit(120s)
+  played = idle_until(season_length)
+  tab = record_of(without_plans(text_for(played)))
+  check_record(tab, played)
+  expect tab.texts(css("figcaption")) == List.filled_by(6, i => "Night {i + 1}: not recorded")
 }

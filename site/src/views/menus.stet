@@ -92,7 +92,12 @@ view Rules() {
   </p>
   <p>
     "Each egg’s tag tells what becomes of it if she sits like this until the next noon. It "
-    <b>"hatches"</b>", or "<b>"freezes"</b>", or is "<b>"too late"</b>" to beat the rains. Or it waits on, "
+    <b>"hatches"</b>
+    ", or "
+    <b>"freezes"</b>
+    ", or is "
+    <b>"too late"</b>
+    " to beat the rains. Or it waits on, "
     <b>"frail"</b>" from the cold or "<b>"safe"</b>"."
   </p>
 }
