@@ -1,6 +1,6 @@
 // The game's state, and the loop that plays and paints it.
 import browser
-import page
+import page { Rect }
 import router
 import storage
 import widgets/dialog
@@ -186,9 +186,16 @@ fn paint(canvas: HTMLCanvasElement, pen: CanvasRenderingContext2D) {
 
 // While there are panels, the style sheet leaves an empty element in the room between them.
 fn stage_on(size: Point) -> Stage {
-  if page.rect(".stage") is some(clear) { return Stage(size, clear) }
+  if page.rect(".stage") is some(clear) { return Stage(size, clear, panels()) }
 
   // The record has the rest.
   share = if @phase == :ended and size.x >= 1200.0 { 0.36 } else { 1.0 }
   Stage.bare(point(size.x * share, size.y))
+}
+
+fn panels() -> List<Rect> {
+  document.query_selector_all(".instruments .panel, .instruments button").map(panel => {
+    box = panel.get_bounding_client_rect()
+    Rect { x: box.x, y: box.y, width: box.width, height: box.height }
+  })
 }

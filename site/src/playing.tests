@@ -1,6 +1,6 @@
 // Helpers for the page's tests.
 import page { Rect }
-import test_tabs { BrowserTab, TestColor, css, open_blank_tab, wait }
+import test_tabs { BoundingBox, BrowserTab, TestColor, css, open_blank_tab, wait }
 import ./draw/camera { Camera }
 import ./draw/guides
 import ./draw/stage { Stage }
@@ -83,12 +83,15 @@ pub fn text_of(tab: BrowserTab, selector: Str) -> Text { tab.texts(css(selector)
 // What the page fits the nest into, as the window is now.
 pub fn stage_of(tab: BrowserTab) -> Stage {
   (canvas, clear) = (tab.bounding_box(css("canvas")), tab.bounding_box(css(".stage")))
-  Stage(point(canvas.width, canvas.height), Rect {
-    x: clear.x,
-    y: clear.y,
-    width: clear.width,
-    height: clear.height,
-  })
+  Stage(point(canvas.width, canvas.height), rect_of(clear), panels_of(tab).map(box => rect_of(box)))
+}
+
+pub fn panels_of(tab: BrowserTab) -> List<BoundingBox> {
+  tab.bounding_boxes(css(".instruments .panel, .instruments button"))
+}
+
+fn rect_of(box: BoundingBox) -> Rect {
+  Rect { x: box.x, y: box.y, width: box.width, height: box.height }
 }
 
 // The color of a place on the ground, while the camera is on the nest.

@@ -1,6 +1,7 @@
 import test_tabs { BoundingBox, BrowserTab, TestColor, css, wait }
 import ../playing {
-  carry_on, hold_key, stage_of, stand_up, start_on_phone, start_season, tag_words, text_of,
+  carry_on, hold_key, panels_of, stage_of, stand_up, start_on_phone, start_season, tag_words,
+  text_of,
 }
 import ../rules/kept { play_until }
 import ../rules/plane { along, distance, origin, point }
@@ -12,6 +13,7 @@ with test_tabs
 const name_color = TestColor { r: 0xff, g: 0xc8, b: 0x61, a: 255 }
 const bare_color = TestColor { r: 0xff, g: 0xa5, b: 0x96, a: 255 }
 const covered_color = TestColor { r: 0xc8, g: 0xf7, b: 0xcf, a: 255 }
+const home_color = TestColor { r: 0x5c, g: 0x36, b: 0x20, a: 255 }
 const tip_color = TestColor { r: 0xff, g: 0xfa, b: 0xf0, a: 255 }
 
 fn hides(tab: BrowserTab, panel: Str, color: TestColor) -> Bool {
@@ -86,7 +88,7 @@ test "on the smallest phone, either way up, all three lines of every tag are dra
   tab.click("Resume")
   wait(250ms)
   frame = Camera {}.frame(stage_of(tab))
-  panels = tab.bounding_boxes(css(".instruments .panel, .instruments button"))
+  panels = panels_of(tab)
   expect faults_in_center(frame, panels) == []
   for slot, tag in tag_boxes(frame) {
     third = tag.height / 3.0
@@ -164,6 +166,17 @@ fn faults_from_afar(frame: Frame, panels: [BoundingBox]) -> List<Text> {
   faults
 }
 
+// The camera when the nest is at this spot on the screen.
+fn with_nest_at(spot: Point, stage: Stage) -> Frame {
+  frame = Camera { span: 640.0 }.frame(stage)
+  Frame { ..frame, focus: (stage.middle - spot) / frame.scale }
+}
+
+// Whether there's a sign for home, and one for a thief that's right at the nest.
+fn signs_shown(frame: Frame) -> (Bool, Bool) {
+  (signposts.home_sign(frame) is not none, signposts.thief_sign(frame, origin) is not none)
+}
+
 // Common screens, and those on each side of a size at which the panels or the lettering change.
 fn screens() -> List<(Int, Int)> {
   var sizes: List<(Int, Int)> = [(360, 640), (375, 667), (390, 664), (393, 852), (760, 1280)]
@@ -195,7 +208,7 @@ test "on every screen, the tags and the signs are whole, and clear of all else" 
   for (width, height) in screens() {
     tab.resize(width, height)
     (screen, stage) = (point(F64(width), F64(height)), stage_of(tab))
-    panels = tab.bounding_boxes(css(".instruments .panel, .instruments button"))
+    panels = panels_of(tab)
     for i, panel in panels {
       expect (screen, i, is_clear(panel, panels[..i], screen)) == (screen, i, true)
     }
@@ -209,11 +222,59 @@ test "on every screen, the tags and the signs are whole, and clear of all else" 
       expect (screen, bearing, faults_from_afar(frame, panels)) == (screen, bearing, [])
     }
 
+    // A target that's under a panel has a sign, and one that's anywhere in the open has none.
+    for i, panel in panels {
+      spot = point(panel.x + panel.width / 2.0, panel.y + panel.height / 2.0)
+      expect (screen, i, signs_shown(with_nest_at(spot, stage))) == (screen, i, (true, true))
+    }
+
+    for bearing in 0..360 by 45 {
+      spot = stage.middle + along(F64(bearing), stage.room - 8.0)
+      expect (screen, signs_shown(with_nest_at(spot, stage))) == (screen, (false, false))
+    }
+
     // The lettering goes by the screen, and not by the room that's left for the nest.
     size = guides.tag_for(0, Camera {}.frame(stage)).size
     expect size == (min(screen.x, screen.y) * 7.0 / 330.0).round().clamp(11.0, 16.0)
   }
 }
+
+test "with the nest under the buttons, the sign for home shows, pointing south" {
+  set_time_limit(120s)
+  tab = start_on_phone()
+  tab.resize(390, 664)
+  hold_key(tab, "up", 2500ms)
+  hold_key(tab, "down", 3s)
+
+  var mother = Runner(origin, 0, stance: :sitting), camera = Camera {}
+  for tick in 0..330 {
+    mother.tick(Controls { run: tick < 150, brake: tick >= 150 }, Going {})
+    camera.follow(mother, tick_seconds)
+  }
+
+  frame = camera.frame(stage_of(tab))
+  expect tab.bounding_box(css(".pads")).overlaps(box_round(frame.on_screen(origin), 1.0, 1.0))
+  sign = signposts.home_sign(frame) else panic("there's no sign")
+  expect sign.bearing.abs().is_near(180.0, 0.01)
+    and shows_whole(sign, panels_of(tab), frame.stage.size)
+  expect tab.color_at(css("canvas"), sign.place.x, sign.place.y) == home_color
+  expect tab.color_at(css("canvas"), sign.place.x, sign.place.y + 25.0) == tip_color
+}
+
+test "the sign for home doesn't blink as the nest passes under the panels and off the screen" {
+  set_time_limit(120s)
+  (width, height, has_touch) = each((390, 664, true), (1280, 900, false))
+  tab = if has_touch { start_on_phone() } else { start_season() }
+  tab.resize(width, height)
+  (stage, top) = (stage_of(tab), tab.bounding_box(css(".hint")).y)
+  for y in stage.middle.y.to_int_clamped()..height + 100 {
+    (is_shown, _) = signs_shown(with_nest_at(point(stage.middle.x, F64(y)), stage))
+    expect (y, is_shown) == (y, F64(y) > top - 4.0)
+  }
+}
+
+// Where the nest is and how large, whatever the size of the hint's own panel.
+fn without_panels(tab: BrowserTab) -> Stage { Stage { ..stage_of(tab), panels: [] } }
 
 test "the nest stays still when a short hint gives way to the longest" {
   set_time_limit(120s)
@@ -222,7 +283,7 @@ test "the nest stays still when a short hint gives way to the longest" {
   stand_up(tab)
   stages = sizes.map(((width, height)) => {
     tab.resize(width, height)
-    stage_of(tab)
+    without_panels(tab)
   })
 
   pause_on_longest_hint(tab)
@@ -231,7 +292,7 @@ test "the nest stays still when a short hint gives way to the longest" {
   for i, (width, height) in sizes {
     tab.resize(width, height)
     frosty.resize(width, height)
-    expect stage_of(tab) == stages[i] and stage_of(frosty) == stages[i]
+    expect without_panels(tab) == stages[i] and without_panels(frosty) == stages[i]
   }
 }
 

@@ -1,4 +1,5 @@
-// Arrows that point to the nest, the thief and the nearest food when they're off the screen.
+// Arrows that point to the nest, the thief and the nearest food when they're off the screen. Those
+// for the nest and the thief also show when a panel hides them.
 import browser
 import ../rules/plane { Point, along, bearing_of, distance, origin, point, turn_between }
 import ../rules/season { Season }
@@ -37,12 +38,12 @@ pub fn draw_signposts(pen: Pen, game: Season, frame: Frame) {
 }
 
 pub fn home_sign(frame: Frame) -> Sign? {
-  if frame.shows(origin, 30.0) { none } else { sign_to(frame, origin, home_radius) }
+  if is_in_sight(frame, origin, 30.0) { none } else { sign_to(frame, origin, home_radius) }
 }
 
 // It keeps off the sign for home, and off the name tags while she's at the nest.
 pub fn thief_sign(frame: Frame, thief: Point) -> Sign? {
-  if frame.shows(thief, 0.0) { return none }
+  if is_in_sight(frame, thief, 0.0) { return none }
   sign = sign_to(frame, thief, thief_radius)
   circle = circle_for(frame.stage)
   if home_sign(frame) is some(home) {
@@ -57,6 +58,10 @@ pub fn thief_sign(frame: Frame, thief: Point) -> Sign? {
     - tip_length(thief_radius)
   reach = mix(inside_tags, circle, ramp(frame.focus.length(), 0.0, 100.0))
   Sign { ..sign, place: frame.stage.middle + along(sign.bearing, reach) }
+}
+
+fn is_in_sight(frame: Frame, target: Point, margin: F64) -> Bool {
+  frame.shows(target, margin) and not frame.stage.hides(frame.on_screen(target))
 }
 
 fn sign_to(frame: Frame, target: Point, radius: F64) -> Sign {

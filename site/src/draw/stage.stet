@@ -13,11 +13,16 @@ pub const half_tag = point(2.15, 1.75)
 const tag_gap = 3.0
 const tightest_ring = 7.0
 
+// The most that style.css leaves between two panels, and between one and the edge of the screen.
+const panel_gap = 8.0
+const panel_inset = 16.0
+
 // The nest is drawn at `middle`, and at no more than `nest_scale`. No panel is within `room` of it.
-pub data Stage { size: Point, middle: Point, room: F64, nest_scale: F64 }
+// The buttons count as panels.
+pub data Stage { size: Point, middle: Point, room: F64, nest_scale: F64, panels: List<Rect> }
 
 // The nest shrinks, and leaves the middle of the screen, no more than it has to.
-pub fn Stage.new(size: Point, clear: Rect) -> Stage {
+pub fn Stage.new(size: Point, clear: Rect, take panels: List<Rect>) -> Stage {
   full_scale = shorter_side(size) / nest_span
   lettering = lettering_at(full_scale)
   half_clear = point(clear.width, clear.height) / 2.0
@@ -36,12 +41,25 @@ pub fn Stage.new(size: Point, clear: Rect) -> Stage {
     middle: clear_middle + shift,
     room: shorter_side(half_clear - shift.abs()),
     nest_scale: min((ring_radius - tag_gap * lettering) / mound_radius, full_scale),
+    panels,
   }
 }
 
 // A screen that has no panels.
 pub fn Stage.bare(size: Point) -> Stage {
-  Stage(size, Rect { x: 0.0, y: 0.0, width: size.x, height: size.y })
+  Stage(size, Rect { x: 0.0, y: 0.0, width: size.x, height: size.y }, [])
+}
+
+// The slits beside a panel count as hidden, or a sign would blink as its target crossed one.
+pub fn Stage.hides(self, spot: Point) -> Bool {
+  around = Rect {
+    x: max(min(spot.x, @size.x - panel_inset), panel_inset) - panel_gap / 2.0,
+    y: max(min(spot.y, @size.y - panel_inset), panel_inset) - panel_gap / 2.0,
+    width: panel_gap,
+    height: panel_gap,
+  }
+
+  @panels.any(panel => panel.overlaps(around))
 }
 
 pub fn shorter_side(size: Point) -> F64 { max(min(size.x, size.y), 1.0) }
