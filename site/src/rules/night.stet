@@ -19,6 +19,9 @@ pub fn is_covered(cover: Cover) -> Bool { cover >= 50 }
 
 // How many of the waiting eggs were at least half covered.
 pub fn Plan.covered(self) -> Int {
+  claim result
+    == range_list(0, laid).count(slot => @fates[slot] is :waiting and @covers()[slot] >= 50)
+
   covers = @covers()
   List
     .filled_by(laid, slot => @fates[slot] is :waiting and is_covered(covers[slot]))

@@ -6,6 +6,7 @@
 import ./balance { Balance, Curl, degree, full_curl }
 import ./calendar { Warmth, celsius }
 import ./egg { Climate, Cover, Egg, warmed }
+import ./night { Plan }
 import ./plane { distance }
 import ./ring { Slot, laid }
 import ./runner { Controls, Going, Runner, Turn }
@@ -146,6 +147,28 @@ pub proof fn brooding_is_fair(game: Season, warmth: Warmth, cover: Cover) {
 
   // However cold the night, a fed one warms a chilled egg that she covers, and keeps it growing.
   claim if game.belly > 0 and cover == 100 { next > min(warmth, 24 * celsius) }
+}
+
+// As 03:00 strikes, the night gains a plan, which has the cover that warmed each egg in that minute
+// and its fate afterward. No other tick adds a plan, and none changes one.
+pub spec fn plans_each_night(before: Season, after: Season) -> Bool {
+  count = before.plans.size
+  if after.now == before.now or (after.now + 6 * 60) % (24 * 60) != 3 * 60 {
+    return identical(after.plans, before.plans)
+  }
+
+  after.plans.size == count + 1
+    and identical(after.plans[..count], before.plans[..])
+    and is_plan_of(after.plans[count], after)
+}
+
+spec fn is_plan_of(plan: Plan, game: Season) -> Bool {
+  plan.night == game.now / (24 * 60) + 1
+    and (plan.pose is none) == (game.mother.stance is not :sitting)
+    and every slot in 0..laid {
+      plan.covers()[slot] == actual_cover(game, slot)
+        and plan.fates[slot] == game.clutch.eggs[slot].fate
+    }
 }
 
 // A waiting egg hatches or is lost only for the cause that its fate names, and at the time it

@@ -81,6 +81,18 @@ pub data Night { key number: Int, plan: Plan?, caption: Text }
 
 // Each night whose 03:00 the season has reached.
 pub fn nights(game: Season) -> List<Night> {
+  // Night 1's 03:00 comes 21 hours into the season.
+  claim every number in 1..=7 {
+    (number <= result.size) == (game.now >= (24 * number - 3) * 60)
+  }
+
+  claim every index, night in result {
+    night.number == index + 1 and match night.plan {
+      some(plan) => plan.night == night.number
+      none => every plan in game.plans { plan.night != night.number }
+    }
+  }
+
   List.filled_by(calendar.nights_reached(game.now), index => {
     number = index + 1
     plan = copy game.plans.first_where(one => one.night == number)

@@ -141,6 +141,7 @@ pub fn Season.tick(edit self, controls: Controls) -> List<Event> {
   claim every slot in 0..laid { promises.ends_for_its_own_cause(old self, self, slot) }
   claim every slot in 0..laid { promises.cracks_only_underfoot(old self, self, slot) }
   claim every slot in 0..laid { promises.pays_for_careless_steps(old self, self, slot) }
+  claim promises.plans_each_night(old self, self)
 
   // She stumbles as she treads on an egg, so her speed has to be judged as her foot comes down.
   claim before Clutch.tread_on(_, slot, _) { last Runner.careless_step returned some(slot) }
@@ -254,6 +255,7 @@ fn Season.run_clock(edit self, edit events: List<Event>) {
   claim every slot in 0..laid { promises.warms_by_own_cover(old self, self, slot) }
   claim every slot in 0..laid { promises.grows_and_chills_by_warmth(old self, self, slot) }
   claim every slot in 0..laid { only_time_passes(old self, self, slot) }
+  claim promises.plans_each_night(old self, self)
 
   if not @has_begun or @now == season_length { return }
   @ticks_into_minute += 1
@@ -275,6 +277,7 @@ fn Season.pass_minute(edit self) {
   claim every slot in 0..laid { promises.warms_by_own_cover(old self, self, slot) }
   claim every slot in 0..laid { promises.grows_and_chills_by_warmth(old self, self, slot) }
   claim every slot in 0..laid { only_time_passes(old self, self, slot) }
+  claim promises.plans_each_night(old self, self)
 
   (covers, waiting) = (@covers(), @clutch.waiting_slots())
   @belly = max(@belly - 1, 0)
