@@ -1,6 +1,6 @@
 // The one thing that the player most needs to be told just now.
 import ./calendar { Minute, day, hour }
-import ./outlook { Outlooks }
+import ./outlook { Outlook, Outlooks }
 import ./ring { Slot, laid }
 import ./season { Season }
 
@@ -57,6 +57,18 @@ const tips: List<Text> = [
 ]
 
 pub fn advise(game: Season) -> Advice {
+  spec is_outranked =
+    game.mother.is_rushing_the_nest() or (game.thief is some(thief) and thief.is_a_threat())
+  spec would_freeze = any one in outlook.as_shown(game) { one is some(:freezes(_)) }
+  claim (result is :save_eggs(_, _))
+    == (game.has_begun and game.mother.is_in_center() and would_freeze and not is_outranked)
+
+  // She's sent to eat only if that would save every egg.
+  claim if result is :save_eggs(frost, remedy) {
+    is_frost_in(outlook.as_shown(game), frost)
+      and (remedy == :meal) == is_frost_in(outlook.if_fed(game), none)
+  }
+
   mother = game.mother
   if not game.has_begun { return :get_up }
   if game.is_over() { return :rest }
@@ -78,10 +90,25 @@ pub fn advise(game: Season) -> Advice {
   :forage(calendar.day_number(game.now))
 }
 
-// A tie goes to the first in the ring.
+// Whether this names the first egg to freeze, at its own minute, and counts the others. A tie goes
+// to the first in the ring.
+spec fn is_frost_in(outlooks: [Outlook?], found: Frost?) -> Bool {
+  frost = found else return every one in outlooks { one is not some(:freezes(_)) }
+  frost.first < outlooks.size
+    and outlooks[frost.first] == some(:freezes(frost.at))
+    and frost.more + 1 == outlooks.count(one => one is some(:freezes(_)))
+    and every slot, one in outlooks {
+      if one is some(:freezes(at)) { frost.at < at or (frost.at == at and frost.first <= slot) }
+    }
+}
+
 fn frost_in(outlooks: Outlooks) -> Frost? {
+  claim is_frost_in(outlooks, result)
+
   var found: Frost? = none
   for slot in 0..laid {
+    invariant is_frost_in(outlooks[..slot], found)
+
     some(:freezes(at)) = outlooks[slot] else continue
     found = match found {
       some(frost) if frost.at <= at => Frost { ..frost, more: frost.more + 1 }

@@ -39,7 +39,13 @@ pub fn date(now: Minute) -> Text {
 }
 
 // At 12:00 exactly, it's tomorrow's. After the last noon, it's the end of the season.
-pub fn next_noon(now: Minute) -> Minute { min(now + day - (now + day - noon) % day, season_length) }
+pub fn next_noon(now: Minute) -> Minute {
+  // The season starts at 06:00.
+  claim result == season_length or (result > now and (result + 6 * 60) % (24 * 60) == 12 * 60)
+  claim every minute in now + 1..result { (minute + 6 * 60) % (24 * 60) != 12 * 60 }
+
+  min(now + day - (now + day - noon) % day, season_length)
+}
 
 // The minute at which 03:00 strikes in a night. Nights are counted from 1.
 pub fn dead_of_night(night: Int) -> Int { (night - 1) * day + coldest_time }

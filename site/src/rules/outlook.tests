@@ -1,6 +1,7 @@
 import ./autopilot { Autopilot, Skill }
 import ./balance { Curl }
 import ./calendar { date, day, hour }
+import ./ring { Slot }
 import ./runner { Controls }
 import ./season { brooding_at, hold, idle_until, stand_with_trim, time_on }
 

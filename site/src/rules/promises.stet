@@ -120,14 +120,14 @@ pub spec fn warms_by_own_cover(before: Season, after: Season, slot: Slot) -> Boo
 }
 
 // Each minute, a chick grows by every degree above 24, and is harmed by every degree below 18. It
-// gets over some of that harm from 24 up. Nothing else changes either figure.
+// gets over two degrees of that harm from 24 up. Nothing else changes either figure.
 pub spec fn grows_and_chills_by_warmth(before: Season, after: Season, slot: Slot) -> Bool {
   (was, one) = (before.clutch.eggs[slot], after.clutch.eggs[slot])
   (grown, chilled) = (one.growth - was.growth, one.chill - was.chill)
   if not spends_a_minute(before, after, slot) {
     grown == 0 and chilled == 0
   } else if one.warmth >= 24 * celsius {
-    grown == one.warmth - 24 * celsius and chilled <= 0 and (chilled < 0 or was.chill == 0)
+    grown == one.warmth - 24 * celsius and chilled == -min(2 * celsius, was.chill)
   } else {
     grown == 0 and chilled == max(18 * celsius - one.warmth, 0)
   }
