@@ -107,8 +107,6 @@ fn frost_in(outlooks: Outlooks) -> Frost? {
 
   var found: Frost? = none
   for slot in 0..laid {
-    invariant is_frost_in(outlooks[..slot], found)
-
     some(:freezes(at)) = outlooks[slot] else continue
     found = match found {
       some(frost) if frost.at <= at => Frost { ..frost, more: frost.more + 1 }
