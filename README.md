@@ -73,9 +73,9 @@ The rules are in site/src/rules, and know nothing of the page. A proof covers ev
 **Each egg warms according to its own actual cover.**
 - Proved, of a whole tick: the clock waits until she first gets up, and then never stalls or skips until the season is over. A minute passes in every tick that leaves her sitting, and in every fourth otherwise, in midair too. Her belly empties with the clock, and only a meal adds to it.
 - Proved, of a whole tick: a waiting egg's warmth changes only when a minute passes. The new warmth comes from the old, the air, the mother's 38° (or 23° when she's hungry) and the cover at its own place in the ring. That cover is the one for her present pose, or none unless she's sitting. This includes the minute in which an egg hatches, freezes or is lost to the rains. One that's trampled or stolen keeps the warmth that it had.
-- Proved, of a whole tick: each minute, a chick grows by every degree above 24° and is harmed by every degree below 18°. From 24° up it gets over that harm, and nothing else changes its growth or its harm.
+- Proved, of a whole tick: each minute, a chick grows by every degree above 24° and is harmed by every degree below 18°. From 24° up it gets over two degrees of that harm, and nothing else changes its growth or its harm.
 - Proved of the warming: more cover never leaves an egg colder, a tenth more leaves it warmer whenever the air is 2° cooler than she is, and it never overshoots the warmth around it. A hungry mother can't warm an egg enough to grow, and a fed one keeps a wholly covered egg growing on any night.
-- Only tested: the air's temperature, how fast an egg warms and recovers, catching a meal, and that the page runs 60 ticks a second.
+- Only tested: the air's temperature, how fast an egg warms, catching a meal, and that the page runs 60 ticks a second.
 - Only tested: the geometry that turns a pose into cover. It samples 100 spots on each egg. It's compared with a fine grid to within ten points, out to the rim of the center, and with what the canvas shows. A sweep of the center checks that every pose leaves an egg wholly bare, and half covers ten at most. These try many poses, and not all. The sizes of her fans are a choice of design, which the picture shares.
 
 **Hatched, waiting and lost eggs always add up to the number laid.**
@@ -86,21 +86,37 @@ The rules are in site/src/rules, and know nothing of the page. A proof covers ev
 - Only tested: how much growth hatches an egg, how much harm kills it, and what speed is safe. So is that a sprint does reach the eggs at speed, and that the thief does come, on its three days.
 - Proved: the record has one line for each egg, with its own name, the words for its own fate, and the time of that fate. A line is marked as hatched, and says 100% grown, exactly when its egg hatched. Its other figures and its charts are only tested, against a separate tally of whole seasons. So are the news of each egg, the marks on the dial, and the class that colors a row. No test reads the style sheet's colors.
 
+**The outlook is never wrong.**
+- Proved, of a whole tick with any keys held: if it leaves her sitting with the cover that an egg's tag showed, and she hasn't eaten, that egg's outlook is just what it was, down to the minute of a freezing, and is for the same noon. In the tick that brings that noon, or ends the egg's wait, it has met just that outlook. So it holds tick after tick, from the one in which she sits down.
+- That proof leaves out a stolen egg. It's only tested that the thief takes nothing while she's in the center.
+- Proved: once the season has begun, the hint warns of freezing exactly when she's in the center, an outlook is "freezes", and there's no warning of the thief or of her speed. It has the first egg to freeze, that egg's minute and the number of others, and it sends her to eat exactly when none would freeze with a full belly.
+- Proved: an egg needs cover exactly when it would freeze if it lay bare, and no way of sitting freezes one that doesn't.
+- Only tested: how much harm makes an egg frail, the hint's wording, and that the tags and the dial show these answers. The tests tell a tag's word by its color. Outlooks are also compared with what then happens, all through the autopilot's seasons and from drawn times and poses.
+
+**Looking ahead changes nothing.**
+- The outlook only reads the season, and works on copies of the eggs. A test compares two and a half days of play with a season that was kept before there were outlooks. By hand, sixteen of the autopilot's seasons ended just as they did then.
+- Tried by hand, in Chromium: at its worst, which is at noon with twelve eggs waiting and the hint urgent, looking ahead adds about a millisecond to a frame.
+
+**Each night's plan shows the cover that really warmed the eggs in that minute.**
+- Proved, of a whole tick: the one in which 03:00 strikes adds a plan of that night. It has her pose only if she's sitting, the cover that warmed each egg in that minute, and each egg's fate after it. No other tick adds a plan, and none changes one.
+- Proved: the record has just the nights whose 03:00 was reached, each with its own plan if one was kept. A plan's count is of the waiting eggs that were at least half covered.
+- Only tested: the captions' wording, the drawing, that the plans fit a phone, and that they outlast a reload.
+
 **A season that's carried on goes exactly as if you had only left the window.**
 - Proved: the mother and the clutch, each written as JSON and read again, are just as they were, with her place, heading, tail and spin, and every egg's warmth, growth and fate.
-- Checked on every read: a kept season has to meet every range and claim of its types, so the proofs above hold for it too. It also has to have its own scrub's land, and figures that fit its clock and each other, as kept.stet says. An edit that stays within all of those isn't noticed.
-- Only tested: that the whole season reads back, and that real play is never refused. Whole seasons are checked at every tick, and played beside a copy that's reloaded again and again. On the page, a reload in midair and a closed tab while the thief pries are compared with leaving the window, through to the record. So is all that the title offers, and when a season is kept or forgotten.
-- Tried by hand, in Chromium: killing the browser lost under a second of play. A season is kept once a second, takes about 23 KB at most, and adds about a millisecond to that frame.
+- Checked on every read: a kept season has to meet every range and claim of its types, so the proofs above hold for it too. It also has to have its own scrub's land, and figures and plans that fit its clock and each other, as kept.stet says. An edit that stays within all of those isn't noticed.
+- Only tested: that the whole season reads back, and that real play is never refused. Whole seasons are checked at every tick, and played beside a copy that's reloaded again and again. On the page, a reload in midair and a closed tab while the thief pries are compared with leaving the window, through to the record. So is a season that was kept before there were plans, all that the title offers, and when a season is kept or forgotten.
+- Tried by hand, in Chromium: killing the browser lost under a second of play. A season is kept once a second, takes about 25 KB at most, and adds about a millisecond to that frame.
 - The picture isn't kept. The camera opens settled on her, and footprints, dust and news are gone.
 
-**In the center, every waiting egg's name and cover can be read.**
-- Only tested: the tags, the signs, the panels and the buttons are checked against each other on some 280 screens, with and without touch, with the longest hint, and just after a sprint home. The test takes the tags' widths from a wide font, and the browser's text at its usual size.
+**In the center, every waiting egg's name, cover and outlook can be read.**
+- Only tested: the tags, the signs, the panels and the buttons are checked against each other on some 280 screens, with and without touch, with the longest hint, and just after a sprint home. The test takes the tags' widths from a wide font, and the browser's text at its usual size. On the same screens, a target under any panel or button has a sign.
 
-Running, collisions, prey, the thief, the advice and all that's drawn are tested, and not proved as a whole. An autopilot plays whole seasons, to check that all twelve can hatch and that ignoring the heading loses eggs. It also plays the real page by its keys, and the record on the page is compared with the rules' own. The sounds are run in tests, which check that no note is doubled, but nobody has listened to them, and the difficulty was tuned with the autopilot rather than with people.
+Running, collisions, prey, the thief, the rest of the advice and all that's drawn are tested, and not proved as a whole. An autopilot plays whole seasons, to check that all twelve can hatch and that ignoring the heading loses eggs. It also plays the real page by its keys, and the record on the page is compared with the rules' own. The sounds are run in tests, which check that no note is doubled, but nobody has listened to them, and the difficulty was tuned with the autopilot rather than with people.
 
 ## The code
 
-- site/src/rules is the simulation. Start at season.stet. promises.stet states what a tick is proved to do. balance.stet has the tail, feathers.stet the cover, and egg.stet and clutch.stet the eggs. kept.stet turns a season into text and back.
+- site/src/rules is the simulation. Start at season.stet. promises.stet states what a tick is proved to do. balance.stet has the tail, feathers.stet the cover, and egg.stet and clutch.stet the eggs. outlook.stet looks ahead to noon, and foresight.stet proves that it's right. night.stet has a night's plan. kept.stet turns a season into text and back.
 - site/src/draw paints the canvas, starting at picture.stet. stage.stet fits the nest into the room that style.css leaves between the panels.
 - site/src/views has the panels and screens.
 - game.stet holds the state and the frame loop, input.stet turns keys and pointers into controls, and keeping.stet has the browser's kept season.
