@@ -13,7 +13,7 @@ It's written in Stet, whose pages are experimental. It has been tried only in Ch
 | | |
 |-|-|
 | ↑ or W | Get up, and run |
-| ← → or A D | Steer |
+| ← → or A D | Steer, on the ground or in a leap |
 | ↓ or S | Brake. Once she has stopped in the center, she sits |
 | Space | Leap. Landing on the brakes takes off more than half her speed |
 | The pointer, or Q E | Swing her tail. It's straight when the pointer is midway across the window |
@@ -23,7 +23,7 @@ It's written in Stet, whose pages are experimental. It has been tried only in Ch
 A touch screen has buttons for the keys, and a dragged finger swings the tail. A pause keeps her tail and any held keys, but the tail straightens if the pointer moves over the menu, and leaving the window lets go of everything. An address such as `/?scrub=7` always gives the same scrub. The browser keeps your best score, the sound setting and one season.
 
 - **The tail** lends her up to 36° at once, and takes it back as it straightens. Holding it out slows her. Among the eggs, it's her only way to turn on the spot.
-- **A trim** starts from wherever the tail was being sent. It stays, through a pause too, until Q, E, a move of the pointer or a finger's drag takes over, she next leaves the mound, or you leave the window. Z and C do nothing while she sits, or while Q or E is down.
+- **A trim** starts from wherever the tail was being sent. It stays, through a pause too, until Q, E, a move of the pointer or a finger's drag takes over, she next leaves the mound, or you leave the window. Z and C do nothing while she sits, while Q or E is down, or while a steering key has the tail.
 - **Sitting** fixes her pose until she gets up, and time runs four times as fast. Facing a pair of eggs from the middle, with a straight tail, covers at least half of each of the other ten. No pose does that for more, and none covers all twelve.
 - **An egg** grows above 24° and is harmed below 18°. It can be lost to the cold, to two careless steps at speed, to a thief that comes on three of the days if she strays far, or to the rains. A careless step harms only the nearest waiting egg.
 - **The thief** never comes to a mother who stays near home.
@@ -31,6 +31,17 @@ A touch screen has buttons for the keys, and a dragged finger swings the tail. A
 - **The record** counts a return each time that she sits after leaving the mound. On a phone, each egg's figures and chart fit in 100 pixels.
 - **The signs** for home and the thief show when their target is off the screen, or a panel or a button hides its middle. The slits between the panels, and between a panel and the edge of the screen, count as hidden, so that a sign doesn't blink.
 - **The name tags** of all the waiting eggs can be read whenever she's in the center, all three lines of each. They're wholly on the screen, and clear of the panels, the buttons, the signs and each other. The signs for home and the thief are clear too, whichever way they point. That goes for screens from 320 by 568, either way up, with or without touch. The nest is drawn smaller if it has to be, but the lettering isn't. Passing news may cover them.
+
+## Steering in a leap
+
+In midair she has nothing to push against, and nothing may add to her spin. So a steering key or button that's pressed in a leap swings her tail right out, and the turn is borrowed like any other. From a straight run that's over 30° within a quarter of a second, and 36° in all.
+
+- **The key keeps the tail** until it's let go, through the landing, a sitting, a pause or another leap, so she doesn't swing back while it's held. On the ground it steers her feet as well, and the held-out tail slows her as usual.
+- **Letting go pays the turn back,** in the air or on the ground. The tail returns to wherever the pointer, a finger, a trim, Q or E sends it, and until then those wait. If she has sat down, she keeps her pose until she gets up.
+- **Both at once cancel,** even if one has been down since before she took off. If the second is pressed only after she has landed, it cancels her feet's turn, and the first keeps the tail.
+- **A key that has been down since before she took off** doesn't take the tail, and nor do its repeats. She carries on with the spin that her feet gave her.
+- **It can't do more than the tail can.** If the tail is already right out on that side, the key turns her no further. A spin that she took off with carries on under the swing, until her feet stop it just after she lands.
+- A leap lasts as long, and lands on the same spot, however she's steered in the air.
 
 ## What the night will do
 
@@ -44,6 +55,7 @@ An egg's **outlook** is what would become of it if she sat down now, with the co
 | safe | It would still be waiting, and not frail |
 
 - **The hint** is urgent when she's in the center, sitting or not, and any outlook is "freezes": "Amber would freeze at 07:27, and 4 more by noon." It names the first to freeze, and a tie goes to the first in the ring. It goes on "Go and eat." if none would freeze were her belly full now, and otherwise "Try another heading." Only the warnings of the thief and of her speed outrank it. It says "by noon" on the last night too, though the rains come first.
+- **A screen reader** hears the hint afresh only when more than its time of day changes. It then hears all of it, with the time as it is at that moment. The hint on the screen always has the present answer.
 - **The dial** puts a snowflake beside each waiting egg that would freeze by the next noon if it lay bare from now on, wherever she is. That egg's spoken label ends "needs cover".
 - **The record** has a small plan of the ring for each night whose 03:00 the season reached, below the twelve lines. It shows her feathers, if she was sitting, and which eggs were waiting, hatched or lost once 03:00 had struck. "Night 2: covered 6 of 12" counts the waiting eggs that were at least half covered, out of all that waited. If she wasn't sitting, it's "Night 2: she was up". An egg that hatched or froze in that very minute no longer counts as waiting.
 - Looking ahead changes nothing in the season.
