@@ -29,7 +29,7 @@ view Page() {
     match @listener.press(event, commands) {
       some(:pause) => if not event.repeat { game.toggle_pause() }
       some(:mute) => if not event.repeat { sound.toggle() }
-      none => if game.phase == :playing { input.press_key(event, game.season.mother.is_sitting()) }
+      none => if game.phase == :playing { input.press_key(event, game.season.mother) }
     }
   }
 

@@ -71,16 +71,16 @@ test "the pointer borrows a turn, and bringing it back to the middle repays it" 
   expect text_of(tab, ".debt") == "Tail straight" and heading(tab) == "rotate(0)"
 }
 
-test "in a leap the keys can't turn her, but her tail can" {
+test "in a leap the keys turn her only by her tail, which E swings too" {
   set_time_limit(120s)
   tab = start_season()
   hold_key(tab, "up", 1800ms)
   tab.press("space")
   wait(50ms)
-  hold_key(tab, "left", 150ms)
-  expect heading(tab) == "rotate(0)"
   hold_key(tab, "e", 300ms)
   expect heading(tab) == "rotate(35)"
+  hold_key(tab, "left", 150ms)
+  expect heading(tab) == "rotate(8)" and text_of(tab, ".debt") == "Borrowed 8° right"
 }
 
 test "the heading that she sits in decides which eggs are hidden, and which stay warm" {

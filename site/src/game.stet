@@ -162,7 +162,7 @@ fn advance(seconds: F64) {
 fn play_tick() -> List<Event> {
   if @season.is_over() { return [] }
   (had_begun, was_on_mound) = (@season.has_begun, @season.mother.is_on_mound())
-  events = @season.tick(input.take_controls())
+  events = @season.tick(input.take_controls(@season.mother))
   if was_on_mound and not @season.mother.is_on_mound() { input.end_trim() }
   if @season.has_begun { @unkept_ticks += 1 }
   if not had_begun or @season.is_over() or @unkept_ticks >= ticks_per_second { keep_season() }

@@ -1,6 +1,7 @@
 // Turns keys, the pointer and fingers into the controls that the rules take.
 import ./rules/balance { Curl, Side, full_curl, nudged }
-import ./rules/runner { Controls, Turn }
+import ./rules/runner { Controls, Runner, Turn }
+import ./rules/steering { Steering }
 
 pub type Move = run | brake | left | right | leap | curl_left | curl_right
 
@@ -36,6 +37,8 @@ var held = Map<Text, Move>()
 // A tap can be over before the next tick, and should still count.
 var tapped = Set<Move>()
 
+var steering = Steering()
+
 var pointer_curl: Curl = 0
 
 // Where Z and C have sent the tail, until something else takes it over.
@@ -44,34 +47,44 @@ var trim: Curl? = none
 // Each finger that's on the sand, by its id.
 var drags = Map<Int, Drag>()
 
-pub fn hold(holder: Str, move: Move) {
+pub fn hold(holder: Str, move: Move, mother: Runner, is_repeat: Bool = false) {
+  if move is :left | :right and not is_repeat and not @held.has(holder) {
+    @steering.press(holder, if move == :left { -1 } else { 1 }, mother.is_airborne())
+  }
+
   @held[holder] = move
   @tapped.add(move)
   if move is :curl_left | :curl_right { (@pointer_curl, @trim) = (0, none) }
 }
 
-pub fn release(holder: Str) { _ = @held.swap_remove(holder) }
+pub fn release(holder: Str) {
+  _ = @held.swap_remove(holder)
+  @steering.release(holder)
+}
 
 // Forgets all that's held, for a new season or for when the page can't hear it being let go.
 pub fn let_go() {
   @held = Map()
   @tapped = Set()
+  @steering = Steering()
   @pointer_curl = 0
   @trim = none
   @drags = Map()
 }
 
-pub fn press_key(event: KeyEvent, is_sitting: Bool) {
+pub fn press_key(event: KeyEvent, mother: Runner) {
   if event.ctrl or event.meta or event.alt { return }
-  if nudge_for(event.code) is some(side) and not is_sitting { return nudge(side) }
+  if nudge_for(event.code) is some(side) and not mother.is_sitting() { return nudge(side) }
   move = move_for(event.code) else return
   event.prevent_default()
-  if not (event.repeat and move == :leap) { hold(event.code, move) }
+  if not (event.repeat and move == :leap) {
+    hold(event.code, move, mother, is_repeat: event.repeat)
+  }
 }
 
-// Q and E have the tail for as long as they're held.
+// Q, E and a key that steered her in a leap have the tail for as long as they're held.
 fn nudge(side: Side) {
-  if @held.any((_, move) => move is :curl_left | :curl_right) { return }
+  if @steering.side != 0 or @held.any((_, move) => move is :curl_left | :curl_right) { return }
   @trim = nudged(@trim else @pointer_curl, side)
 }
 
@@ -120,7 +133,7 @@ fn curl_for(share: F64) -> Curl {
 }
 
 // The controls for the next tick. A leap takes a fresh press each time.
-pub fn take_controls() -> Controls {
+pub fn take_controls(mother: Runner) -> Controls {
   is_curling = is_down(:curl_left) or is_down(:curl_right)
   controls = Controls {
     run: is_down(:run),
@@ -135,7 +148,7 @@ pub fn take_controls() -> Controls {
   }
 
   if @tapped.size > 0 { @tapped = Set() }
-  controls
+  @steering.steer(controls, mother.is_airborne())
 }
 
 fn is_down(move: Move) -> Bool { @tapped.has(move) or @held.any((_, other) => other == move) }

@@ -1,5 +1,5 @@
 import test_tabs { BrowserTab, becomes_true, css, open_blank_tab, role, wait }
-import ./playing { hold_key, open_with_kept, stand_up, start_season, text_of }
+import ./playing { hold_key, kept_in, open_with_kept, stand_up, start_season, text_of }
 import ./rules/calendar { day, hour }
 import ./rules/kept { play_until, text_for, with_thief_prying }
 import ./rules/ring
@@ -16,10 +16,6 @@ fn offers(tab: BrowserTab) -> Text {
 fn readings(tab: BrowserTab) -> List<Text> {
   ring.names.map(name => tab.attribute(css(".egg[aria-label^={name}]"), "aria-label") else "")
     + [text_of(tab, ".instruments .panel"), tab.attribute(css(".beak"), "transform") else ""]
-}
-
-fn kept_in(tab: BrowserTab) -> Season {
-  Kept.read(tab.stored(:unsent, key) else "")?.season else panic("no season is kept")
 }
 
 fn on_day_two() -> Text { text_for(play_until(game => game.now == day + hour)) }

@@ -6,7 +6,8 @@ import ./draw/guides
 import ./draw/stage { Stage }
 import ./keeping
 import ./rules/autopilot { Autopilot }
-import ./rules/kept { text_for }
+import ./rules/balance { full_curl }
+import ./rules/kept { Kept, text_for }
 import ./rules/plane { Point, point }
 import ./rules/ring { Slot }
 import ./rules/runner { Controls }
@@ -38,6 +39,18 @@ pub fn open_with_kept(
   tab.store(:unsent, keeping.key, text)
   tab.reload()
   tab
+}
+
+pub fn kept_in(tab: BrowserTab) -> Season {
+  Kept.read(tab.stored(:unsent, keeping.key) else "")?.season else panic("no season is kept")
+}
+
+// A pause keeps the season as it stands, and makes no difference to her.
+pub fn season_in(tab: BrowserTab) -> Season {
+  tab.press("p")
+  game = kept_in(tab)
+  tab.press("p")
+  game
 }
 
 // A kept season, carried on and still paused.
@@ -130,14 +143,18 @@ pub fn tag_words(tab: BrowserTab) -> Text {
 // Plays the page with the autopilot's choice of keys until `is_done`, and plays `game` beside it
 // with the same ones. The two keep in step if the tab has ten frames a second.
 pub fn play_beside(tab: BrowserTab, edit game: Season, is_done: fn(Season) -> Bool) {
-  var pilot = Autopilot(:thoughtful), held = Controls {}
+  var pilot = Autopilot(:thoughtful), held = Controls {}, was_pressed_in_leap = false
   while not is_done(game) {
     controls = pilot.controls(game)
     change_keys(tab, held, controls)
+    if controls.turn != held.turn { was_pressed_in_leap = game.mother.is_airborne() }
     held = controls
     wait(100ms)
+
+    // A steering key that's pressed in a leap holds her tail right out until it's let go.
+    curl = if was_pressed_in_leap { controls.turn * full_curl } else { 0 }
     for tick in 0..6 {
-      _ = game.tick(Controls { ..controls, leap: controls.leap and tick == 0 })
+      _ = game.tick(Controls { ..controls, leap: controls.leap and tick == 0, curl })
     }
   }
 

@@ -33,7 +33,7 @@ test "at a sprint, her tail turns her faster than her feet can" {
   expect 0.0 < by_feet.heading() * 1.5 < by_tail.heading()
 }
 
-test "in midair she twists without changing course, and the keys do nothing" (
+test "in midair she twists without changing course, and her feet do nothing" (
   turn: Turn,
   run: Bool,
 ) {

@@ -1,10 +1,12 @@
 import test_tabs { BrowserTab, becomes_true, css, role, wait }
-import ../playing { open_with_kept, play_beside, stand_up, start_season, tag_words, text_of }
+import ../playing {
+  open_with_kept, play_beside, season_in, stand_up, start_season, tag_words, text_of,
+}
 import ../rules/autopilot { play_season }
 import ../rules/calendar { day, season_length }
 import ../rules/kept { before_plans, text_for, without_plans }
 import ../rules/runner { Controls }
-import ../rules/season { Season, idle_until }
+import ../rules/season { Season, hold, idle_until }
 
 with test_tabs
 
@@ -116,10 +118,14 @@ test "a season played with the keys ends in a true record of every egg, and anot
   set_time_limit(15m)
   tab = start_season(frame_rate: 10)
   tab.resize(320, 320)
+
+  // The prey have been moving for the half second since the season opened.
   var played = Season(1)
+  _ = hold(edit played, Controls {}, 30)
 
   // She forages for three days, and then sits out the rest.
   play_beside(tab, edit played, now => now.now > 2 * day + 12 * 60 and now.mother.is_sitting())
+  expect text_for(season_in(tab)) == text_for(played)
   tab.set_frame_rate(4)
   while not played.is_over() {
     wait(1s)

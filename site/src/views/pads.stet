@@ -1,4 +1,5 @@
 // Buttons for thumbs, which stand in for the keys on a touch screen.
+import ../game
 import ../input { Move }
 
 pub view Pads() {
@@ -19,7 +20,7 @@ view Pad(move: Move, label: Str, face: Str) {
   <button
     aria-label={label}
     tabindex="-1"
-    on.pointerdown={input.hold(label, move)}
+    on.pointerdown={input.hold(label, move, game.season.mother)}
     on.pointerup={input.release(label)}
     on.pointercancel={input.release(label)}
     on.pointerleave={input.release(label)}
