@@ -1,5 +1,5 @@
 // Steering in a leap, as it's played on the page.
-import test_tabs { BrowserTab, css, wait }
+import test_tabs { BrowserTab, css, open_tab, wait }
 import ./playing {
   colors_on_tag, hold_key, point_tail, season_in, stand_up, start_on_phone, start_season, text_of,
 }
@@ -212,4 +212,13 @@ test "leaving the window lets go of a key that has the tail" {
   tab.press("p")
   wait(1s)
   expect heading(tab) == 0
+}
+
+test "the title and the pause menu say that the keys steer in a leap too" {
+  set_time_limit(120s)
+  tab = open_tab("/")
+  expect tab.is_visible(css(".title dd", text: "Steer, in a leap too"))
+  tab.click("Begin the season")
+  tab.press("p")
+  expect tab.is_visible(css(".pause dd", text: "Steer, in a leap too"))
 }

@@ -106,7 +106,7 @@ view Keys() {
   <h2>"Her moves"</h2>
   <dl>
     <dt><kbd>"↑"</kbd></dt><dd>"Get up, and run"</dd>
-    <dt><kbd>"←"</kbd><kbd>"→"</kbd></dt><dd>"Steer"</dd>
+    <dt><kbd>"←"</kbd><kbd>"→"</kbd></dt><dd>"Steer, in a leap too"</dd>
     <dt><kbd>"↓"</kbd></dt><dd>"Brake, and sit in the center"</dd>
     <dt><kbd>"Space"</kbd></dt><dd>"Leap"</dd>
     <dt><kbd>"Pointer"</kbd></dt>
@@ -114,6 +114,7 @@ view Keys() {
       "Move it left or right to swing her tail. She turns at once, even in midair, and turns back as it straightens."
     </dd>
   </dl>
+  <p>"Steering in a leap borrows the turn from her tail, until you let go."</p>
   <p class="for-keys">
     "W A S D work too. Q and E swing the tail, and Z and C trim it by 3°. P pauses and M mutes."
   </p>
