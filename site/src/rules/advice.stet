@@ -26,6 +26,12 @@ pub fn Advice.is_urgent(self) -> Bool {
   self is :chase_thief(_) | :slow_down | :save_eggs(_, _) | :eat_now
 }
 
+// What the advice comes to, apart from its time of day, which can change with every tick.
+pub fn Advice.gist(self) -> Advice {
+  :save_eggs(frost, remedy) = self else return self
+  :save_eggs(Frost { ..frost, at: 0 }, remedy)
+}
+
 pub fn Advice.text(self) -> Text {
   match self {
     :get_up => "Hold ↑ to get up and go foraging. The clock waits until she does."

@@ -61,6 +61,16 @@ test "as she trims her tail, she's told to turn, then to eat, and then nothing o
   expect advise(game) == :sit
 }
 
+test "a warning's gist leaves out its time, and nothing else" {
+  frost = Frost { first: 4, at: 700, more: 1 }
+  gist = Advice.save_eggs(frost, :meal).gist()
+  expect Advice.save_eggs(Frost { ..frost, at: 701 }, :meal).gist() == gist
+  expect Advice.save_eggs(Frost { ..frost, first: 5 }, :meal).gist() != gist
+  expect Advice.save_eggs(Frost { ..frost, more: 2 }, :meal).gist() != gist
+  expect Advice.save_eggs(frost, :heading).gist() != gist
+  expect Advice.brood(6, 12).gist() != Advice.brood(7, 12).gist()
+}
+
 test "the earliest egg is named wherever it lies, and a tie goes to the first in the ring" {
   var outlooks: Outlooks = List.filled(laid, some(outlook.Outlook.safe))
   expect frost_in(outlooks) is none

@@ -32,8 +32,19 @@ pub view Almanac(now: Minute, belly: Belly) {
   </section>
 }
 
+// A screen reader would read the hint out at each change of its time, so it's given its own copy.
 pub view Hint(advice: advice.Advice) {
-  <p class="panel hint" class.urgent={advice.is_urgent()} role="status">{advice.text()}</p>
+  live gist = advice.gist()
+  var announced = advice.text()
+
+  task announce {
+    restart on @gist
+
+    @announced = advice.text()
+  }
+
+  <p class="panel hint" class.urgent={advice.is_urgent()}>{advice.text()}</p>
+  <p class="sr-only" role="status">{@announced}</p>
 }
 
 pub view Footing(balance: Balance, speed: F64) {
