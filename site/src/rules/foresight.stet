@@ -45,7 +45,7 @@ spec fn outcome(one: Egg) -> Outlook? {
   }
 }
 
-fn after_tick(game: Season, controls: Controls) -> Season {
+pub fn after_tick(game: Season, controls: Controls) -> Season {
   var later = game
   _ = later.tick(controls)
   later
