@@ -82,6 +82,17 @@ The rules are in site/src/rules, and know nothing of the page. A proof covers ev
 - Proved: a nudge sends the tail 3° of borrowed turn further, up to 36°. A trim is only a place where the tail is sent, so by the rules above it earns her no turn and no spin.
 - Only tested: that the pointer, the keys and a finger send the tail to the right place, when a trim begins and ends, and that the keys make her get up, leap and sit.
 
+**A leap lasts as long, and lands on the same spot, however she's steered in the air.**
+- Proved, of a whole tick: two leaps that are alike but for her heading, tail and spin keep the same line, whatever keys are held in each and whatever she catches. They land in the same tick and on the same spot, by a cliff or a boulder too.
+- Proved: steering in a leap changes nothing in the controls but where the tail is sent. So by the rules above it adds no spin, and its turn is paid back.
+- Proved: a key that's pressed in a leap sends the tail right out on its own side, unless the other cancels it. It keeps the tail until it's let go, or the other is pressed in a leap too, and no longer. No key takes the tail on the ground.
+- Proved, of a whole tick: with her tail sent right out she never turns the other way, unless the other key or a spin that she already had is against it. If she's up, she then turns by at least 3° a tick until she has borrowed 24°.
+- Only tested: that the page tells those rules which keys and buttons are down and whether she's in the air, that the tags and the dial keep up, and that she can then land on the brakes and sit.
+
+**Until a steering key is pressed in a leap, the game plays as it would without that steering.**
+- Proved: a key that's pressed on the ground is ignored by the steering of a leap, which leaves the controls untouched until one is pressed in midair.
+- Only tested: that a held key's repeats don't count as presses.
+
 **Each egg warms according to its own actual cover.**
 - Proved, of a whole tick: the clock waits until she first gets up, and then never stalls or skips until the season is over. A minute passes in every tick that leaves her sitting, and in every fourth otherwise, in midair too. Her belly empties with the clock, and only a meal adds to it.
 - Proved, of a whole tick: a waiting egg's warmth changes only when a minute passes. The new warmth comes from the old, the air, the mother's 38° (or 23° when she's hungry) and the cover at its own place in the ring. That cover is the one for her present pose, or none unless she's sitting. This includes the minute in which an egg hatches, freezes or is lost to the rains. One that's trampled or stolen keeps the warmth that it had.
@@ -103,7 +114,7 @@ The rules are in site/src/rules, and know nothing of the page. A proof covers ev
 - That proof leaves out a stolen egg. It's only tested that the thief takes nothing while she's in the center.
 - Proved: once the season has begun, the hint warns of freezing exactly when she's in the center, an outlook is "freezes", and there's no warning of the thief or of her speed. It has the first egg to freeze, that egg's minute and the number of others, and it sends her to eat exactly when none would freeze with a full belly.
 - Proved: an egg needs cover exactly when it would freeze if it lay bare, and no way of sitting freezes one that doesn't.
-- Only tested: how much harm makes an egg frail, the hint's wording, and that the tags and the dial show these answers. The tests tell a tag's word by its color. Outlooks are also compared with what then happens, all through the autopilot's seasons and from drawn times and poses.
+- Only tested: how much harm makes an egg frail, the hint's wording, when it's announced, and that the tags and the dial show these answers. The tests read the text that a screen reader is given, but no screen reader has been tried. The tests tell a tag's word by its color. Outlooks are also compared with what then happens, all through the autopilot's seasons and from drawn times and poses.
 
 **Looking ahead changes nothing.**
 - The outlook only reads the season, and works on copies of the eggs. A test compares two and a half days of play with a season that was kept before there were outlooks. By hand, sixteen of the autopilot's seasons ended just as they did then.
@@ -128,7 +139,7 @@ Running, collisions, prey, the thief, the rest of the advice and all that's draw
 
 ## The code
 
-- site/src/rules is the simulation. Start at season.stet. promises.stet states what a tick is proved to do. balance.stet has the tail, feathers.stet the cover, and egg.stet and clutch.stet the eggs. outlook.stet looks ahead to noon, and foresight.stet proves that it's right. night.stet has a night's plan. kept.stet turns a season into text and back.
+- site/src/rules is the simulation. Start at season.stet. promises.stet states what a tick is proved to do. balance.stet has the tail, steering.stet the keys that swing it in a leap, feathers.stet the cover, and egg.stet and clutch.stet the eggs. outlook.stet looks ahead to noon, and foresight.stet proves that it's right. night.stet has a night's plan. kept.stet turns a season into text and back.
 - site/src/draw paints the canvas, starting at picture.stet. stage.stet fits the nest into the room that style.css leaves between the panels.
 - site/src/views has the panels and screens.
 - game.stet holds the state and the frame loop, input.stet turns keys and pointers into controls, and keeping.stet has the browser's kept season.
