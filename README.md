@@ -72,63 +72,69 @@ An egg's **outlook** is what would become of it if she sat down now, with the co
 
 ## The rules that it keeps
 
-The rules are in site/src/rules, and know nothing of the page. A proof covers every call that returns. An index or a sum that isn't proved safe is checked at run time, but none of the rules below relies on a check at run time. The page changes a season only by `Season.tick`, whether it's new or carried on, and what's proved of a whole tick holds until the season is over. After that, it's proved that a tick changes nothing.
+A season moves on in ticks, 60 to a second. What's proved of a tick holds with any keys held, in a new season or one that's carried on, until the season is over. After that, it's proved that a tick changes nothing.
+
+Two gaps go for all the rules below:
+- The proofs cover the simulation, and not the page. That keys, buttons, the pointer and fingers reach it, that it runs at the right pace, and that the tags, the dial, the hint and the record show its answers and times are only tested.
+- No proof says that a tick can't stop with an error. An index or a sum that isn't proved safe is checked as the game runs.
 
 **In midair, swinging the tail turns the body the opposite way without adding overall spin.**
-- Proved, of a whole tick of the season with any keys held: her body's turn and her tail's, weighted by their inertias, add up to exactly the spin that she already had, and a swing turns the two opposite ways.
-- Proved, of a whole tick, on the ground and in midair: unless she's sitting, the tail moves toward where it's sent, promptly and never past it. She's only ever ahead by what its present curl has lent her, which is 36° at a full curl, so every turn is paid back. Her spin on the ground dies away unless a key steers her that way, and is never over 4° in a tick, even as she sits down.
-- Proved, of her own movement in a tick: where the tail is sent changes neither the turn that she keeps nor, if she stays up, her spin.
+- Proved: in midair she keeps exactly the spin that she took off with. On top of that spin, a swing turns her body one way and her tail the other, and the two balance exactly.
+- Proved: unless she's sitting, the tail moves toward where it's sent, promptly and never past it. It lends her 36° at a full curl, and takes all of it back as it straightens.
+- Proved: her spin on the ground dies away unless a key steers her that way. It's never over 4° in a tick, even as she sits down.
+- Proved: where the tail is sent in a tick changes neither the heading that she'd have with it straight nor, if she stays up, her spin.
 - Proved: she sits only in the center, and her pose is then fixed until she gets up.
-- Proved: a nudge sends the tail 3° of borrowed turn further, up to 36°. A trim is only a place where the tail is sent, so by the rules above it earns her no turn and no spin.
-- Only tested: that the pointer, the keys and a finger send the tail to the right place, when a trim begins and ends, and that the keys make her get up, leap and sit.
+- Proved: each step of a trim asks the tail for 3° more, up to 36°. That turn is borrowed like any other.
+- Only tested: when a trim begins and ends, and that she gets up, leaps and sits when she's told to.
 
 **A leap lasts as long, and lands on the same spot, however she's steered in the air.**
-- Proved, of a whole tick: two leaps that are alike but for her heading, tail and spin keep the same line, whatever keys are held in each and whatever she catches. They land in the same tick and on the same spot, by a cliff or a boulder too.
-- Proved: steering in a leap changes nothing in the controls but where the tail is sent. So by the rules above it adds no spin, and its turn is paid back.
-- Proved: a key that's pressed in a leap sends the tail right out on its own side, unless the other cancels it. It keeps the tail until it's let go, or the other is pressed in a leap too, and no longer. No key takes the tail on the ground.
-- Proved, of a whole tick: with her tail sent right out she never turns the other way, unless the other key or a spin that she already had is against it. If she's up, she then turns by at least 3° a tick until she has borrowed 24°.
-- Only tested: that the page tells those rules which keys and buttons are down and whether she's in the air, that the tags and the dial keep up, and that she can then land on the brakes and sit.
+- Proved: two leaps that begin at the same spot, with the same speed and course, keep the same line, whatever keys are held in each and whatever she catches. They land in the same tick and on the same spot, by a cliff or a boulder too.
+- Proved: steering in a leap only moves her tail. So it adds no spin, and its turn is paid back.
+- Proved: a steering key that's pressed and held in a leap sends the tail right out, unless the opposite key is down too. It keeps the tail until it's let go, or the opposite key is pressed in a leap. No steering key takes the tail on the ground.
+- Proved, as long as she isn't already spinning the other way and the opposite key isn't down: she never swings back while the key has the tail, and unless she's sitting she turns at least 3° a tick until she has borrowed 24°. If she took off turning the other way, she can swing back, and may never turn the key's way before she lands.
+- Only tested: that a quick tap counts, that letting go of one of two opposite keys gives the tail to the other, and that she can land on the brakes and sit.
 
 **Until a steering key is pressed in a leap, the game plays as it would without that steering.**
-- Proved: a key that's pressed on the ground is ignored by the steering of a leap, which leaves the controls untouched until one is pressed in midair.
+- Proved: until then, that steering changes none of the controls, whatever is pressed on the ground.
 - Only tested: that a held key's repeats don't count as presses.
 
 **Each egg warms according to its own actual cover.**
-- Proved, of a whole tick: the clock waits until she first gets up, and then never stalls or skips until the season is over. A minute passes in every tick that leaves her sitting, and in every fourth otherwise, in midair too. Her belly empties with the clock, and only a meal adds to it.
-- Proved, of a whole tick: a waiting egg's warmth changes only when a minute passes. The new warmth comes from the old, the air, the mother's 38° (or 23° when she's hungry) and the cover at its own place in the ring. That cover is the one for her present pose, or none unless she's sitting. This includes the minute in which an egg hatches, freezes or is lost to the rains. One that's trampled or stolen keeps the warmth that it had.
-- Proved, of a whole tick: each minute, a chick grows by every degree above 24° and is harmed by every degree below 18°. From 24° up it gets over two degrees of that harm, and nothing else changes its growth or its harm.
-- Proved of the warming: more cover never leaves an egg colder, a tenth more leaves it warmer whenever the air is 2° cooler than she is, and it never overshoots the warmth around it. A hungry mother can't warm an egg enough to grow, and a fed one keeps a wholly covered egg growing on any night.
-- Only tested: the air's temperature, how fast an egg warms, catching a meal, and that the page runs 60 ticks a second.
+- Proved: the clock waits until she first gets up, and then never stalls or skips until the season is over. A minute passes in every tick that leaves her sitting, and in every fourth otherwise, in midair too. Her belly empties with the clock, and only a meal adds to it.
+- Proved: a waiting egg's warmth changes only when a minute passes. It then depends only on the warmth that it had, the air, the mother's 38° (or 23° when she's hungry) and its own cover in her present pose. There's no cover unless she's sitting. This includes the minute in which an egg hatches, freezes or is lost to the rains. One that's trampled or stolen keeps the warmth that it had.
+- Proved: each minute, a chick grows by every degree above 24° and is harmed by every degree below 18°. Each minute at 24° or more undoes two degrees of that harm. Nothing else changes its growth or its harm.
+- Proved: more cover never leaves an egg colder, and ten points more leave it warmer if the air is at least 2° cooler than she is. An egg never warms or cools past what's around it.
+- Proved: a hungry mother can't warm an egg enough to grow, and a fed one keeps a wholly covered egg growing on any night.
+- Only tested: the air's temperature, how fast an egg warms, and catching a meal.
 - Only tested: the geometry that turns a pose into cover. It samples 100 spots on each egg. It's compared with a fine grid to within ten points, out to the rim of the center, and with what the canvas shows. A sweep of the center checks that every pose leaves an egg wholly bare, and half covers ten at most. These try many poses, and not all. The sizes of her fans are a choice of design, which the picture shares.
 
 **Hatched, waiting and lost eggs always add up to the number laid.**
 - Proved: the three counts are those of the eggs' own fates, and they add up to twelve.
 - Proved: an egg that has hatched or been lost never changes again, an egg has hatched exactly when it's fully grown, and none is left waiting after the rains.
-- Proved, of a whole tick: an egg is lost only for the cause that its fate names, and at the time that it names. The cold takes it only below 18°, once its harm has reached the limit. It's trampled only if it was cracked already, and it's cracked or trampled only by her standing on it, at more than a safe speed. It's stolen only by a thief that's prying at that very egg, with her too far off to scare it. The rains take it only as the sixth night ends.
-- Proved, of a whole tick: she's never left on a waiting egg at more than a safe speed, and a careless step always cracks or breaks the nearest one.
+- Proved: an egg is lost only for the cause that its fate names, and at the time that it names. The cold takes it only below 18°, once its harm has reached the limit. It's trampled only if it was cracked already, and it's cracked or trampled only by her standing on it, at more than a safe speed. It's stolen only by a thief that's prying at that very egg, with her too far off to scare it. The rains take it only as the sixth night ends.
+- Proved: she can't carry on over a waiting egg at more than a safe speed. A careless step always cracks or breaks the nearest one.
 - Only tested: how much growth hatches an egg, how much harm kills it, and what speed is safe. So is that a sprint does reach the eggs at speed, and that the thief does come, on its three days.
-- Proved: the record has one line for each egg, with its own name, the words for its own fate, and the time of that fate. A line is marked as hatched, and says 100% grown, exactly when its egg hatched. Its other figures and its charts are only tested, against a separate tally of whole seasons. So are the news of each egg, the marks on the dial, and the class that colors a row. No test reads the style sheet's colors.
+- Proved: the record has one line for each egg, with its own name, the words for its own fate, and the time of that fate. A line is marked as hatched, and says 100% grown, exactly when its egg hatched. Its other figures and its charts are only tested, against a separate tally of whole seasons. So is the news of each egg. No test checks the colors of the record's rows.
 
 **The outlook is never wrong.**
-- Proved, of a whole tick with any keys held: if it leaves her sitting with the cover that an egg's tag showed, and she hasn't eaten, that egg's outlook is just what it was, down to the minute of a freezing, and is for the same noon. In the tick that brings that noon, or ends the egg's wait, it has met just that outlook. So it holds tick after tick, from the one in which she sits down.
+- Proved: if she sits down with the cover that an egg's tag showed, and neither gets up nor eats, its outlook stays the same and comes true by the next noon. An egg that freezes does so at the very minute that was given.
 - That proof leaves out a stolen egg. It's only tested that the thief takes nothing while she's in the center.
-- Proved: once the season has begun, the hint warns of freezing exactly when she's in the center, an outlook is "freezes", and there's no warning of the thief or of her speed. It has the first egg to freeze, that egg's minute and the number of others, and it sends her to eat exactly when none would freeze with a full belly.
-- Proved: an egg needs cover exactly when it would freeze if it lay bare, and no way of sitting freezes one that doesn't.
-- Only tested: how much harm makes an egg frail, the hint's wording, when it's announced, and that the tags and the dial show these answers. The tests read the text that a screen reader is given, but no screen reader has been tried. The tests tell a tag's word by its color. Outlooks are also compared with what then happens, all through the autopilot's seasons and from drawn times and poses.
+- Proved: once the season has begun, the hint warns of freezing exactly when she's in the center, an outlook is "freezes", and there's no warning of the thief or of her speed. It names the first egg to freeze, that egg's minute and the number of others, and it sends her to eat exactly when none would freeze with a full belly. "Try another heading" doesn't promise that any heading would save them.
+- Proved: an egg needs cover exactly when it would freeze by the next noon if it lay bare. One that doesn't need cover won't freeze by then, whatever pose she sits in.
+- Only tested: how much harm makes an egg frail, the hint's wording, and when it's announced. The tests read the text that a screen reader is given, but no screen reader has been tried. The tests tell a tag's word by its color. Outlooks are also compared with what then happens, all through the autopilot's seasons and from drawn times and poses.
 
 **Looking ahead changes nothing.**
 - The outlook only reads the season, and works on copies of the eggs. A test compares two and a half days of play with a season that was kept before there were outlooks. By hand, sixteen of the autopilot's seasons ended just as they did then.
 - Tried by hand, in Chromium: at its worst, which is at noon with twelve eggs waiting and the hint urgent, looking ahead adds about a millisecond to a frame.
 
 **Each night's plan shows the cover that really warmed the eggs in that minute.**
-- Proved, of a whole tick: the one in which 03:00 strikes adds a plan of that night. It has her pose only if she's sitting, the cover that warmed each egg in that minute, and each egg's fate after it. No other tick adds a plan, and none changes one.
-- Proved: the record has just the nights whose 03:00 was reached, each with its own plan if one was kept. A plan's count is of the waiting eggs that were at least half covered.
-- Only tested: the captions' wording, the drawing, that the plans fit a phone, and that they outlast a reload.
+- Proved: as 03:00 strikes, the season gains a plan of that night. It has the cover that warmed each egg in that minute, each egg's fate after it, and whether she was sitting. No plan is added at any other time, and none ever changes.
+- Proved: the record lists just the nights whose 03:00 was reached, and has a plan for each that the season has one for. A plan's count of covered eggs is of the waiting ones that were at least half covered.
+- Only tested: that the record shows each plan just as it was made, the captions and their count of waiting eggs, that the plans fit a phone, and that they outlast a reload.
 
 **A season that's carried on goes exactly as if you had only left the window.**
-- Proved: the mother and the clutch, each written as JSON and read again, are just as they were, with her place, heading, tail and spin, and every egg's warmth, growth and fate.
-- Checked on every read: a kept season has to meet every range and claim of its types, so the proofs above hold for it too. It also has to have its own scrub's land, and figures and plans that fit its clock and each other, as kept.stet says. An edit that stays within all of those isn't noticed.
-- Only tested: that the whole season reads back, and that real play is never refused. Whole seasons are checked at every tick, and played beside a copy that's reloaded again and again. On the page, a reload in midair and a closed tab while the thief pries are compared with leaving the window, through to the record. So is a season that was kept before there were plans, all that the title offers, and when a season is kept or forgotten.
+- Proved: writing the mother and the eggs down and reading them back changes neither her place, heading, tail and spin, nor any egg's warmth, growth or fate.
+- Checked on every read: a kept season has to meet all that the proofs above assume of a season. It also has to have its own scrub's land, and figures and plans that fit its clock and each other, as kept.stet says. An edit that stays within all of those isn't noticed.
+- Only tested: that the whole season reads back. Real play can be refused, after a long wait before she first gets up (see REVIEWS.md). Whole seasons are checked at every tick, and played beside a copy that's reloaded again and again. On the page, a reload in midair and a closed tab while the thief pries are compared with leaving the window, through to the record. So is a season that was kept before there were plans, all that the title offers, and when a season is kept or forgotten.
 - Tried by hand, in Chromium: killing the browser lost under a second of play. A season is kept once a second, takes about 25 KB at most, and adds about a millisecond to that frame.
 - The picture isn't kept. The camera opens settled on her, and footprints, dust and news are gone.
 
