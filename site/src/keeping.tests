@@ -173,6 +173,38 @@ test "a season that's over is offered as its record, which is the same as before
   expect tab.is_visible("See the last record")
 }
 
+// The season has opened, and the clock has waited this long for her to get up.
+fn after_waiting(time: Duration) -> BrowserTab {
+  tab = start_season(frame_rate: 4)
+  tab.resize(320, 320)
+  wait(time)
+  tab
+}
+
+test "a season carries on after a long wait before she got up" {
+  set_time_limit(10m)
+  tab = after_waiting(12m + 5s)
+  tab.press("up")
+  wait(5s)
+  tab.press("p")
+  tab.reload()
+  expect offers(tab) == "Carry on | Scrub no. 1, Day 1, 07:15 | Begin the season"
+}
+
+test "a record is kept after a long wait before she got up" {
+  set_time_limit(10m)
+  tab = after_waiting(10m)
+  stand_up(tab)
+  tab.press("down")
+  expect becomes_true(3m, () => tab.count(css(".ending")) == 1)
+  expect text_of(tab, ".summary") == "0 of 12 hatched, after 0 meals and 0 returns to the nest."
+  before = (tab.screen(), charts(tab), plans(tab))
+  tab.reload()
+  expect offers(tab).starts_with("See the last record")
+  tab.click("See the last record")
+  expect (tab.screen(), charts(tab), plans(tab)) == before
+}
+
 test "a new season replaces the kept one only when she gets up, whatever the address" {
   set_time_limit(120s)
   tab = open_with_kept(on_day_two())
