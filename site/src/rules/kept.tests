@@ -62,6 +62,32 @@ test "whatever the player does, a reload changes nothing" (number: Int, moves: [
   }
 }
 
+// Plays a season out, and expects it to be allowed at every tick and to read back at the end.
+fn check_played_out(number: Int, take game: Season) {
+  start = Season(number)
+  var pilot = Autopilot(:careless)
+  while not game.is_over() {
+    _ = game.tick(pilot.controls(game))
+    expect not game.has_begun or is_allowed(game, start)
+  }
+
+  expect json.encode(reloaded(number, game)) == json.encode(game)
+}
+
+test "a whole season is allowed after the clock has waited for minutes, hours or a day" {
+  set_time_limit(10m)
+  var game = Season(1)
+  _ = hold(edit game, Controls {}, each(8, 12, 60, 24 * 60) * 60 * runner.ticks_per_second)
+  check_played_out(1, game)
+}
+
+test "no wait, in any scrub, costs a season" (number: Int, minutes: u32) {
+  set_time_limit(120s)
+  var game = season.after_waiting(number, minutes)
+  _ = hold(edit game, Controls { run: true }, 300)
+  expect json.encode(reloaded(number, game)) == json.encode(game)
+}
+
 test "a season is allowed while the thief steals an egg, and after she has trampled one" {
   set_time_limit(120s)
   start = Season(1)

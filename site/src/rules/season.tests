@@ -26,6 +26,21 @@ pub fn with_thief(season: Season, target: Slot) -> Season {
   Season { ..season, thief: Thief(target) }
 }
 
+// A season whose clock has waited too long to play out. The prey wander for a minute, and then
+// take on the age and the turns that they'd gain in all the others at that rate.
+pub fn after_waiting(seed: Int, minutes: Int) -> Season {
+  var season = Season(seed)
+  before = copy season.prey
+  _ = hold(edit season, Controls {}, 60 * runner.ticks_per_second)
+  for i, was in before {
+    edit one = season.prey[i]
+    one.age = was.age + (one.age - was.age) * minutes
+    one.heading = was.heading + (one.heading - was.heading) * F64(minutes)
+  }
+
+  season
+}
+
 // The minute at which the clock shows this time, on a day or in the night that follows it.
 pub fn time_on(day_number: Int, hours: Int, minutes: Int = 0) -> Minute {
   (day_number - 1) * day + (hours - 6).floor_mod(24) * hour + minutes
