@@ -62,7 +62,7 @@ An egg's **outlook** is what would become of it if she sat down now, with the co
 
 ## A season outlasts a reload
 
-- The browser keeps one season, from when she first gets up. After a reload or a closed tab, the title offers "Carry on" first, with that season's scrub number, day and time, whatever the address says.
+- The browser keeps one season, from when she first gets up, however long the clock waited for that. After a reload or a closed tab, the title offers "Carry on" first, with that season's scrub number, day and time, whatever the address says.
 - Carrying on opens it paused, just as it was left. No time has passed, and the keys, the pointer and any trim are let go. It then goes exactly as if you had only left the window. A crash may lose the last two seconds of play.
 - If that season was over, the title offers "See the last record" instead.
 - The plans of the nights are kept too. A season that was kept before there were plans still carries on, or shows its record, and its earlier nights say "Night 2: not recorded".
@@ -134,7 +134,7 @@ Two gaps go for all the rules below:
 **A season that's carried on goes exactly as if you had only left the window.**
 - Proved: writing the mother and the eggs down and reading them back changes neither her place, heading, tail and spin, nor any egg's warmth, growth or fate.
 - Checked on every read: a kept season has to meet all that the proofs above assume of a season. It also has to have its own scrub's land, and figures and plans that fit its clock and each other, as kept.stet says. An edit that stays within all of those isn't noticed.
-- Only tested: that the whole season reads back. Real play can be refused, after a long wait before she first gets up (see REVIEWS.md). Whole seasons are checked at every tick, and played beside a copy that's reloaded again and again. On the page, a reload in midair and a closed tab while the thief pries are compared with leaving the window, through to the record. So is a season that was kept before there were plans, all that the title offers, and when a season is kept or forgotten.
+- Only tested: that the whole season reads back. Whole seasons are checked at every tick, and played beside a copy that's reloaded again and again. Waits of up to a day before she gets up are played out, and longer ones are estimated from their first minute. On the page, a reload in midair and a closed tab while the thief pries are compared with leaving the window, through to the record. So is a season that was kept before there were plans, all that the title offers, and when a season is kept or forgotten.
 - Tried by hand, in Chromium: killing the browser lost under a second of play. A season is kept once a second, takes about 25 KB at most, and adds about a millisecond to that frame.
 - The picture isn't kept. The camera opens settled on her, and footprints, dust and news are gone.
 

@@ -23,6 +23,9 @@ Kept is Json { is_saved = true }
 // Bearings aren't wrapped at 360°, but nothing can turn this far in a season.
 const furthest_bearing = 1_000_000.0
 
+// In ticks. No wait comes near it, and it leaves an age room to go on counting.
+const billion_years = 1_000_000_000 * 365 * 24 * 60 * 60 * runner.ticks_per_second
+
 pub fn Kept.text(self) -> Text { json.encode(self) }
 
 // Gives none unless the text is a season that has begun, and that the rules allow.
@@ -43,6 +46,7 @@ fn is_allowed(game: Season, start: Season) -> Bool {
     and game.land == start.land
     and is_possible_mother(game.mother)
     and has_possible_meals(game, start)
+    and has_possible_ages(game)
     and has_possible_thief(game)
     and has_possible_plans(game)
     and 0 <= game.returns <= game.now
@@ -78,10 +82,18 @@ fn has_possible_meals(game: Season, start: Season) -> Bool {
     and game.belly <= max(start.belly - game.now, 0) + game.meals * Kind.lizard.hours * hour
 }
 
+// The prey go on aging and turning while the clock waits, so the season's length limits neither.
 fn is_possible_prey(one: Prey) -> Bool {
-  is_in_scrub(one.place, one.heading)
-    and 0 <= one.age < 5 * calendar.season_length
+  one.place.length() <= scrub.radius
+    and 0 <= one.age < billion_years
+    and one.heading.abs() < max(furthest_bearing, F64(one.age) * prey.sharpest_turn)
     and 0 <= one.fright <= prey.fright_ticks
+}
+
+// They all waited alike. Seeds don't age, but any other that's much younger has replaced a meal.
+fn has_possible_ages(game: Season) -> Bool {
+  oldest = game.prey.map(one => one.age).max() else return true
+  game.prey.count(one => one.kind != :seeds and oldest - one.age >= prey.age_spread) <= game.meals
 }
 
 fn has_possible_thief(game: Season) -> Bool {

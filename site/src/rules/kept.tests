@@ -143,6 +143,7 @@ test "a season that play couldn't lead to is refused" {
     (`"stance":`, `{"leaping":0}`),
     (`"belly":`, "1320"),
     (`"kind":`, `"lizard"`),
+    (`"age":`, "50000"),
     (`"fright":`, "87"),
     (`"target":`, "12"),
     (`"prying":`, "201"),
@@ -176,6 +177,18 @@ test "a season that play couldn't lead to is refused" {
 
   // A generator of all zeros would never find a spot for the morning's prey.
   expect Kept.read(text.cut_text(`"rng":`).0 + `"rng":[0,0,0,0]}}`) is none
+}
+
+test "after a long wait, one creature's age or bearing that doesn't fit it is still refused" {
+  var game = season.after_waiting(1, 60)
+  _ = game.tick(Controls { run: true })
+  text = text_for(game)
+  expect Kept.read(text) is not none
+  (head, some(rest)) = text.cut_text(`"beetle"`) else panic("it has no beetle")
+  for (before, value) in [(`"age":`, "500"), (`"age":`, "300000"), (`"heading":`, "3000000")] {
+    is_refused = Kept.read("{head}\"beetle\"{forged(rest, before, value)}") is none
+    expect (before, value, is_refused) == (before, value, true)
+  }
 }
 
 test "any figure that's far out of range is refused, and one that's only odd can still be played" {

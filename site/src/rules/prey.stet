@@ -20,6 +20,12 @@ const dart_ticks = 36
 const rest_ticks = 50
 pub const fright_ticks = dart_ticks + rest_ticks
 
+// Each begins at a different age, below this, so that they don't wander in step.
+pub const age_spread = 1000
+
+// In degrees. It's a turn away from the clearing and one away from a boulder, in the same tick.
+pub const sharpest_turn = 10.0
+
 // `fright` counts down through a lizard's dart, and then through the rest that it needs afterward.
 pub data Prey { kind: Kind, place: Point, heading: F64, age: Int = 0, fright: Int = 0 }
 
@@ -28,7 +34,7 @@ pub fn restock(edit all: List<Prey>, land: Scrub, edit rng: Rng) {
   for kind in Kind.all {
     for _ in all.count(one => one.kind == kind)..kind.count {
       place = land.open_spot(edit rng, kind.nearest, kind.nearest + 480.0)
-      all.push(Prey { kind, place, heading: F64(rng.below(360)), age: rng.below(1000) })
+      all.push(Prey { kind, place, heading: F64(rng.below(360)), age: rng.below(age_spread) })
     }
   }
 }
