@@ -1,30 +1,76 @@
 #!/usr/bin/env node
-// A zoom on a menu can be undone in play.
+// Every screen that leads into play can be enlarged, and a pinch in play undoes that.
 import assert from "node:assert/strict"
 import { withChromium } from "./support/phone.mjs"
 
-const spread = phone => phone.pinch([[165, 330], [75, 330]], [[225, 330], [315, 330]])
+const spread = phone => phone.pinch([[175, 330], [45, 330]], [[215, 330], [345, 330]])
 const squeeze = phone => phone.pinch([[30, 330], [180, 330]], [[360, 330], [210, 330]])
+const inPlay = "main:has(.pads):not(:has(dialog))"
 
 async function showsWholeGame(phone) {
   const boxes = await phone.boxes("canvas, .instruments button")
   assert.equal(boxes.length, 8)
-  return boxes.every(([left, top, right, bottom]) => left > -1 && top > -1 && right < phone.width + 1 && bottom < phone.height + 1)
+  return boxes.every(([left, top, right, bottom]) =>
+    left > -1 && top > -1 && right < phone.width + 1 && bottom < phone.height + 1)
+}
+
+// Enlarges the screen, goes into play by these buttons, and pinches until the whole game shows.
+async function checkWayIntoPlay(phone, buttons, beforePinching = async () => {}) {
+  await spread(phone)
+  assert.ok(await phone.zoom() > 2, `the screen with ${buttons[0]} can be enlarged`)
+  for (const button of buttons) {
+    await phone.shows(button)
+    await phone.tap(button)
+  }
+
+  await phone.shows(inPlay)
+  await beforePinching()
+  await squeeze(phone)
+  if (!await showsWholeGame(phone)) await squeeze(phone)
+  assert.ok(await showsWholeGame(phone), `a pinch brings the whole game back after ${buttons}`)
+  await spread(phone)
+  assert.equal(await phone.zoom(), 1, `the whole game can't be enlarged after ${buttons}`)
+}
+
+async function pause(phone) {
+  await phone.tap("[aria-label=Pause]")
+  await phone.shows(".pause")
+}
+
+// She gets up and stands there, while the page's frames are told that time is racing.
+async function skipToRecord(phone) {
+  await phone.ask(`{
+    const request = requestAnimationFrame
+    let now = performance.now()
+    window.requestAnimationFrame = then => request(() => then(now += 250))
+  }`)
+
+  await phone.tap("[aria-label=Run]")
+  await phone.down(1, await phone.middleOf("[aria-label=Brake]"))
+  await phone.shows(".ending")
+  await phone.up(1)
 }
 
 await withChromium(async openPhone => {
   const phone = await openPhone(390, 664)
-  await phone.tap(".start button")
-  await phone.shows(".pads")
+  await checkWayIntoPlay(phone, [".start button"])
   await phone.tap("[aria-label=Run]")
-  await phone.tap("[aria-label=Pause]")
-  await phone.shows(".pause")
-  await spread(phone)
-  assert.ok(await phone.zoom() > 1.5, "the pause menu can be enlarged")
-  await phone.tap(".pause .primary")
-  await phone.shows("main:not(:has(.pause))")
-  await squeeze(phone)
-  assert.ok(await showsWholeGame(phone), "a pinch brings the whole game back")
-  await spread(phone)
-  assert.equal(await phone.zoom(), 1, "the whole game can't be enlarged")
+  await pause(phone)
+  await checkWayIntoPlay(phone, [".pause .primary"])
+
+  // Wherever the zoom has left the screen, the fingers may land on a button or a panel.
+  for (const part of ["[aria-label=Leap]", "[aria-label=Sound]", ".dial"]) {
+    await pause(phone)
+    await checkWayIntoPlay(phone, [".pause .primary"], async () => {
+      await phone.reveal(part)
+      const [[x, y], zoom] = [await phone.middleOf(part), await phone.zoom()]
+      await phone.pinch([[x - 50, y], [x - 20, y]], [[x + 50, y], [x + 20, y]])
+      assert.ok(await phone.zoom() < zoom, `a pinch on ${part} shrinks the game`)
+    })
+  }
+
+  await pause(phone)
+  await checkWayIntoPlay(phone, [".pause button:not(.primary)", ".confirm .danger"])
+  await skipToRecord(phone)
+  await checkWayIntoPlay(phone, [".ending footer .primary"])
 })

@@ -148,10 +148,14 @@ class Phone {
     await this.up(2)
   }
 
-  // Brings it into view first, as a person would by dragging the page.
-  async tap(selector) {
+  // Brings it into view, as a person would by dragging the page.
+  async reveal(selector) {
     await this.ask(`document.querySelector("${selector}").scrollIntoView({ block: "nearest", inline: "nearest" })`)
     await this.frames(3)
+  }
+
+  async tap(selector) {
+    await this.reveal(selector)
     await this.down(9, await this.middleOf(selector))
     await this.up(9)
   }

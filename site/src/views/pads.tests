@@ -1,5 +1,5 @@
 import test_tabs { css, wait }
-import ../playing { start_on_phone, start_season, text_of }
+import ../playing { panels_of, start_on_phone, start_season, text_of }
 
 with test_tabs
 
@@ -127,5 +127,23 @@ test "a finger that only rests on the sand never changes the tail, whenever it c
         expect (lands, lifts, text_of(tab, ".debt")) == (lands, lifts, debt)
       }
     }
+  }
+}
+
+test "two fingers never zoom in on a game that's showing whole, whatever they land on" {
+  set_time_limit(120s)
+  tab = start_on_phone()
+  tab.set_frame_rate(4)
+  whole = tab.bounding_box(css("canvas"))
+
+  // Each spot is in the middle of a panel, a button or the sand.
+  spots = (panels_of(tab) + [whole]).map(box => (box.x + box.width / 2.0, box.y + box.height / 2.0))
+  for (x, y) in spots {
+    tab.finger_down(css("main"), x - 5.0, y - 5.0)
+    tab.finger_down(css("main"), x + 5.0, y + 5.0, finger: 2)
+    tab.finger_move(css("main"), x, if y < 400.0 { y + 300.0 } else { y - 300.0 }, finger: 2)
+    wait(250ms)
+    expect (x, y, tab.bounding_box(css("canvas"))) == (x, y, whole)
+    tab.cancel_touch()
   }
 }
