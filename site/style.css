@@ -18,7 +18,11 @@ body { margin: 0; overflow: hidden }
 
 main { position: fixed; inset: 0; color: var(--ink); font-variant-numeric: tabular-nums; outline: none }
 
-canvas { display: block; width: 100%; height: 100%; touch-action: none }
+canvas { display: block; width: 100%; height: 100% }
+
+/* In play, fingers are hers, and never zoom in. But they have to be able to undo a menu's zoom. */
+canvas, .instruments { touch-action: none }
+.zoomed :is(canvas, .instruments) { touch-action: pinch-zoom }
 
 h1, h2 { font-family: var(--font-heading) }
 

@@ -28,8 +28,9 @@ async function checkWayIntoPlay(phone, buttons, beforePinching = async () => {})
   await squeeze(phone)
   if (!await showsWholeGame(phone)) await squeeze(phone)
   assert.ok(await showsWholeGame(phone), `a pinch brings the whole game back after ${buttons}`)
+  const whole = await phone.zoom()
   await spread(phone)
-  assert.equal(await phone.zoom(), 1, `the whole game can't be enlarged after ${buttons}`)
+  assert.equal(await phone.zoom(), whole, `the whole game can't be enlarged after ${buttons}`)
 }
 
 async function pause(phone) {
@@ -37,7 +38,7 @@ async function pause(phone) {
   await phone.shows(".pause")
 }
 
-// She gets up and stands there, while the page's frames are told that time is racing.
+// She gets up and sits down again, and the season races by in long frames on a tiny screen.
 async function skipToRecord(phone) {
   await phone.ask(`{
     const request = requestAnimationFrame
@@ -46,9 +47,10 @@ async function skipToRecord(phone) {
   }`)
 
   await phone.tap("[aria-label=Run]")
-  await phone.down(1, await phone.middleOf("[aria-label=Brake]"))
+  await phone.tap("[aria-label=Brake]")
+  await phone.resize(100, 100)
   await phone.shows(".ending")
-  await phone.up(1)
+  await phone.resize(390, 664)
 }
 
 await withChromium(async openPhone => {
@@ -58,13 +60,14 @@ await withChromium(async openPhone => {
   await pause(phone)
   await checkWayIntoPlay(phone, [".pause .primary"])
 
-  // Wherever the zoom has left the screen, the fingers may land on a button or a panel.
+  // Wherever the zoom has left the screen, a finger may land on a button or a panel.
   for (const part of ["[aria-label=Leap]", "[aria-label=Sound]", ".dial"]) {
     await pause(phone)
     await checkWayIntoPlay(phone, [".pause .primary"], async () => {
       await phone.reveal(part)
       const [[x, y], zoom] = [await phone.middleOf(part), await phone.zoom()]
-      await phone.pinch([[x - 50, y], [x - 20, y]], [[x + 50, y], [x + 20, y]])
+      const away = y < phone.height / 2 ? 1 : -1
+      await phone.pinch([[x, y], [x, y]], [[x, y + 300 * away], [x, y + 200 * away]])
       assert.ok(await phone.zoom() < zoom, `a pinch on ${part} shrinks the game`)
     })
   }

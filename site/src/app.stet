@@ -21,8 +21,19 @@ const commands: List<shortcuts.Command<Shortcut>> = [
   shortcuts.Command { id: :mute, label: "Sound", keys: "m" },
 ]
 
+// A pinch can end a hair above 1, which hides less than the margin round the panels.
+const whole_scale = 1.005
+
 view Page() {
   var listener = shortcuts.Listener()
+  var is_zoomed = false
+
+  // A reload keeps the zoom, so the page may open with one.
+  fn watch_zoom() {
+    viewport = window.visual_viewport else return
+    @is_zoomed = viewport.scale > whole_scale
+    viewport.on_resize(_ => @is_zoomed = viewport.scale > whole_scale)
+  }
 
   fn press_key(event: KeyEvent) {
     if game.phase is not :playing | :paused { return }
@@ -36,6 +47,8 @@ view Page() {
   <main
     id="game"
     class="dark"
+    class.zoomed={@is_zoomed}
+    on.mount={watch_zoom()}
     tabindex="-1"
     on.keydown={press_key(event)}
     on.keyup={input.release(event.code)}

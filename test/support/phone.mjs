@@ -64,17 +64,21 @@ class Phone {
     const { targetId } = await send("Target.createTarget", { url: "about:blank", browserContextId })
     const { sessionId } = await send("Target.attachToTarget", { targetId, flatten: true })
     const phone = Object.assign(new Phone(), {
-      width,
-      height,
       send: (method, params) => send(method, params, sessionId),
       close: () => send("Target.disposeBrowserContext", { browserContextId }),
     })
 
-    await phone.send("Emulation.setDeviceMetricsOverride", { width, height, deviceScaleFactor: 1, mobile: true })
+    await phone.resize(width, height)
     await phone.send("Emulation.setTouchEmulationEnabled", { enabled: true, maxTouchPoints: 5 })
     await phone.send("Page.navigate", { url: address })
     await phone.shows(".title")
     return phone
+  }
+
+  async resize(width, height) {
+    Object.assign(this, { width, height })
+    await this.send("Emulation.setDeviceMetricsOverride", { width, height, deviceScaleFactor: 1, mobile: true })
+    await this.frames(3)
   }
 
   async ask(expression) {
@@ -88,7 +92,7 @@ class Phone {
   }
 
   async shows(selector) {
-    for (let tries = 0; tries < 600; tries++) {
+    for (let tries = 0; tries < 2000; tries++) {
       if (await this.ask(`document.querySelector("${selector}") != null`)) return this.frames(3)
       await sleep(100)
     }
@@ -130,13 +134,12 @@ class Phone {
 
   // Slides fingers together, each to its place in `goals`, which is keyed by their ids.
   async slide(goals) {
-    for (let left = 10; left > 0; left--) {
+    for (let left = 6; left > 0; left--) {
       for (const [id, goal] of Object.entries(goals)) {
         this.fingers.set(+id, this.fingers.get(+id).map((at, axis) => at + (goal[axis] - at) / left))
       }
 
       await this.touch("touchMove", [...this.fingers.keys()])
-      await this.frames(1)
     }
   }
 

@@ -7,7 +7,6 @@ button {
   padding: 0;
   border-radius: 1.2rem;
   font-size: 1.6rem;
-  touch-action: none;
   -webkit-user-select: none;
   user-select: none;
 }
