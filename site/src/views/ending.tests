@@ -1,6 +1,6 @@
 import test_tabs { BrowserTab, becomes_true, css, role, wait }
 import ../playing {
-  open_with_kept, play_beside, season_in, stand_up, start_season, tag_words, text_of,
+  carry_on, open_with_kept, play_beside, season_in, stand_up, start_season, tag_words, text_of,
 }
 import ../rules/autopilot { play_season }
 import ../rules/calendar { day, season_length }
@@ -242,4 +242,27 @@ test "a record from before there were plans still shows" {
   tab = record_of(without_plans(text_for(played)))
   check_record(tab, played)
   expect tab.texts(css("figcaption")) == List.filled_by(6, i => "Night {i + 1}: not recorded")
+}
+
+test "on a tablet, taps that go on after the season's end leave the record showing" {
+  set_time_limit(10m)
+  (width, height) = each((1024, 768), (1180, 820))
+  pad = each("Run", "Brake", "Leap", "Steer left", "Steer right")
+  tab = carry_on(idle_until(season_length - 10), has_touch: true)
+  tab.resize(width, height)
+  tab.tap("Resume")
+  box = tab.bounding_box(pad)
+  wait(500ms)
+  expect text_of(tab, ".hint") == "The season is over."
+  for _ in 0..30 {
+    tab.finger_down(css("main"), box.x + box.width / 2.0, box.y + box.height / 2.0)
+    tab.finger_up()
+    wait(333ms)
+  }
+
+  expect tab.is_visible(role(:region, "Hatching record"))
+  tab.reload()
+  tab.tap("See the last record")
+  tab.tap(if pad == "Leap" { "Same scrub again" } else { "New season" })
+  expect text_of(tab, ".almanac h2") == "Day 1, 06:00"
 }
