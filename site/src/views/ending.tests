@@ -1,6 +1,7 @@
-import test_tabs { BrowserTab, becomes_true, css, role, wait }
+import test_tabs { BoundingBox, BrowserTab, becomes_true, css, role, wait }
 import ../playing {
-  carry_on, open_with_kept, play_beside, season_in, stand_up, start_season, tag_words, text_of,
+  carry_on, open_with_kept, play_beside, season_in, stand_up, start_on_phone, start_season,
+  tag_words, text_of,
 }
 import ../rules/autopilot { play_season }
 import ../rules/calendar { day, season_length }
@@ -265,4 +266,47 @@ test "on a tablet, taps that go on after the season's end leave the record showi
   tab.tap("See the last record")
   tab.tap(if pad == "Leap" { "Same scrub again" } else { "New season" })
   expect text_of(tab, ".almanac h2") == "Day 1, 06:00"
+}
+
+// She tramples every egg before the first night, so the record has no plans.
+fn shortest_season() -> Season {
+  var game = Season(1)
+  _ = game.tick(Controls { run: true })
+  while game.clutch.waiting_slots().first() is some(slot) {
+    _ = season.charge(edit game, bearing: ring.bearing(slot).to_int_clamped(), from: 220)
+  }
+
+  expect game.plans.is_empty()
+  game
+}
+
+// A browser gives a tap to a control that it only just missed.
+fn within_reach(box: BoundingBox) -> BoundingBox {
+  BoundingBox {
+    x: box.x - 24.0,
+    y: box.y - 24.0,
+    width: box.width + 48.0,
+    height: box.height + 48.0,
+  }
+}
+
+test "on every touch screen, nothing of the record can be pressed where a pad was" {
+  set_time_limit(10m)
+  played = if each(true, false) { shortest_season() } else { idle_until(season_length) }
+  ended = open_with_kept(text_for(played), browser: "other", has_touch: true)
+  ended.click("See the last record")
+  going = start_on_phone()
+  going.set_frame_rate(4)
+  for width in [320, 390, 568, 667, 768, 769, 860, 1024, 1199, 1200, 1400] {
+    for height in [320, 520, 568] + List.filled_by(25, i => 600 + 50 * i) + [639, 1087] {
+      if max(width, height) < 568 { continue }
+      for tab in [going, ended] { tab.resize(width, height) }
+      controls = ended.bounding_boxes(css(".ending :is(button, select, a)"))
+      is_clear = going.bounding_boxes(css(".pads button")).all(pad => {
+        not controls.any(control => control.y < F64(height) and control.overlaps(within_reach(pad)))
+      })
+
+      expect (width, height, is_clear) == (width, height, true)
+    }
+  }
 }
