@@ -29,7 +29,7 @@ A touch screen has buttons for the keys, and a dragged finger swings the tail. A
 - **An egg** grows above 24° and is harmed below 18°. It can be lost to the cold, to two careless steps at speed, to a thief that comes on three of the days if she strays far, or to the rains. A careless step harms only the nearest waiting egg.
 - **The thief** never comes to a mother who stays near home.
 - **Her belly** holds 22 hours. When it's empty she's slower, and too cold to brood.
-- **The record** counts a return each time that she sits after leaving the mound. On a phone, each egg's figures and chart fit in 100 pixels.
+- **The record** counts a return each time that she sits after leaving the mound. On a phone, each egg's figures and chart fit in 100 pixels. On a touch screen from 320 by 568, either way up, nothing of it can be pressed where the five buttons were until it's scrolled. So a tablet has "New season" under the heading.
 - **The signs** for home and the thief show when their target is off the screen, or a panel or a button hides its middle. The slits between the panels, and between a panel and the edge of the screen, count as hidden, so that a sign doesn't blink.
 - **The name tags** of all the waiting eggs can be read whenever she's in the center, all three lines of each. They're wholly on the screen, and clear of the panels, the buttons, the signs and each other. The signs for home and the thief are clear too, whichever way they point. That goes for screens from 320 by 568, either way up, with or without touch. The nest is drawn smaller if it has to be, but the lettering isn't. Passing news may cover them.
 

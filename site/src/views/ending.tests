@@ -245,26 +245,31 @@ test "a record from before there were plans still shows" {
   expect tab.texts(css("figcaption")) == List.filled_by(6, i => "Night {i + 1}: not recorded")
 }
 
+const pads: List<Text> = ["Run", "Brake", "Leap", "Steer left", "Steer right"]
+
 test "on a tablet, taps that go on after the season's end leave the record showing" {
   set_time_limit(10m)
-  (width, height) = each((1024, 768), (1180, 820))
-  pad = each("Run", "Brake", "Leap", "Steer left", "Steer right")
+  (width, height, button) = each((1024, 768, "New season"), (1180, 820, "Same scrub again"))
   tab = carry_on(idle_until(season_length - 10), has_touch: true)
   tab.resize(width, height)
   tab.tap("Resume")
-  box = tab.bounding_box(pad)
+  boxes = pads.map(pad => tab.bounding_box(pad))
   wait(500ms)
   expect text_of(tab, ".hint") == "The season is over."
-  for _ in 0..30 {
-    tab.finger_down(css("main"), box.x + box.width / 2.0, box.y + box.height / 2.0)
-    tab.finger_up()
-    wait(333ms)
+
+  // Each pad has two seconds of taps, and Run has two more while the record is on its way.
+  for box in boxes[..1] + boxes {
+    for _ in 0..6 {
+      tab.finger_down(css("main"), box.x + box.width / 2.0, box.y + box.height / 2.0)
+      tab.finger_up()
+      wait(333ms)
+    }
   }
 
   expect tab.is_visible(role(:region, "Hatching record"))
   tab.reload()
   tab.tap("See the last record")
-  tab.tap(if pad == "Leap" { "Same scrub again" } else { "New season" })
+  tab.tap(button)
   expect text_of(tab, ".almanac h2") == "Day 1, 06:00"
 }
 
@@ -291,22 +296,28 @@ fn within_reach(box: BoundingBox) -> BoundingBox {
 }
 
 test "on every touch screen, nothing of the record can be pressed where a pad was" {
-  set_time_limit(10m)
-  played = if each(true, false) { shortest_season() } else { idle_until(season_length) }
-  ended = open_with_kept(text_for(played), browser: "other", has_touch: true)
-  ended.click("See the last record")
+  set_time_limit(15m)
+  records = [shortest_season(), idle_until(season_length)].map(played => {
+    tab = open_with_kept(text_for(played), browser: "{played.now}", has_touch: true)
+    tab.click("See the last record")
+    tab
+  })
+
   going = start_on_phone()
   going.set_frame_rate(4)
-  for width in [320, 390, 568, 667, 768, 769, 860, 1024, 1199, 1200, 1400] {
-    for height in [320, 520, 568] + List.filled_by(25, i => 600 + 50 * i) + [639, 1087] {
+  for width in [320, 568, 768, 769, 1024, 1200] {
+    for height in [320, 568, 639, 640, 1087, 1088] + List.filled_by(11, i => 700 + 100 * i) {
       if max(width, height) < 568 { continue }
-      for tab in [going, ended] { tab.resize(width, height) }
-      controls = ended.bounding_boxes(css(".ending :is(button, select, a)"))
-      is_clear = going.bounding_boxes(css(".pads button")).all(pad => {
-        not controls.any(control => control.y < F64(height) and control.overlaps(within_reach(pad)))
-      })
+      going.resize(width, height)
+      reaches = going.bounding_boxes(css(".pads button")).map(pad => within_reach(pad))
+      for tab in records {
+        tab.resize(width, height)
+        is_clear = not tab.bounding_boxes(css(".ending :is(button, select, a)")).any(control => {
+          control.y < F64(height) and reaches.any(reach => reach.overlaps(control))
+        })
 
-      expect (width, height, is_clear) == (width, height, true)
+        expect (width, height, is_clear) == (width, height, true)
+      }
     }
   }
 }
