@@ -48,3 +48,59 @@ test "each tap on Sound changes it once, with a finger on the sand or without" {
     expect is_sound_on(tab) == is_on
   }
 }
+
+fn switches(tab: BrowserTab) -> (Bool, Bool) { (is_paused(tab), is_sound_on(tab)) }
+
+// In play, these are on the sand, on Steer left and on the dial. In a pause, the second is outside
+// the menu, and the others are on it.
+const other_spots = [(200.0, 400.0), (12.0, 630.0), (300.0, 150.0)]
+
+// Another finger lands and lifts before the tap (0), during it (1) or after it (2).
+const overlaps = [(0, 0), (0, 1), (0, 2), (1, 1), (1, 2)]
+
+test "a tap flips just its own switch, once, wherever another finger is and whenever it lifts" {
+  set_time_limit(10m)
+  button = each("Pause", "Sound", "Resume")
+  tab = small_phone()
+  tab.set_frame_rate(4)
+  for (x, y) in other_spots {
+    for (lands, lifts) in overlaps {
+      for is_dragged in [false, true] {
+        if is_paused(tab) != (button == "Resume") { tab.press("p") }
+        wait(750ms)
+        (was_paused, was_on) = switches(tab)
+        for step in 0..3 {
+          if step == lands { tab.finger_down(css("main"), x, y) }
+          if step == 0 and lands == 0 and is_dragged { tab.finger_move(css("main"), x + 40.0, y) }
+          if step == lifts {
+            if lifts == 0 { tab.cancel_touch() } else { tab.finger_up() }
+          }
+
+          if step == 0 { tab.finger_down(button, 20.0, 20.0, finger: 2) }
+          if step == 1 { tab.finger_up(finger: 2) }
+        }
+
+        wait(250ms)
+        right = if button == "Sound" { (was_paused, not was_on) } else { (not was_paused, was_on) }
+        expect (x, lands, lifts, is_dragged, switches(tab)) == (x, lands, lifts, is_dragged, right)
+        expect tab.count(role(:dialog)) == (if right.0 { 1 } else { 0 })
+      }
+    }
+  }
+}
+
+test "a second finger that slides off a button, or is interrupted on it, presses nothing" {
+  set_time_limit(120s)
+  button = each("Pause", "Sound", "Resume")
+  tab = small_phone()
+  tab.finger_down("Steer left", 20.0, 20.0)
+  if button == "Resume" { tab.press("p") }
+  before = switches(tab)
+  tab.finger_down(button, 20.0, 20.0, finger: 2)
+  tab.finger_move(button, 20.0, 120.0, finger: 2)
+  tab.finger_up(finger: 2)
+  tab.finger_down(button, 20.0, 20.0, finger: 2)
+  tab.cancel_touch()
+  wait(250ms)
+  expect switches(tab) == before
+}
