@@ -22,6 +22,7 @@ It's written in Stet, whose pages are experimental. It has been tried only in Ch
 
 A touch screen has buttons for the keys, and a dragged finger swings the tail. A pause keeps her tail and any held keys, but the tail straightens if the pointer moves over the menu, and leaving the window lets go of everything. An address such as `/?scrub=7` always gives the same scrub. The browser keeps your best score, the sound setting and one season.
 
+- **Pause, Sound and "Resume"** take a tap once, whatever other fingers are down.
 - **A pinch** enlarges the title, the menus and the record. If play begins while the page is enlarged, a pinch anywhere shrinks it again. Once the whole game shows and the fingers have lifted, they can't enlarge it.
 - **The tail** lends her up to 36° at once, and takes it back as it straightens. Holding it out slows her. Among the eggs, it's her only way to turn on the spot.
 - **A trim** starts from wherever the tail was being sent. It stays, through a pause too, until Q, E, a move of the pointer or a finger's drag takes over, she next leaves the mound, or you leave the window. Z and C do nothing while she sits, while Q or E is down, or while a steering key has the tail.

@@ -12,6 +12,7 @@ import ./views/ending { Ending }
 import ./views/gauges { Almanac, Footing, Hint }
 import ./views/menus { PauseMenu, Title }
 import ./views/pads { Pads }
+import ./views/tap_button { TapButton }
 
 type Shortcut = pause | mute
 
@@ -84,20 +85,20 @@ view Instruments() {
     <div class="top-left">
       <Almanac now={game.season.now} belly={game.season.belly}/>
       <div class="row">
-        <button class="icon" aria-label="Pause" on.click={game.pause()}>
+        <TapButton class="icon" aria-label="Pause" on.press={game.pause()}>
           <Icon name={icons.pause}/>
-        </button>
-        <button
+        </TapButton>
+        <TapButton
           class="icon"
           aria-label="Sound"
           aria-pressed={not sound.is_muted.value}
-          on.click={
+          on.press={
             sound.toggle()
             game.take_focus()
           }
         >
           <Icon name={if sound.is_muted.value { icons.volume_x } else { icons.volume_2 }}/>
-        </button>
+        </TapButton>
       </div>
     </div>
     <div class="top-right">

@@ -5,6 +5,7 @@ import widgets/dialog
 import ../game
 import ../keeping
 import ../rules/calendar
+import ./tap_button { TapButton }
 
 pub view Title() {
   <div class="title">
@@ -66,7 +67,7 @@ pub view PauseMenu(on.key: KeyEvent) {
     <header>
       <h1>"Paused"</h1>
       <button on.click={game.start_over()}>"Start over"</button>
-      <button class="primary" autofocus on.click={game.play()}>"Resume"</button>
+      <TapButton class="primary" autofocus on.press={game.play()}>"Resume"</TapButton>
     </header>
     <div class="both">
       <div><Rules/></div>

@@ -1,5 +1,5 @@
 import test_tabs { BrowserTab, css, role, wait }
-import ./playing { start_on_phone, text_of }
+import ../playing { start_on_phone, text_of }
 
 with test_tabs
 
@@ -26,15 +26,15 @@ test "a second finger pauses and resumes, and Run stays held until its thumb lif
   tab = small_phone()
   tab.finger_down("Run", 20.0, 20.0)
   wait(2s)
-  for (lifts, pace) in [(false, "Too fast for eggs"), (true, "Safe among eggs")] {
+  for (lifts, speed) in [(false, "width: 100%;"), (true, "width: 0%;")] {
     tap_with_second_finger(tab, "Pause")
     time = text_of(tab, ".almanac h2")
     if lifts { tab.finger_up() }
     wait(1s)
     expect is_paused(tab) and text_of(tab, ".almanac h2") == time
     tap_with_second_finger(tab, "Resume")
-    wait(1400ms)
-    expect not is_paused(tab) and text_of(tab, ".pace") == pace
+    wait(2400ms)  // That's long enough to cross a thicket, or to coast to a stop.
+    expect not is_paused(tab) and tab.attribute(css(".speed span"), "style") == speed
   }
 }
 
@@ -63,15 +63,18 @@ test "a tap flips just its own switch, once, wherever another finger is and when
   button = each("Pause", "Sound", "Resume")
   tab = small_phone()
   tab.set_frame_rate(4)
-  for (x, y) in other_spots {
+  if button == "Resume" { tab.press("p") }
+  ground = css(if button == "Resume" { "dialog" } else { "main" })
+  box = tab.bounding_box(ground)
+  for (x, y) in other_spots.map(spot => (spot.0 - box.x, spot.1 - box.y)) {
     for (lands, lifts) in overlaps {
       for is_dragged in [false, true] {
         if is_paused(tab) != (button == "Resume") { tab.press("p") }
         wait(750ms)
         (was_paused, was_on) = switches(tab)
         for step in 0..3 {
-          if step == lands { tab.finger_down(css("main"), x, y) }
-          if step == 0 and lands == 0 and is_dragged { tab.finger_move(css("main"), x + 40.0, y) }
+          if step == lands { tab.finger_down(ground, x, y) }
+          if step == 0 and lands == 0 and is_dragged { tab.finger_move(ground, x, y + 30.0) }
           if step == lifts {
             if lifts == 0 { tab.cancel_touch() } else { tab.finger_up() }
           }
