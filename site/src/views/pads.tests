@@ -147,3 +147,13 @@ test "two fingers never zoom in on a game that's showing whole, whatever they la
     tab.cancel_touch()
   }
 }
+
+test "in a low window, Pause isn't under a pad" {
+  set_time_limit(120s)
+  tab = start_on_phone()
+  tab.resize(568, 220)
+  pause = tab.bounding_box("Pause")
+  expect not tab.bounding_boxes(css(".pads button")).any(pad => pad.overlaps(pause))
+  tab.tap("Pause")
+  expect tab.is_visible("Resume")
+}
