@@ -1,5 +1,5 @@
-// Drives the built page in Chromium, with a touch screen. A page test's zoom ends as its last finger
-// lifts, but here it stays, as it does on a phone.
+// Drives the built page in Chromium, with a touch screen, for what a page test can't do. There a
+// zoom ends as the last finger lifts, and the browser's text has only its usual size.
 import { spawn } from "node:child_process"
 import { mkdtempSync, readFileSync, rmSync } from "node:fs"
 import { createServer } from "node:http"
