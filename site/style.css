@@ -85,6 +85,9 @@ h1, h2 { font-family: var(--font-heading) }
 
 @media (max-height: 520px) and (560px <= width < 700px) { .instruments { --hint-room: 3.625rem } }
 
+/* In a very low window, or with large text, the almanac would push Pause under a pad. */
+@media (any-pointer: coarse) and (max-height: 19rem) { .top-left .row { order: -1 } }
+
 @media (max-width: 700px), (max-height: 520px) {
   .toasts { --toasts-inset: 11rem auto auto 0.5rem; max-width: 11rem; font-size: 0.8rem }
 }
