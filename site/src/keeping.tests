@@ -329,3 +329,52 @@ test "before she has got up, starting over neither asks nor forgets an earlier s
   tab.reload()
   expect offers(tab) == "Carry on | Scrub no. 1, Day 2, 07:00 | Begin the season"
 }
+
+fn play_a_moment(tab: BrowserTab) {
+  stand_up(tab)
+  tab.press("p")
+}
+
+fn agree_to_start_over(tab: BrowserTab) {
+  tab.click("Start over")
+  tab.click("Yes, start over")
+}
+
+fn begin_in(tab: BrowserTab, scrub: Int) {
+  tab.visit("/?scrub={scrub}")
+  tab.click("Begin the season")
+}
+
+fn small_tab() -> BrowserTab {
+  tab = open_blank_tab()
+  tab.resize(320, 568)
+  tab.set_frame_rate(4)
+  tab
+}
+
+test "starting over spares a season that another tab has played since, even the very same one" {
+  set_time_limit(120s)
+  scrub = each(7, 1)
+  (first, second) = (small_tab(), small_tab())
+  begin_in(first, 1)
+  play_a_moment(first)
+  own = first.stored(:unsent, key)
+  begin_in(second, scrub)
+  play_a_moment(second)
+  expect (second.stored(:unsent, key) == own) == (scrub == 1)
+  second.close()
+  agree_to_start_over(first)
+  first.reload()
+  expect offers(first).starts_with("Carry on | Scrub no. {scrub}, Day 1, ")
+}
+
+test "starting over forgets a season that was carried on and not resumed" {
+  set_time_limit(120s)
+  tab = start_season()
+  play_a_moment(tab)
+  tab.reload()
+  tab.click("Carry on")
+  agree_to_start_over(tab)
+  tab.reload()
+  expect offers(tab) == "Begin the season"
+}
