@@ -1,3 +1,4 @@
+import random
 import test_tabs { BrowserTab, becomes_true, css, open_blank_tab, role, wait }
 import ./playing { hold_key, kept_in, open_with_kept, stand_up, start_season, text_of }
 import ./rules/calendar { day, hour }
@@ -377,4 +378,64 @@ test "starting over forgets a season that was carried on and not resumed" {
   agree_to_start_over(tab)
   tab.reload()
   expect offers(tab) == "Begin the season"
+}
+
+type Deed = plays | begins_again | carries_on | starts_over
+
+// `is_latest` is whether no other tab has been played since this one was played or carried on.
+data Player { has_begun: Bool = false, is_latest: Bool = false }
+
+test "whatever two tabs do, only a play replaces the season, and only its own tab forgets it" {
+  set_time_limit(10m)
+  var rng = random.new(each(1, 2))
+  tabs = [small_tab(), small_tab()]
+  for tab in tabs {
+    begin_in(tab, 1)
+    tab.press("p")
+  }
+
+  // Each deed leaves its tab paused.
+  var players = [Player {}, Player {}], right: Text? = none, spared = 0, forgotten = 0
+  deeds = [Deed.plays, :plays, :plays, :begins_again, :carries_on, :starts_over, :starts_over]
+  for step in 0..50 {
+    (which, deed) = (rng.below(2), deeds[rng.below(deeds.size)])
+    tab = tabs[which]
+    match deed {
+      :plays => {
+        tab.press("p")
+        play_a_moment(tab)
+        players[which] = Player { has_begun: true, is_latest: true }
+        players[1 - which].is_latest = false
+        right = tab.stored(:unsent, key)
+        expect calendar.date(kept_in(tab).now) == text_of(tab, ".almanac h2")
+      }
+      :begins_again => {
+        begin_in(tab, 1)
+        tab.press("p")
+        players[which] = Player {}
+      }
+      :carries_on if right is not none => {
+        tab.reload()
+        tab.click("Carry on")
+        players[which] = Player { has_begun: true, is_latest: true }
+      }
+      :starts_over if players[which].has_begun => {
+        agree_to_start_over(tab)
+        tab.press("p")
+        if players[which].is_latest {
+          (right, forgotten) = (none, forgotten + 1)
+        } else {
+          spared += 1
+        }
+
+        players[which] = Player {}
+      }
+      else => {}
+    }
+
+    wait(750ms)
+    expect (step, deed, tab.stored(:unsent, key) == right) == (step, deed, true)
+  }
+
+  expect spared > 0 and forgotten > 0
 }
