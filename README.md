@@ -69,7 +69,7 @@ An egg's **outlook** is what would become of it if she sat down now, with the co
 - If that season was over, the title offers "See the last record" instead.
 - The plans of the nights are kept too. A season that was kept before there were plans still carries on, or shows its record, and its earlier nights say "Night 2: not recorded".
 - "Begin the season" replaces the kept season only when she first gets up in the new one, and so do the record's buttons. With two tabs, the one that was played last is kept.
-- "Start over" asks first, once she has got up. Declining is the default, and goes back to the pause menu. Agreeing forgets the kept season. Before she has got up, it neither asks nor forgets.
+- "Start over" asks first, once she has got up. Declining is the default, and goes back to the pause menu. Agreeing forgets the kept season only if it's this tab's own. If another tab has been played since this one was last played or carried on, that tab's season stays, even in the same scrub. Before she has got up, it neither asks nor forgets.
 - If what's kept can't be read, or isn't a season that the rules allow, the title says so and offers a new one. With storage full the game still plays, and whatever was last kept stays. Neither harms the best score or the sound setting.
 
 ## The rules that it keeps

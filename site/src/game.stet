@@ -79,7 +79,7 @@ pub action start_over() {
     )
 
     if not is_agreed { return }
-    keeping.forget()
+    keeping.forget_own()
   }
 
   start_in_new_scrub()
@@ -94,6 +94,7 @@ pub fn start_in(number: Int) {
 
 // Opens a kept season paused, or at its record if it's over.
 pub fn go_back_to(kept: Kept) {
+  keeping.adopt()
   open(kept.scrub_number, kept.season)
   @phase = if @season.is_over() { :ended } else { :paused }
 }

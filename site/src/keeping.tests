@@ -380,6 +380,18 @@ test "starting over forgets a season that was carried on and not resumed" {
   expect offers(tab) == "Begin the season"
 }
 
+test "with storage full, starting over still forgets the season that was carried on" {
+  set_time_limit(120s)
+  tab = open_with_kept(on_day_two())
+  tab.set_storage_full(true)
+  tab.click("Carry on")
+  tab.click("Resume")
+  wait(8s)
+  tab.press("p")
+  agree_to_start_over(tab)
+  expect tab.stored(:unsent, key) is none
+}
+
 type Deed = plays | begins_again | carries_on | starts_over
 
 // `is_latest` is whether no other tab has been played since this one was played or carried on.
