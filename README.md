@@ -7,6 +7,7 @@ It's written in Stet, whose pages are experimental. It has been tried only in Ch
     stet run --watch    # serves it at http://127.0.0.1:8080, and needs Node 22.15 or later
     stet prove          # proves the claims
     stet test           # takes a few minutes, since some tests play whole seasons in Chromium
+    stet test --scripts # also runs test/, which zooms the built page and enlarges its text
 
 ## How to play
 
@@ -20,10 +21,10 @@ It's written in Stet, whose pages are experimental. It has been tried only in Ch
 | Z C | Trim her tail: each press borrows 3° more to the left or the right, up to 36°. A held key repeats |
 | P or Escape, and M | Pause, and mute |
 
-A touch screen has buttons for the keys, and a dragged finger swings the tail. A pause keeps her tail and any held keys, but the tail straightens if the pointer moves over the menu, and leaving the window lets go of everything. An address such as `/?scrub=7` always gives the same scrub. The browser keeps your best score, the sound setting and one season.
+A touch screen has five buttons for the keys, and a dragged finger swings the tail. A pause keeps her tail and any held keys, but the tail straightens if the pointer moves over the menu, and leaving the window lets go of everything. An address such as `/?scrub=7` always gives the same scrub. The browser keeps your best score, the sound setting and one season.
 
 - **Pause, Sound and "Resume"** take a tap once, whatever other fingers are down.
-- **A pinch** enlarges the title, the menus and the record. If play begins while the page is enlarged, a pinch anywhere shrinks it again. Once the whole game shows and the fingers have lifted, they can't enlarge it.
+- **A pinch** enlarges the title, the menus and the record. If play begins while the page is enlarged, a pinch anywhere shrinks it again. Fingers that land on a game that's showing whole can't enlarge it.
 - **The tail** lends her up to 36° at once, and takes it back as it straightens. Holding it out slows her. Among the eggs, it's her only way to turn on the spot.
 - **A trim** starts from wherever the tail was being sent. It stays, through a pause too, until Q, E, a move of the pointer or a finger's drag takes over, she next leaves the mound, or you leave the window. Z and C do nothing while she sits, while Q or E is down, or while a steering key has the tail.
 - **Sitting** fixes her pose until she gets up, and time runs four times as fast. Facing a pair of eggs from the middle, with a straight tail, covers at least half of each of the other ten. No pose does that for more, and none covers all twelve.
@@ -33,6 +34,14 @@ A touch screen has buttons for the keys, and a dragged finger swings the tail. A
 - **The record** counts a return each time that she sits after leaving the mound. On a phone, each egg's figures and chart fit in 100 pixels. On a touch screen from 320 by 568, either way up, nothing of it can be pressed where the five buttons were until it's scrolled. So a tablet has "New season" under the heading.
 - **The signs** for home and the thief show when their target is off the screen, or a panel or a button hides its middle. The slits between the panels, and between a panel and the edge of the screen, count as hidden, so that a sign doesn't blink.
 - **The name tags** of all the waiting eggs can be read whenever she's in the center, all three lines of each. They're wholly on the screen, and clear of the panels, the buttons, the signs and each other. The signs for home and the thief are clear too, whichever way they point. That goes for screens from 320 by 568, either way up, with or without touch. The nest is drawn smaller if it has to be, but the lettering isn't. Passing news may cover them.
+
+## Limits
+
+- She keeps the spin that she took off with, and a tail that's right out lends no more.
+- A steering key that's pressed in the same frame as Space counts as down before she took off.
+- A thumb must lift to change buttons. A touch screen whose main pointer is a mouse has none of the five.
+- P and M go by their letters, and not their places. Escape pauses on any layout.
+- Enlarged text may hide name tags, and the record may scroll sideways.
 
 ## Steering in a leap
 
@@ -136,12 +145,15 @@ Two gaps go for all the rules below:
 **A season that's carried on goes exactly as if you had only left the window.**
 - Proved: writing the mother and the eggs down and reading them back changes neither her place, heading, tail and spin, nor any egg's warmth, growth or fate.
 - Checked on every read: a kept season has to meet all that the proofs above assume of a season. It also has to have its own scrub's land, and figures and plans that fit its clock and each other, as kept.stet says. An edit that stays within all of those isn't noticed.
-- Only tested: that the whole season reads back. Whole seasons are checked at every tick, and played beside a copy that's reloaded again and again. Waits of up to a day before she gets up are played out, and longer ones are estimated from their first minute. On the page, a reload in midair and a closed tab while the thief pries are compared with leaving the window, through to the record. So is a season that was kept before there were plans, all that the title offers, and when a season is kept or forgotten.
+- Only tested: that the whole season reads back. Whole seasons are checked at every tick, and played beside a copy that's reloaded again and again. Waits of up to a day before she gets up are played out, and longer ones are estimated from their first minute. On the page, a reload in midair and a closed tab while the thief pries are compared with leaving the window, through to the record. So is a season that was kept before there were plans, all that the title offers, and when a season is kept or forgotten, which is also compared with a model through random play in two tabs.
 - Tried by hand, in Chromium: killing the browser lost under a second of play. A season is kept once a second, takes about 25 KB at most, and adds about a millisecond to that frame.
 - The picture isn't kept. The camera opens settled on her, and footprints, dust and news are gone.
 
 **In the center, every waiting egg's name, cover and outlook can be read.**
 - Only tested: the tags, the signs, the panels and the buttons are checked against each other on some 280 screens, with and without touch, with the longest hint, and just after a sprint home. The test takes the tags' widths from a wide font, and the browser's text at its usual size. On the same screens, a target under any panel or button has a sign.
+
+**Fingers alone can always pause the game, and late taps don't erase the record.**
+- Only tested, with Chromium's emulated touch and no real phone: a tap on Pause, Sound and "Resume" with another finger resting, dragging, landing or lifting, and that Pause is within reach with the browser's text at up to twice its size. So is a pinch after a zoom on each screen that leads into play. The record's controls are compared with the five buttons on 100 screens.
 
 Running, collisions, prey, the thief, the rest of the advice and all that's drawn are tested, and not proved as a whole. An autopilot plays whole seasons, to check that all twelve can hatch and that ignoring the heading loses eggs. It also plays the real page by its keys, and the record on the page is compared with the rules' own. The sounds are run in tests, which check that no note is doubled, but nobody has listened to them, and the difficulty was tuned with the autopilot rather than with people.
 
@@ -149,7 +161,7 @@ Running, collisions, prey, the thief, the rest of the advice and all that's draw
 
 - site/src/rules is the simulation. Start at season.stet. promises.stet states what a tick is proved to do. balance.stet has the tail, steering.stet the keys that swing it in a leap, feathers.stet the cover, and egg.stet and clutch.stet the eggs. outlook.stet looks ahead to noon, and foresight.stet proves that it's right. night.stet has a night's plan. kept.stet turns a season into text and back.
 - site/src/draw paints the canvas, starting at picture.stet. stage.stet fits the nest into the room that style.css leaves between the panels.
-- site/src/views has the panels and screens.
+- site/src/views has the panels and screens. tap_button.stet is a button that takes a tap while other fingers are down.
 - game.stet holds the state and the frame loop, input.stet turns keys and pointers into controls, and keeping.stet has the browser's kept season.
 
 The page uses Stet's look, icons, dialog, toasts, shortcuts and data_table. It leaves the shortcuts widget for the keys that move her, and for the list of them, because that widget hears presses and these keys are held. Z and C go with those, by their places on the keyboard.
