@@ -1,9 +1,10 @@
 import test_tabs { BrowserTab, TestColor, css, wait }
-import ./playing {
-  color_on_nest, colors_on_tag, hold_key, point_tail, stand_up, start_season, text_of,
-}
 import ./rules/plane { point }
 import ./rules/ring
+import ./testing/canvas { color_on_nest, colors_on_tag }
+import ./testing/playing { hold_key, move_pointer, stand_up }
+import ./testing/readings { text_of }
+import ./testing/tabs { start_season }
 
 with test_tabs
 
@@ -61,13 +62,13 @@ test "the pointer borrows a turn, and bringing it back to the middle repays it" 
   set_time_limit(120s)
   tab = start_season()
   stand_up(tab)
-  point_tail(tab, 155.0)
+  move_pointer(tab, 155.0)
   expect text_of(tab, ".debt") == "Borrowed 18° right" and heading(tab) == "rotate(18)"
-  point_tail(tab, -450.0)
+  move_pointer(tab, -450.0)
   expect text_of(tab, ".debt") == "Borrowed 36° left" and heading(tab) == "rotate(-36)"
   (fill, bar) = (tab.bounding_box(css(".tail span")), tab.bounding_box(css(".tail")))
   expect fill.x.is_near(bar.x, 0.5) and fill.width.is_near(bar.width / 2.0, 0.5)
-  point_tail(tab, 20.0)
+  move_pointer(tab, 20.0)
   expect text_of(tab, ".debt") == "Tail straight" and heading(tab) == "rotate(0)"
 }
 
@@ -87,9 +88,9 @@ test "the heading that she sits in decides which eggs are hidden, and which stay
   set_time_limit(120s)
   tab = start_season()
   stand_up(tab)
-  point_tail(tab, 300.0)
+  move_pointer(tab, 300.0)
   hold_key(tab, "down", 100ms)
-  point_tail(tab, 0.0)
+  move_pointer(tab, 0.0)
   expect heading(tab) == "rotate(36)"
   wait(1s)
   expect eggs_in_sight(tab) == "ABCGHI" and green_tags(tab) == "DEFJKL"

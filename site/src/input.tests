@@ -1,5 +1,7 @@
 import test_tabs { BrowserTab, becomes_true, css, wait }
-import ./playing { hold_key, stand_up, start_on_phone, start_season, text_of }
+import ./testing/playing { hold_key, move_pointer, stand_up }
+import ./testing/readings { text_of }
+import ./testing/tabs { start_on_phone, start_season }
 
 with test_tabs
 
@@ -96,9 +98,9 @@ test "a trim starts from where the pointer has the tail, and the pointer takes i
   set_time_limit(120s)
   tab = start_season()
   stand_up(tab)
-  playing.point_tail(tab, 155.0)
+  move_pointer(tab, 155.0)
   expect debt_after(tab, "c") == "Borrowed 21° right"
-  playing.point_tail(tab, -155.0)
+  move_pointer(tab, -155.0)
   expect debt_after(tab, "") == "Borrowed 18° left"
 }
 
@@ -146,7 +148,7 @@ test "a trim ends as she leaves the mound, and one that's made outside lasts unt
   set_time_limit(120s)
   tab = start_season()
   stand_up(tab)
-  playing.point_tail(tab, 155.0)
+  move_pointer(tab, 155.0)
   expect debt_after(tab, "z z z z z") == "Borrowed 3° right"
   hold_key(tab, "up", 1600ms)
   expect debt_after(tab, "down") == "Tail straight"

@@ -1,10 +1,12 @@
 import random
-import test_tabs { BrowserTab, becomes_true, css, open_blank_tab, role, wait }
-import ./playing { hold_key, kept_in, open_with_kept, stand_up, start_season, text_of }
+import test_tabs { BrowserTab, becomes_true, css, role, wait }
 import ./rules/calendar { day, hour }
 import ./rules/kept { play_until, text_for, with_thief_prying }
 import ./rules/ring
 import ./rules/season { Season }
+import ./testing/playing { hold_key, stand_up }
+import ./testing/readings { kept_in, text_of }
+import ./testing/tabs { begin_in, new_tab, open_with_kept, start_season }
 
 with test_tabs
 
@@ -91,10 +93,8 @@ fn after_break(moment: Crisis, break_by: Break) -> (Text, Text, Text) {
     :reloading => tab.reload()
     :closing => {
       tab.close()
-      tab = open_blank_tab(browser: browser)
-      tab.set_frame_rate(20)
+      tab = new_tab(size: (320, 320), frame_rate: 20, browser: browser)
       tab.visit("/?scrub=5")
-      tab.resize(320, 320)
     }
   }
 
@@ -209,8 +209,7 @@ test "a record is kept after a long wait before she got up" {
 test "a new season replaces the kept one only when she gets up, whatever the address" {
   set_time_limit(120s)
   tab = open_with_kept(on_day_two())
-  tab.visit("/?scrub=7")
-  tab.click("Begin the season")
+  begin_in(tab, 7)
   wait(3s)
   expect text_of(tab, ".almanac h2") == "Day 1, 06:00"
   tab.reload()
@@ -223,16 +222,13 @@ test "a new season replaces the kept one only when she gets up, whatever the add
 
 test "of two tabs, the one that was played last is kept, whichever is closed last" {
   set_time_limit(120s)
-  (first, second, watcher) = (start_season(), open_blank_tab(), open_blank_tab())
-  watcher.set_frame_rate(4)
+  (first, second, watcher) = (start_season(), new_tab(), new_tab())
   watcher.visit("/")
   stand_up(first)
   first.hide()
   expect offers(watcher) == "Carry on | Scrub no. 1, Day 1, 06:07 | Begin the season"
 
-  second.set_frame_rate(4)
-  second.visit("/?scrub=7")
-  second.click("Begin the season")
+  begin_in(second, 7)
   stand_up(second)
   second.press("p")
   first.show()
@@ -331,6 +327,8 @@ test "before she has got up, starting over neither asks nor forgets an earlier s
   expect offers(tab) == "Carry on | Scrub no. 1, Day 2, 07:00 | Begin the season"
 }
 
+const small_phone = (320, 568)
+
 fn play_a_moment(tab: BrowserTab) {
   stand_up(tab)
   tab.press("p")
@@ -341,22 +339,10 @@ fn agree_to_start_over(tab: BrowserTab) {
   tab.click("Yes, start over")
 }
 
-fn begin_in(tab: BrowserTab, scrub: Int) {
-  tab.visit("/?scrub={scrub}")
-  tab.click("Begin the season")
-}
-
-fn small_tab() -> BrowserTab {
-  tab = open_blank_tab()
-  tab.resize(320, 568)
-  tab.set_frame_rate(4)
-  tab
-}
-
 test "starting over spares a season that another tab has played since, even the very same one" {
   set_time_limit(120s)
   scrub = each(7, 1)
-  (first, second) = (small_tab(), small_tab())
+  (first, second) = (new_tab(size: small_phone), new_tab(size: small_phone))
   begin_in(first, 1)
   play_a_moment(first)
   own = first.stored(:unsent, key)
@@ -400,7 +386,7 @@ data Player { has_begun: Bool = false, is_latest: Bool = false }
 test "whatever two tabs do, only a play replaces the season, and only its own tab forgets it" {
   set_time_limit(10m)
   var rng = random.new(each(1, 2))
-  tabs = [small_tab(), small_tab()]
+  tabs = [new_tab(size: small_phone), new_tab(size: small_phone)]
   for tab in tabs {
     begin_in(tab, 1)
     tab.press("p")

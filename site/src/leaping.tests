@@ -1,12 +1,13 @@
 // Steering in a leap, as it's played on the page.
 import test_tabs { BrowserTab, css, open_tab, wait }
-import ./playing {
-  colors_on_tag, hold_key, point_tail, season_in, stand_up, start_on_phone, start_season, text_of,
-}
 import ./rules/egg { warmed }
 import ./rules/ring
 import ./rules/runner { Controls }
 import ./rules/season { Season, climate }
+import ./testing/canvas { colors_on_tag }
+import ./testing/playing { hold_key, move_pointer, stand_up }
+import ./testing/readings { season_in, text_of }
+import ./testing/tabs { start_on_phone, start_season }
 
 with test_tabs
 
@@ -194,7 +195,7 @@ test "nothing else has the tail while the key does, and then it goes back to the
   hop_with(tab, "right")
   hold_key(tab, "q", 500ms)
   expect heading(tab) == 36
-  point_tail(tab, -155.0)
+  move_pointer(tab, -155.0)
   expect heading(tab) == 36
   tab.key_up("right")
   wait(1s)

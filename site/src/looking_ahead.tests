@@ -1,10 +1,13 @@
 // The outlook as the page shows it.
 import test_tabs { BrowserTab, css, open_tab, wait }
-import ./playing { carry_on, hold_key, stand_up, start_season, tag_words, text_of }
 import ./rules/kept { play_until }
 import ./rules/outlook
 import ./rules/ring
 import ./rules/season { idle_until, time_on }
+import ./testing/canvas { tag_words }
+import ./testing/playing { hold_key, stand_up }
+import ./testing/readings { text_of }
+import ./testing/tabs { carry_on, start_season }
 
 with test_tabs
 

@@ -1,7 +1,9 @@
 import test_tabs { becomes_true, css, wait }
-import ./playing { hold_key, stand_up, start_season, text_of }
 import ./rules/runner { Controls }
 import ./rules/season { charge, hold, unguarded }
+import ./testing/playing { hold_key, stand_up }
+import ./testing/readings { text_of }
+import ./testing/tabs { start_season }
 
 fn headlines(events: [Event], game: Season) -> Text {
   bulletin(events.filter_map(event => item_for(event, game))).1

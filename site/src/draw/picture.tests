@@ -1,12 +1,12 @@
 import test_tabs { BoundingBox, BrowserTab, TestColor, css, wait }
-import ../playing {
-  carry_on, hold_key, panels_of, stage_of, stand_up, start_on_phone, start_season, tag_words,
-  text_of,
-}
 import ../rules/kept { play_until }
 import ../rules/plane { along, distance, origin, point }
 import ../rules/runner { Controls, Going, Runner, tick_seconds }
 import ../rules/season { idle_until, time_on }
+import ../testing/canvas { panels_of, stage_of, tag_words }
+import ../testing/playing { hold_key, stand_up }
+import ../testing/readings { text_of }
+import ../testing/tabs { carry_on, start_on_phone, start_season }
 
 with test_tabs
 

@@ -1,6 +1,6 @@
 import ./autopilot { Autopilot, Skill }
 import ./balance { Curl }
-import ./calendar { date, day, hour }
+import ./calendar { date, hour }
 import ./ring { Slot }
 import ./runner { Controls }
 import ./season { brooding_at, hold, idle_until, stand_with_trim, time_on }

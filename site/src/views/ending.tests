@@ -1,13 +1,13 @@
 import test_tabs { BoundingBox, BrowserTab, becomes_true, css, role, wait }
-import ../playing {
-  carry_on, open_with_kept, play_beside, season_in, stand_up, start_on_phone, start_season,
-  tag_words, text_of,
-}
 import ../rules/autopilot { play_season }
 import ../rules/calendar { day, season_length }
 import ../rules/kept { before_plans, text_for, without_plans }
 import ../rules/runner { Controls }
 import ../rules/season { Season, hold, idle_until }
+import ../testing/canvas { tag_words }
+import ../testing/playing { play_beside, stand_up }
+import ../testing/readings { season_in, text_of }
+import ../testing/tabs { carry_on, open_record, open_with_kept, start_on_phone, start_season }
 
 with test_tabs
 
@@ -104,8 +104,7 @@ fn check_cards(tab: BrowserTab, width: Int, height: Int) {
 test "a kept record is true, and on a phone each egg fits in 100 pixels with all its figures" {
   set_time_limit(120s)
   played = play_season(1, :careless)
-  tab = open_with_kept(text_for(played))
-  tab.click("See the last record")
+  tab = open_record(text_for(played))
   for (width, height) in [(320, 568), (667, 375), (768, 1024), (769, 1024), (390, 664)] {
     check_cards(tab, width, height)
   }
@@ -180,16 +179,10 @@ test "a season of only sitting ends in an empty nest, and leaves the best score 
   expect text_of(tab, ".almanac h2") == "Day 1, 06:00" and text_of(tab, ".toast") == ""
 }
 
-fn record_of(text: Str) -> BrowserTab {
-  tab = open_with_kept(text)
-  tab.click("See the last record")
-  tab
-}
-
 test "the plans fit a phone, and push neither the twelve lines down nor the buttons off a laptop" {
   set_time_limit(120s)
   text = text_for(idle_until(season_length))
-  tab = record_of(text)
+  tab = open_record(text)
   for (width, height) in [(320, 568), (568, 320), (641, 900), (769, 1024), (1280, 720)] {
     tab.resize(width, height)
     (figures, last_line) =
@@ -212,7 +205,7 @@ test "a mother who only stands has three plans, with no feathers on them" {
   var played = Season(1)
   _ = played.tick(Controls { run: true })
   while not played.is_over() { _ = played.tick(Controls {}) }
-  tab = record_of(text_for(played))
+  tab = open_record(text_for(played))
   expect text_of(tab, "figcaption")
     == "Night 1: she was up | Night 2: she was up | Night 3: she was up"
   expect plans(tab) == List.filled(3, [0, 0, 12, 0, 0].list())
@@ -240,7 +233,7 @@ test "a season from before there were plans carries on, and its first nights are
 test "a record from before there were plans still shows" {
   set_time_limit(120s)
   played = idle_until(season_length)
-  tab = record_of(without_plans(text_for(played)))
+  tab = open_record(without_plans(text_for(played)))
   check_record(tab, played)
   expect tab.texts(css("figcaption")) == List.filled_by(6, i => "Night {i + 1}: not recorded")
 }
@@ -298,9 +291,7 @@ fn within_reach(box: BoundingBox) -> BoundingBox {
 test "on every touch screen, nothing of the record can be pressed where a pad was" {
   set_time_limit(15m)
   records = [shortest_season(), idle_until(season_length)].map(played => {
-    tab = open_with_kept(text_for(played), browser: "{played.now}", has_touch: true)
-    tab.click("See the last record")
-    tab
+    open_record(text_for(played), has_touch: true, browser: "{played.now}")
   })
 
   going = start_on_phone()

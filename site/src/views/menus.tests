@@ -1,5 +1,7 @@
 import test_tabs { BrowserTab, css, open_tab, role, wait }
-import ../playing { hold_key, point_tail, stand_up, start_season, text_of }
+import ../testing/playing { hold_key, move_pointer, stand_up }
+import ../testing/readings { text_of }
+import ../testing/tabs { start_season }
 
 with test_tabs
 
@@ -74,7 +76,7 @@ test "a turn that she has borrowed is still there after a pause" {
   set_time_limit(120s)
   tab = start_season()
   stand_up(tab)
-  point_tail(tab, 155.0)
+  move_pointer(tab, 155.0)
   tab.press("p")
   tab.press("p")
   wait(1s)
@@ -141,7 +143,7 @@ test "nothing of the old season shows in a new one" {
   hold_key(tab, "right", 850ms)
   tab.key_down("up")
   wait(1400ms)
-  point_tail(tab, 300.0)
+  move_pointer(tab, 300.0)
   tab.press("p")
   expect tab.count(css(".toast")) == 1
   tab.press_in("Start over", "enter")

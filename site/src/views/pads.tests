@@ -1,5 +1,7 @@
 import test_tabs { css, wait }
-import ../playing { panels_of, start_on_phone, start_season, text_of }
+import ../testing/canvas { panels_of }
+import ../testing/readings { text_of }
+import ../testing/tabs { start_on_phone, start_season }
 
 with test_tabs
 

@@ -1,13 +1,10 @@
 import test_tabs { BrowserTab, css, role, wait }
-import ../playing { start_on_phone, text_of }
+import ../testing/readings { text_of }
+import ../testing/tabs { start_on_phone }
 
 with test_tabs
 
-fn small_phone() -> BrowserTab {
-  tab = start_on_phone()
-  tab.resize(390, 664)
-  tab
-}
+const phone = (390, 664)
 
 fn tap_with_second_finger(tab: BrowserTab, button: Str) {
   tab.finger_down(button, 20.0, 20.0, finger: 2)
@@ -23,7 +20,7 @@ fn is_sound_on(tab: BrowserTab) -> Bool {
 
 test "a second finger pauses and resumes, and Run stays held until its thumb lifts" {
   set_time_limit(120s)
-  tab = small_phone()
+  tab = start_on_phone(size: phone)
   tab.finger_down("Run", 20.0, 20.0)
   wait(2s)
   for (lifts, speed) in [(false, "width: 100%;"), (true, "width: 0%;")] {
@@ -40,7 +37,7 @@ test "a second finger pauses and resumes, and Run stays held until its thumb lif
 
 test "each tap on Sound changes it once, with a finger on the sand or without" {
   set_time_limit(120s)
-  tab = small_phone()
+  tab = start_on_phone(size: phone)
   if each(true, false) { tab.finger_down(css("canvas"), 200.0, 400.0) }
   for is_on in [false, true, false] {
     tap_with_second_finger(tab, "Sound")
@@ -61,7 +58,7 @@ const overlaps = [(0, 0), (0, 1), (0, 2), (1, 1), (1, 2)]
 test "a tap flips just its own switch, once, wherever another finger is and whenever it lifts" {
   set_time_limit(10m)
   button = each("Pause", "Sound", "Resume")
-  tab = small_phone()
+  tab = start_on_phone(size: phone)
   tab.set_frame_rate(4)
   if button == "Resume" { tab.press("p") }
   ground = css(if button == "Resume" { "dialog" } else { "main" })
@@ -95,7 +92,7 @@ test "a tap flips just its own switch, once, wherever another finger is and when
 test "a second finger that slides off a button, or is interrupted on it, presses nothing" {
   set_time_limit(120s)
   button = each("Pause", "Sound", "Resume")
-  tab = small_phone()
+  tab = start_on_phone(size: phone)
   tab.finger_down("Steer left", 20.0, 20.0)
   if button == "Resume" { tab.press("p") }
   before = switches(tab)

@@ -1,0 +1,59 @@
+// The ways to play the page.
+import test_tabs { BrowserTab, css, wait }
+import ../rules/autopilot { Autopilot }
+import ../rules/balance { full_curl }
+import ../rules/runner { Controls }
+import ../rules/season { Season }
+
+pub fn hold_key(tab: BrowserTab, key: Str, time: Duration) {
+  tab.key_down(key)
+  wait(time)
+  tab.key_up(key)
+}
+
+// Starts the clock, and leaves her standing in the center.
+pub fn stand_up(tab: BrowserTab) {
+  tab.press("up")
+  wait(500ms)
+}
+
+// Moves the pointer this far to the right of the middle, and lets her tail follow.
+pub fn move_pointer(tab: BrowserTab, pixels: F64) {
+  tab.point_at(css("canvas"), 500.0 + pixels, 400.0)
+  wait(1s)
+}
+
+// Plays the page with the autopilot's choice of keys until `is_done`, and plays `game` beside it
+// with the same ones. The two keep in step if the tab has ten frames a second.
+pub fn play_beside(tab: BrowserTab, edit game: Season, is_done: fn(Season) -> Bool) {
+  var pilot = Autopilot(:thoughtful), held = Controls {}, was_pressed_in_leap = false
+  while not is_done(game) {
+    controls = pilot.controls(game)
+    change_keys(tab, held, controls)
+    if controls.turn != held.turn { was_pressed_in_leap = game.mother.is_airborne() }
+    held = controls
+    wait(100ms)
+
+    // A steering key that's pressed in a leap holds her tail right out until it's let go.
+    curl = if was_pressed_in_leap { controls.turn * full_curl } else { 0 }
+    for tick in 0..6 {
+      _ = game.tick(Controls { ..controls, leap: controls.leap and tick == 0, curl })
+    }
+  }
+
+  change_keys(tab, held, Controls {})
+}
+
+fn change_keys(tab: BrowserTab, before: Controls, after: Controls) {
+  for (key, was_down, is_down) in [
+    ("up", before.run, after.run),
+    ("down", before.brake, after.brake),
+    ("left", before.turn < 0, after.turn < 0),
+    ("right", before.turn > 0, after.turn > 0),
+  ] {
+    if is_down and not was_down { tab.key_down(key) }
+    if was_down and not is_down { tab.key_up(key) }
+  }
+
+  if after.leap { tab.press("space") }
+}
