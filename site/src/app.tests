@@ -1,43 +1,30 @@
 import test_tabs { BrowserTab, TestColor, css, wait }
 import ./rules/plane { point }
-import ./rules/ring
-import ./testing/canvas { color_on_nest, colors_on_tag }
+import ./rules/ring { Slot }
+import ./testing/canvas { color_on_nest, is_cover_green }
 import ./testing/playing { hold_key, move_pointer, stand_up }
-import ./testing/readings { text_of }
+import ./testing/readings { egg_label, heading, text_of }
 import ./testing/tabs { start_season }
 
 with test_tabs
 
 const sign_color = TestColor { r: 0x5c, g: 0x36, b: 0x20, a: 255 }
 
-// The first letter of each egg whose middle shows its shell on the canvas.
-fn eggs_in_sight(tab: BrowserTab) -> Text {
+// The first letter of each chosen egg.
+fn initials_where(is_chosen: fn(Slot) -> Bool) -> Text {
   var letters = ""
   for slot in 0..ring.laid {
-    color = color_on_nest(tab, ring.place(slot))
-    if color.g > color.r + 20 and color.g > color.b { letters.add(ring.names[slot].first_bytes(1)) }
+    if is_chosen(slot) { letters.add(ring.names[slot].first_bytes(1)) }
   }
 
   letters
 }
 
-// The first letter of each egg whose tag gives its cover in green, as it does from 50%.
-fn green_tags(tab: BrowserTab) -> Text {
-  var letters = ""
-  for slot in 0..ring.laid {
-    colors = colors_on_tag(tab, slot, 0.0)
-    if colors.any(color => color.g > color.r + 10) { letters.add(ring.names[slot].first_bytes(1)) }
-  }
-
-  letters
+// Whether the middle of an egg shows its shell on the canvas.
+fn is_in_sight(tab: BrowserTab, slot: Slot) -> Bool {
+  color = color_on_nest(tab, ring.place(slot))
+  color.g > color.r + 20 and color.g > color.b
 }
-
-// What the dial says of an egg.
-fn reading(tab: BrowserTab, name: Str) -> Text {
-  tab.attribute(css(".egg[aria-label^={name}]"), "aria-label") else ""
-}
-
-fn heading(tab: BrowserTab) -> Text { tab.attribute(css(".beak"), "transform") else "" }
 
 test "the season opens on twelve waiting eggs, with the clock stopped" {
   set_time_limit(120s)
@@ -46,8 +33,8 @@ test "the season opens on twelve waiting eggs, with the clock stopped" {
   expect text_of(tab, ".almanac h2") == "Day 1, 06:00"
   expect text_of(tab, ".almanac dd") == "18° | 15° | 9 h"
   expect text_of(tab, ".tally li") == "0 hatched | 12 waiting | 0 lost"
-  expect reading(tab, "Amber") == "Amber: 33°, growing, 35% grown"
-  expect reading(tab, "Loam") == "Loam: 33°, growing, 0% grown"
+  expect egg_label(tab, "Amber") == "Amber: 33°, growing, 35% grown"
+  expect egg_label(tab, "Loam") == "Loam: 33°, growing, 0% grown"
   expect tab.attribute(css(".egg[aria-label^=Clay] .growth"), "stroke-dasharray") == "28 100"
 
   // Clay lies at a bearing of 79°, and the dial is 104 from its middle to each egg.
@@ -63,13 +50,13 @@ test "the pointer borrows a turn, and bringing it back to the middle repays it" 
   tab = start_season()
   stand_up(tab)
   move_pointer(tab, 155.0)
-  expect text_of(tab, ".debt") == "Borrowed 18° right" and heading(tab) == "rotate(18)"
+  expect text_of(tab, ".debt") == "Borrowed 18° right" and heading(tab) == 18
   move_pointer(tab, -450.0)
-  expect text_of(tab, ".debt") == "Borrowed 36° left" and heading(tab) == "rotate(-36)"
+  expect text_of(tab, ".debt") == "Borrowed 36° left" and heading(tab) == -36
   (fill, bar) = (tab.bounding_box(css(".tail span")), tab.bounding_box(css(".tail")))
   expect fill.x.is_near(bar.x, 0.5) and fill.width.is_near(bar.width / 2.0, 0.5)
   move_pointer(tab, 20.0)
-  expect text_of(tab, ".debt") == "Tail straight" and heading(tab) == "rotate(0)"
+  expect text_of(tab, ".debt") == "Tail straight" and heading(tab) == 0
 }
 
 test "in a leap the keys turn her only by her tail, which E swings too" {
@@ -79,9 +66,9 @@ test "in a leap the keys turn her only by her tail, which E swings too" {
   tab.press("space")
   wait(50ms)
   hold_key(tab, "e", 300ms)
-  expect heading(tab) == "rotate(35)"
+  expect heading(tab) == 35
   hold_key(tab, "left", 150ms)
-  expect heading(tab) == "rotate(8)" and text_of(tab, ".debt") == "Borrowed 8° right"
+  expect heading(tab) == 8 and text_of(tab, ".debt") == "Borrowed 8° right"
 }
 
 test "the heading that she sits in decides which eggs are hidden, and which stay warm" {
@@ -91,9 +78,10 @@ test "the heading that she sits in decides which eggs are hidden, and which stay
   move_pointer(tab, 300.0)
   hold_key(tab, "down", 100ms)
   move_pointer(tab, 0.0)
-  expect heading(tab) == "rotate(36)"
+  expect heading(tab) == 36
   wait(1s)
-  expect eggs_in_sight(tab) == "ABCGHI" and green_tags(tab) == "DEFJKL"
+  expect initials_where(slot => is_in_sight(tab, slot)) == "ABCGHI"
+  expect initials_where(slot => is_cover_green(tab, slot)) == "DEFJKL"
   expect text_of(tab, ".hint") == "She’s covering 6 of 12 eggs. Time flies while she sits."
 
   // From 30.5°, two hours have taken each egg 65% of the way to 38°, or to the air's 20°.
@@ -145,8 +133,8 @@ test "running back in over an egg cracks it, and the player is told which" {
   hold_key(tab, "right", 850ms)
   hold_key(tab, "up", 1400ms)
   expect tab.has_text(css(".toast"), "She cracked Basil. One more careless step will break it.")
-  expect reading(tab, "Basil").ends_with("cracked")
-    and not reading(tab, "Amber").ends_with("cracked")
+  expect egg_label(tab, "Basil").ends_with("cracked")
+    and not egg_label(tab, "Amber").ends_with("cracked")
   expect text_of(tab, ".tally li") == "0 hatched | 12 waiting | 0 lost"
   wait(4500ms)
   expect text_of(tab, ".toast") == ""

@@ -1,6 +1,6 @@
 import test_tabs { BrowserTab, becomes_true, css, wait }
 import ./testing/playing { hold_key, move_pointer, stand_up }
-import ./testing/readings { text_of }
+import ./testing/readings { heading, text_of }
 import ./testing/tabs { start_on_phone, start_season }
 
 with test_tabs
@@ -19,11 +19,11 @@ fn take_hold(tab: BrowserTab, control: Control) {
   }
 }
 
-fn drop_hold(tab: BrowserTab, control: Control, is_paused: Bool) {
+fn drop_hold(tab: BrowserTab, control: Control, is_on_menu: Bool) {
   match control {
     :key(name) => tab.key_up(name)
     :pad(_) | :finger => tab.finger_up()
-    :pointer if is_paused => tab.hover("Resume")  // On a menu, it isn't steering her.
+    :pointer if is_on_menu => tab.hover("Resume")  // On a menu, it isn't steering her.
     :pointer => tab.point_at(css("canvas"), 195.0, 400.0)
   }
 }
@@ -44,7 +44,7 @@ fn outcome(control: Control, pauses: Bool, drops: Bool) -> List<Text> {
   wait(200ms)
   readings = [
     text_of(tab, ".almanac h2"),
-    tab.attribute(css(".beak"), "transform") else "",
+    "{heading(tab)}°",
     text_of(tab, ".debt"),
     tab.attribute(css(".speed span"), "style") else "",
   ]
@@ -69,19 +69,17 @@ fn debt_after(tab: BrowserTab, keys: Str) -> Text {
   text_of(tab, ".debt")
 }
 
-fn heading(tab: BrowserTab) -> Text { tab.attribute(css(".beak"), "transform") else "" }
-
 test "each press of Z or C trims her by 3°, up to 36°, and Q pays it all back" {
   set_time_limit(120s)
   tab = start_season()
   stand_up(tab)
-  expect debt_after(tab, "c c c") == "Borrowed 9° right" and heading(tab) == "rotate(9)"
+  expect debt_after(tab, "c c c") == "Borrowed 9° right" and heading(tab) == 9
   wait(1s)
   expect debt_after(tab, "") == "Borrowed 9° right"
   expect debt_after(tab, "z") == "Borrowed 6° right"
   expect debt_after(tab, "c ".repeat(11)) == "Borrowed 36° right"
   expect debt_after(tab, "z ctrl+z") == "Borrowed 33° right"
-  expect debt_after(tab, "q") == "Tail straight" and heading(tab) == "rotate(0)"
+  expect debt_after(tab, "q") == "Tail straight" and heading(tab) == 0
 }
 
 test "a held Z repeats" {
@@ -131,7 +129,7 @@ test "a trim lasts through a pause and a sitting, where the keys do nothing, but
   expect debt_after(tab, "c c up") == "Borrowed 6° right"
   tab.hide()
   tab.show()
-  expect debt_after(tab, "p") == "Tail straight" and heading(tab) == "rotate(0)"
+  expect debt_after(tab, "p") == "Tail straight" and heading(tab) == 0
 }
 
 test "a nudge does nothing while E is held" {

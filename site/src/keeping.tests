@@ -5,7 +5,7 @@ import ./rules/kept { play_until, text_for, with_thief_prying }
 import ./rules/ring
 import ./rules/season { Season }
 import ./testing/playing { hold_key, stand_up }
-import ./testing/readings { kept_in, text_of }
+import ./testing/readings { egg_label, heading, is_paused, kept_in, text_of }
 import ./testing/tabs { begin_in, new_tab, open_with_kept, start_season }
 
 with test_tabs
@@ -17,8 +17,8 @@ fn offers(tab: BrowserTab) -> Text {
 
 // All that the panels show, with the dial's reading of each egg and her heading.
 fn readings(tab: BrowserTab) -> List<Text> {
-  ring.names.map(name => tab.attribute(css(".egg[aria-label^={name}]"), "aria-label") else "")
-    + [text_of(tab, ".instruments .panel"), tab.attribute(css(".beak"), "transform") else ""]
+  ring.names.map(name => egg_label(tab, name))
+    + [text_of(tab, ".instruments .panel"), "{heading(tab)}°"]
 }
 
 fn on_day_two() -> Text { text_for(play_until(game => game.now == day + hour)) }
@@ -51,14 +51,14 @@ test "a season is carried on paused, as it was left, and her borrowed turn is st
   expect tab.is_focused("Carry on") and tab.browser_messages().is_empty()
   tab.click("Carry on")
   wait(2s)
-  expect tab.is_visible(role(:dialog, "Paused")) and readings(tab) == before
+  expect is_paused(tab) and readings(tab) == before
   expect text_of(tab, ".debt") == "Borrowed 36° right"
 
   tab.click("Resume")
   stand_up(tab)
   wait(500ms)
   expect text_of(tab, ".debt") == "Tail straight"
-  expect tab.attribute(css(".beak"), "transform") == "rotate(0)"
+  expect heading(tab) == 0
 }
 
 type Crisis = in_midair | while_prying
@@ -127,7 +127,7 @@ fn charts(tab: BrowserTab) -> Text {
 }
 
 // What each night's plan says of its eggs.
-fn plans(tab: BrowserTab) -> List<Text> {
+fn plan_labels(tab: BrowserTab) -> List<Text> {
   List.filled_by(tab.count(css("figure")), index => {
     tab.attribute(css("figure:nth-of-type({index + 1}) svg"), "aria-label") else ""
   })
@@ -160,12 +160,12 @@ test "a season that's over is offered as its record, which is the same as before
   tab.press("down")
   expect becomes_true(3m, () => tab.count(css(".ending")) == 1)
   expect text_of(tab, ".tally li") == "0 hatched | 0 waiting | 12 lost"
-  before = (tab.screen(), charts(tab), plans(tab))
+  before = (tab.screen(), charts(tab), plan_labels(tab))
   expect before.2.size == 6 and before.2[3].starts_with("Amber lost, Basil lost, Clay 100% covered")
   tab.reload()
   expect offers(tab) == "See the last record | Scrub no. 1, Night 6, 06:00 | Begin the season"
   tab.click("See the last record")
-  expect (tab.screen(), charts(tab), plans(tab)) == before
+  expect (tab.screen(), charts(tab), plan_labels(tab)) == before
 
   // It stays until she gets up in another.
   tab.click("New season")
@@ -199,11 +199,11 @@ test "a record is kept after a long wait before she got up" {
   tab.press("down")
   expect becomes_true(3m, () => tab.count(css(".ending")) == 1)
   expect text_of(tab, ".summary") == "0 of 12 hatched, after 0 meals and 0 returns to the nest."
-  before = (tab.screen(), charts(tab), plans(tab))
+  before = (tab.screen(), charts(tab), plan_labels(tab))
   tab.reload()
   expect offers(tab).starts_with("See the last record")
   tab.click("See the last record")
-  expect (tab.screen(), charts(tab), plans(tab)) == before
+  expect (tab.screen(), charts(tab), plan_labels(tab)) == before
 }
 
 test "a new season replaces the kept one only when she gets up, whatever the address" {
@@ -295,7 +295,7 @@ test "starting over asks first, and declining goes back to the pause menu" {
     if key_name == "escape" { tab.key_repeat(key_name) }
     tab.key_up(key_name)
     wait(1s)
-    expect tab.is_visible(role(:dialog, "Paused")) and tab.screen() == before
+    expect is_paused(tab) and tab.screen() == before
     expect tab.stored(:unsent, key) == text
   }
 }

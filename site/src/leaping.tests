@@ -4,21 +4,15 @@ import ./rules/egg { warmed }
 import ./rules/ring
 import ./rules/runner { Controls }
 import ./rules/season { Season, climate }
-import ./testing/canvas { colors_on_tag }
+import ./testing/canvas { is_cover_green }
 import ./testing/playing { hold_key, move_pointer, stand_up }
-import ./testing/readings { season_in, text_of }
+import ./testing/readings { heading, season_in, text_of }
 import ./testing/tabs { start_on_phone, start_season }
 
 with test_tabs
 
 const ember = 4
 const frame = 16ms
-
-// Her heading on the dial.
-fn heading(tab: BrowserTab) -> Int {
-  transform = tab.attribute(css(".beak"), "transform") else ""
-  transform.replace("rotate(", "").replace(")", "").to_int() else panic("the dial has no heading")
-}
 
 // The season in the very tick that she lands. A frame that follows a pause is just one tick.
 fn landing_in(tab: BrowserTab) -> Season {
@@ -93,11 +87,6 @@ test "with both keys pressed in a leap, she lands facing due north" {
   expect not mother.is_airborne() and mother.balance.heading == 0
 }
 
-// A tag gives a cover of 50% or more in green.
-fn is_ember_green(tab: BrowserTab) -> Bool {
-  colors_on_tag(tab, ember, 0.0).any(color => color.g > color.r + 10)
-}
-
 test "she leaps on the spot, turns, and lands sitting on Ember, by the keys or by the buttons" {
   set_time_limit(120s)
   by_touch = each(false, true)
@@ -105,7 +94,8 @@ test "she leaps on the spot, turns, and lands sitting on Ember, by the keys or b
   if by_touch { tab.resize(390, 664, pixel_ratio: 2.0) }
   if by_touch { tab.tap("Run") } else { tab.press("up") }
   wait(500ms)
-  expect season_in(tab).mother.landing_pose().covers()[ember] == 6 and not is_ember_green(tab)
+  expect season_in(tab).mother.landing_pose().covers()[ember] == 6
+    and not is_cover_green(tab, ember)
 
   if by_touch { tab.tap("Leap") } else { tab.press("space") }
   wait(100ms)
@@ -118,12 +108,12 @@ test "she leaps on the spot, turns, and lands sitting on Ember, by the keys or b
   }
 
   wait(250ms)
-  expect heading(tab) == 34 and is_ember_green(tab) and season_in(tab).mother.is_airborne()
+  expect heading(tab) == 34 and is_cover_green(tab, ember) and season_in(tab).mother.is_airborne()
   wait(500ms)
   seated = season_in(tab)
   shown = seated.mother.landing_pose().covers()
   expect seated.mother.is_sitting() and heading(tab) == 36
-  expect shown[ember] == 100 and is_ember_green(tab)
+  expect shown[ember] == 100 and is_cover_green(tab, ember)
 
   wait(1s)
   later = season_in(tab)

@@ -6,7 +6,7 @@ import ./rules/ring
 import ./rules/season { idle_until, time_on }
 import ./testing/canvas { tag_words }
 import ./testing/playing { hold_key, stand_up }
-import ./testing/readings { text_of }
+import ./testing/readings { egg_label, text_of }
 import ./testing/tabs { carry_on, start_season }
 
 with test_tabs
@@ -18,12 +18,7 @@ const third_marks = "Amber Basil Ember Haze Kit Loam"
 // The eggs that have a snowflake on the dial. Just those are said to need cover.
 fn marked(tab: BrowserTab) -> Text {
   names = ring.names.filter(name => tab.count(css(".egg[aria-label^={name}] .snowflake")) == 1)
-  expect names == ring.names.filter(name => {
-    (tab.attribute(css(".egg[aria-label^={name}]"), "aria-label") else "").ends_with(
-      ", needs cover"
-    )
-  })
-
+  expect names == ring.names.filter(name => egg_label(tab, name).ends_with(", needs cover"))
   names.join(" ")
 }
 

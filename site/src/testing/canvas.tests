@@ -28,12 +28,17 @@ pub fn color_on_nest(tab: BrowserTab, place: Point) -> TestColor {
 }
 
 // The colors along the middle of one of a tag's lines, which are -1, 0 and 1 from the top.
-pub fn colors_on_tag(tab: BrowserTab, slot: Slot, line: F64) -> List<TestColor> {
+fn colors_on_tag(tab: BrowserTab, slot: Slot, line: F64) -> List<TestColor> {
   tag = guides.tag_for(slot, Camera {}.frame(stage_of(tab)))
   List.filled_by(24, i => {
     spot = tag.place + point(F64(i - 12) / 12.0, 1.1 * line) * tag.size
     tab.color_at(css("canvas"), spot.x, spot.y)
   })
+}
+
+// Whether an egg's tag gives its cover in green, as it does from 50%.
+pub fn is_cover_green(tab: BrowserTab, slot: Slot) -> Bool {
+  colors_on_tag(tab, slot, 0.0).any(color => color.g > color.r + 10)
 }
 
 const inks: List<(Text, TestColor)> = [

@@ -6,7 +6,7 @@ import ../rules/runner { Controls }
 import ../rules/season { Season, hold, idle_until }
 import ../testing/canvas { tag_words }
 import ../testing/playing { play_beside, stand_up }
-import ../testing/readings { season_in, text_of }
+import ../testing/readings { heading, season_in, text_of }
 import ../testing/tabs { carry_on, open_record, open_with_kept, start_on_phone, start_season }
 
 with test_tabs
@@ -59,7 +59,7 @@ const idle_captions: List<Text> = [
 ]
 
 // For each night's plan: its fans, and its covered, other waiting, hatched and lost eggs.
-fn plans(tab: BrowserTab) -> List<List<Int>> {
+fn plan_marks(tab: BrowserTab) -> List<List<Int>> {
   List.filled_by(tab.count(css("figure")), index => {
     [".feathers path", ".covered", ".waiting:not(.covered)", ".hatched", ".lost"].map(part => {
       tab.count(css("figure:nth-of-type({index + 1}) {part}"))
@@ -73,7 +73,7 @@ fn check_plans(tab: BrowserTab, played: Season) {
   for index, plan in played.plans {
     figure = "figure:nth-of-type({index + 1})"
     pose = plan.pose else panic("she sat out every night")
-    expect tab.attribute(css("{figure} .beak"), "transform") == "rotate({pose.heading.to_fixed(0)})"
+    expect heading(tab, plan: figure) == pose.heading.to_fixed(0).to_int()
     for slot, fate in plan.fates {
       class = match fate {
         :waiting => if pose.covers()[slot] >= 50 { "covered" } else { "waiting:not(.covered)" }
@@ -171,8 +171,8 @@ test "a season of only sitting ends in an empty nest, and leaves the best score 
   expect not tab.overflows_horizontally(css(".ending"))
   check_cards(tab, 390, 664)
   expect tab.texts(css("figcaption")) == idle_captions
-  expect plans(tab).map(plan => plan[2]) == [6, 6, 6, 1, 1, 0]
-  expect plans(tab)[3] == [3, 6, 1, 0, 5]
+  expect plan_marks(tab).map(plan => plan[2]) == [6, 6, 6, 1, 1, 0]
+  expect plan_marks(tab)[3] == [3, 6, 1, 0, 5]
 
   tab.click("Same scrub again")
   wait(500ms)
@@ -208,7 +208,7 @@ test "a mother who only stands has three plans, with no feathers on them" {
   tab = open_record(text_for(played))
   expect text_of(tab, "figcaption")
     == "Night 1: she was up | Night 2: she was up | Night 3: she was up"
-  expect plans(tab) == List.filled(3, [0, 0, 12, 0, 0].list())
+  expect plan_marks(tab) == List.filled(3, [0, 0, 12, 0, 0].list())
 }
 
 test "a season from before there were plans carries on, and its first nights aren't recorded" {

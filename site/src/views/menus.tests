@@ -1,6 +1,6 @@
-import test_tabs { BrowserTab, css, open_tab, role, wait }
+import test_tabs { css, open_tab, role, wait }
 import ../testing/playing { hold_key, move_pointer, stand_up }
-import ../testing/readings { text_of }
+import ../testing/readings { is_muted, is_paused, switches, text_of }
 import ../testing/tabs { start_season }
 
 with test_tabs
@@ -23,7 +23,7 @@ test "a pause stops the clock until it's over" {
   stand_up(tab)
   tab.press(key)
   wait(2s)
-  expect tab.is_visible(role(:dialog, "Paused")) and text_of(tab, ".almanac h2") == "Day 1, 06:07"
+  expect is_paused(tab) and text_of(tab, ".almanac h2") == "Day 1, 06:07"
   tab.press(key)
   wait(1s)
   expect not tab.is_visible(role(:dialog)) and text_of(tab, ".almanac h2") == "Day 1, 06:22"
@@ -37,7 +37,7 @@ test "holding the key that paused the game doesn't resume it" {
   for _ in 0..5 {
     tab.key_repeat(key)
     wait(50ms)
-    expect tab.is_visible(role(:dialog, "Paused"))
+    expect is_paused(tab)
   }
 }
 
@@ -46,12 +46,7 @@ test "M mutes the game while it's paused, as the menu says" {
   tab = start_season()
   tab.press("p")
   tab.press("m")
-  expect tab.attribute(css("[aria-label=Sound]"), "aria-pressed") == "false"
-}
-
-// Whether the game is paused, and whether it's muted.
-fn switches(tab: BrowserTab) -> (Bool, Bool) {
-  (tab.is_visible(role(:dialog)), tab.stored(:local, "muted") == "true")
+  expect is_muted(tab)
 }
 
 test "a key flips the same switch, or none, whether or not the game is paused" {
@@ -59,12 +54,12 @@ test "a key flips the same switch, or none, whether or not the game is paused" {
   tab = start_season(frame_rate: 4)
   for modifier in ["", "ctrl+", "alt+", "shift+"] {
     for key in ["p", "m", "x"] {
-      flips = [false, true].map(is_paused => {
-        if switches(tab).0 != is_paused { tab.press("p") }
+      flips = [false, true].map(starts_paused => {
+        if is_paused(tab) != starts_paused { tab.press("p") }
         before = switches(tab)
         tab.press("{modifier}{key}")
         after = switches(tab)
-        (before.0 != after.0, before.1 != after.1)
+        (before.is_paused != after.is_paused, before.is_muted != after.is_muted)
       })
 
       expect (modifier, key, flips[1]) == (modifier, key, flips[0])

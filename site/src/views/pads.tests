@@ -1,6 +1,6 @@
 import test_tabs { css, wait }
 import ../testing/canvas { panels_of }
-import ../testing/readings { text_of }
+import ../testing/readings { heading, text_of }
 import ../testing/tabs { start_on_phone, start_season }
 
 with test_tabs
@@ -70,7 +70,7 @@ test "one thumb runs while the other steers, and neither swings her tail" {
   tab.finger_down("Steer left", 20.0, 20.0, finger: 2)
   tab.finger_move("Steer left", 10.0, 30.0, finger: 2)
   wait(300ms)
-  expect (tab.attribute(css(".beak"), "transform") else "").starts_with("rotate(-")
+  expect heading(tab) < 0
   expect text_of(tab, ".footing p") == "Tail straight | Too fast for eggs"
 
   tab.cancel_touch()

@@ -1,5 +1,5 @@
 import test_tabs { BrowserTab, css, role, wait }
-import ../testing/readings { text_of }
+import ../testing/readings { Switches, is_muted, is_paused, switches, text_of }
 import ../testing/tabs { start_on_phone }
 
 with test_tabs
@@ -10,12 +10,6 @@ fn tap_with_second_finger(tab: BrowserTab, button: Str) {
   tab.finger_down(button, 20.0, 20.0, finger: 2)
   wait(50ms)
   tab.finger_up(finger: 2)
-}
-
-fn is_paused(tab: BrowserTab) -> Bool { tab.is_visible(role(:dialog, "Paused")) }
-
-fn is_sound_on(tab: BrowserTab) -> Bool {
-  tab.attribute(css("[aria-label=Sound]"), "aria-pressed") == "true"
 }
 
 test "a second finger pauses and resumes, and Run stays held until its thumb lifts" {
@@ -39,14 +33,12 @@ test "each tap on Sound changes it once, with a finger on the sand or without" {
   set_time_limit(120s)
   tab = start_on_phone(size: phone)
   if each(true, false) { tab.finger_down(css("canvas"), 200.0, 400.0) }
-  for is_on in [false, true, false] {
+  for is_off in [true, false, true] {
     tap_with_second_finger(tab, "Sound")
     wait(100ms)
-    expect is_sound_on(tab) == is_on
+    expect is_muted(tab) == is_off
   }
 }
-
-fn switches(tab: BrowserTab) -> (Bool, Bool) { (is_paused(tab), is_sound_on(tab)) }
 
 // In play, these are on the sand, on Steer left and on the dial. In a pause, the second is outside
 // the menu, and the others are on it.
@@ -68,7 +60,7 @@ test "a tap flips just its own switch, once, wherever another finger is and when
       for is_dragged in [false, true] {
         if is_paused(tab) != (button == "Resume") { tab.press("p") }
         wait(750ms)
-        (was_paused, was_on) = switches(tab)
+        before = switches(tab)
         for step in 0..3 {
           if step == lands { tab.finger_down(ground, x, y) }
           if step == 0 and lands == 0 and is_dragged { tab.finger_move(ground, x, y + 30.0) }
@@ -81,9 +73,14 @@ test "a tap flips just its own switch, once, wherever another finger is and when
         }
 
         wait(250ms)
-        right = if button == "Sound" { (was_paused, not was_on) } else { (not was_paused, was_on) }
+        right = if button == "Sound" {
+          Switches { ..before, is_muted: not before.is_muted }
+        } else {
+          Switches { ..before, is_paused: not before.is_paused }
+        }
+
         expect (x, lands, lifts, is_dragged, switches(tab)) == (x, lands, lifts, is_dragged, right)
-        expect tab.count(role(:dialog)) == (if right.0 { 1 } else { 0 })
+        expect tab.count(role(:dialog)) == (if right.is_paused { 1 } else { 0 })
       }
     }
   }
