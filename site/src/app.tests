@@ -2,7 +2,7 @@ import test_tabs { BrowserTab, TestColor, css, wait }
 import ./rules/plane { point }
 import ./rules/ring { Slot }
 import ./testing/canvas { color_on_nest, is_cover_green }
-import ./testing/playing { hold_key, move_pointer, stand_up }
+import ./testing/playing { crack_basil, hold_key, move_pointer, rush_the_ring, stand_up }
 import ./testing/readings { egg_label, heading, text_of }
 import ./testing/tabs { start_season }
 
@@ -101,10 +101,7 @@ test "a sprint at the ring brings a warning, and the pace gauge agrees" {
   set_time_limit(120s)
   tab = start_season()
   expect text_of(tab, ".pace") == "Safe among eggs"
-  hold_key(tab, "up", 2s)
-  hold_key(tab, "down", 600ms)
-  hold_key(tab, "right", 900ms)
-  hold_key(tab, "up", 500ms)
+  rush_the_ring(tab)
   expect text_of(tab, ".pace") == "Too fast for eggs"
   expect text_of(tab, ".hint.urgent").starts_with("Too fast for the eggs!")
 }
@@ -125,13 +122,7 @@ test "night falls while she sits, and her belly empties" {
 test "running back in over an egg cracks it, and the player is told which" {
   set_time_limit(120s)
   tab = start_season()
-  hold_key(tab, "up", 2s)
-  hold_key(tab, "down", 600ms)
-
-  // This is ten degrees short of turning round. It brings her in at 31°, just on Basil's side of
-  // the first pair.
-  hold_key(tab, "right", 850ms)
-  hold_key(tab, "up", 1400ms)
+  crack_basil(tab)
   expect tab.has_text(css(".toast"), "She cracked Basil. One more careless step will break it.")
   expect egg_label(tab, "Basil").ends_with("cracked")
     and not egg_label(tab, "Amber").ends_with("cracked")

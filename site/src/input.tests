@@ -1,5 +1,5 @@
 import test_tabs { BrowserTab, becomes_true, css, wait }
-import ./testing/playing { hold_key, move_pointer, stand_up }
+import ./testing/playing { half_turn, hold_key, move_pointer, stand_up }
 import ./testing/readings { heading, text_of }
 import ./testing/tabs { start_on_phone, start_season }
 
@@ -152,7 +152,7 @@ test "a trim ends as she leaves the mound, and one that's made outside lasts unt
   expect debt_after(tab, "down") == "Tail straight"
 
   // She turns round, and walks back over the mound and off its far side.
-  hold_key(tab, "right", 900ms)
+  hold_key(tab, "right", half_turn)
   expect debt_after(tab, "z") == "Borrowed 3° left"
   tab.key_down("up")
   expect becomes_true(4s, () => text_of(tab, ".hint").starts_with("Trim her heading"))

@@ -63,11 +63,7 @@ class Phone {
     const { browserContextId } = await send("Target.createBrowserContext")
     const { targetId } = await send("Target.createTarget", { url: "about:blank", browserContextId })
     const { sessionId } = await send("Target.attachToTarget", { targetId, flatten: true })
-    const phone = Object.assign(new Phone(), {
-      send: (method, params) => send(method, params, sessionId),
-      close: () => send("Target.disposeBrowserContext", { browserContextId }),
-    })
-
+    const phone = Object.assign(new Phone(), { send: (method, params) => send(method, params, sessionId) })
     await phone.resize(width, height)
     await phone.send("Emulation.setTouchEmulationEnabled", { enabled: true, maxTouchPoints: 5 })
     await phone.send("Page.navigate", { url: address })

@@ -4,7 +4,7 @@ import ../rules/plane { along, distance, origin, point }
 import ../rules/runner { Controls, Going, Runner, tick_seconds }
 import ../rules/season { idle_until, time_on }
 import ../testing/canvas { panels_of, stage_of, tag_words }
-import ../testing/playing { hold_key, stand_up }
+import ../testing/playing { hold_key, rush_the_ring, stand_up }
 import ../testing/readings { text_of }
 import ../testing/tabs { carry_on, start_on_phone, start_season }
 
@@ -191,10 +191,7 @@ fn screens() -> List<(Int, Int)> {
 }
 
 fn pause_on_longest_hint(tab: BrowserTab) {
-  hold_key(tab, "up", 2s)
-  hold_key(tab, "down", 600ms)
-  hold_key(tab, "right", 900ms)
-  hold_key(tab, "up", 500ms)
+  rush_the_ring(tab)
   tab.press("p")
   expect text_of(tab, ".hint").starts_with("Too fast for the eggs!")
 }

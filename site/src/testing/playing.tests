@@ -23,6 +23,29 @@ pub fn move_pointer(tab: BrowserTab, pixels: F64) {
   wait(1s)
 }
 
+// Off the mound, her feet turn her on the spot by 200° in a second.
+pub const half_turn = 900ms
+
+// She sprints due north from the nest, stops in the open, and turns to the right for this long.
+fn run_out_and_turn(tab: BrowserTab, turning: Duration) {
+  hold_key(tab, "up", 2s)       // Most of this goes on tiptoeing off the mound.
+  hold_key(tab, "down", 600ms)  // That's just long enough to stop a sprint.
+  hold_key(tab, "right", turning)
+}
+
+// She runs out and straight back, until she's too fast for the eggs and still short of them.
+pub fn rush_the_ring(tab: BrowserTab) {
+  run_out_and_turn(tab, half_turn)
+  hold_key(tab, "up", 500ms)
+}
+
+// She turns ten degrees short of that, and runs all the way in. It brings her in at 31°, just on
+// Basil's side of the first pair.
+pub fn crack_basil(tab: BrowserTab) {
+  run_out_and_turn(tab, half_turn - 50ms)
+  hold_key(tab, "up", 1400ms)
+}
+
 // Plays the page with the autopilot's choice of keys until `is_done`, and plays `game` beside it
 // with the same ones. The two keep in step if the tab has ten frames a second.
 pub fn play_beside(tab: BrowserTab, edit game: Season, is_done: fn(Season) -> Bool) {

@@ -1,5 +1,5 @@
 import test_tabs { css, open_tab, role, wait }
-import ../testing/playing { hold_key, move_pointer, stand_up }
+import ../testing/playing { crack_basil, hold_key, move_pointer, stand_up }
 import ../testing/readings { is_muted, is_paused, switches, text_of }
 import ../testing/tabs { start_season }
 
@@ -133,11 +133,8 @@ test "nothing of the old season shows in a new one" {
   fresh = tab.screen()
 
   // She cracks an egg, and the player starts over with a key down and the tail curled.
-  hold_key(tab, "up", 2s)
-  hold_key(tab, "down", 600ms)
-  hold_key(tab, "right", 850ms)
+  crack_basil(tab)
   tab.key_down("up")
-  wait(1400ms)
   move_pointer(tab, 300.0)
   tab.press("p")
   expect tab.count(css(".toast")) == 1
