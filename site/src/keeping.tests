@@ -1,11 +1,11 @@
 import random
 import test_tabs { BrowserTab, becomes_true, css, role, wait }
 import ./rules/calendar { day, hour }
-import ./rules/kept { play_until, text_for, with_thief_prying }
 import ./rules/ring
 import ./rules/season { Season }
 import ./testing/playing { hold_key, stand_up }
 import ./testing/readings { egg_label, heading, is_paused, kept_in, text_of }
+import ./testing/seasons { play_until, text_for, with_thief_prying }
 import ./testing/tabs { begin_in, new_tab, open_with_kept, start_season }
 
 with test_tabs
@@ -175,7 +175,7 @@ test "a season that's over is offered as its record, which is the same as before
 }
 
 // The season has opened, and the clock has waited this long for her to get up.
-fn after_waiting(time: Duration) -> BrowserTab {
+fn left_waiting(time: Duration) -> BrowserTab {
   tab = start_season(frame_rate: 4)
   tab.resize(320, 320)
   wait(time)
@@ -184,7 +184,7 @@ fn after_waiting(time: Duration) -> BrowserTab {
 
 test "a season carries on after a long wait before she got up" {
   set_time_limit(10m)
-  tab = after_waiting(12m + 5s)
+  tab = left_waiting(12m + 5s)
   tab.press("up")
   wait(5s)
   tab.press("p")
@@ -194,7 +194,7 @@ test "a season carries on after a long wait before she got up" {
 
 test "a record is kept after a long wait before she got up" {
   set_time_limit(10m)
-  tab = after_waiting(10m)
+  tab = left_waiting(10m)
   stand_up(tab)
   tab.press("down")
   expect becomes_true(3m, () => tab.count(css(".ending")) == 1)

@@ -1,19 +1,16 @@
 // The outlook as the page shows it.
 import test_tabs { BrowserTab, css, open_tab, wait }
-import ./rules/kept { play_until }
 import ./rules/outlook
 import ./rules/ring
-import ./rules/season { idle_until, time_on }
 import ./testing/canvas { tag_words }
 import ./testing/playing { hold_key, stand_up }
 import ./testing/readings { egg_label, text_of }
+import ./testing/seasons {
+  idle_until, play_until, third_night_hint, third_night_marks, third_night_tags, time_on,
+}
 import ./testing/tabs { carry_on, start_season }
 
 with test_tabs
-
-const third_night = "freezes freezes safe safe frail safe safe freezes safe safe freezes freezes"
-const third_hint = "Amber would freeze at 07:27, and 4 more by noon. Try another heading."
-const third_marks = "Amber Basil Ember Haze Kit Loam"
 
 // The eggs that have a snowflake on the dial. Just those are said to need cover.
 fn marked(tab: BrowserTab) -> Text {
@@ -38,8 +35,8 @@ test "at noon the tags, the dial and the hint turn to the coming night" {
 
   tab = carry_on(idle_until(time_on(3, 12)))
   sharpen(tab)
-  expect tag_words(tab) == third_night and text_of(tab, ".hint.urgent") == third_hint
-  expect marked(tab) == third_marks
+  expect tag_words(tab) == third_night_tags and text_of(tab, ".hint.urgent") == third_night_hint
+  expect marked(tab) == third_night_marks
 }
 
 test "the outlook is the same after a pause and a reload" {
@@ -54,8 +51,8 @@ test "the outlook is the same after a pause and a reload" {
   tab.reload()
   tab.click("Carry on")
   sharpen(tab)
-  expect tag_words(tab) == third_night and text_of(tab, ".hint.urgent") == third_hint
-  expect marked(tab) == third_marks
+  expect tag_words(tab) == third_night_tags and text_of(tab, ".hint.urgent") == third_night_hint
+  expect marked(tab) == third_night_marks
 }
 
 test "the tags and the hint keep up as she trims her tail" {
@@ -132,7 +129,7 @@ test "the dial marks the same eggs from far off, and no mark lies over an egg's 
   tab = carry_on(idle_until(time_on(3, 12)))
   tab.click("Resume")
   hold_key(tab, "up", 4s)
-  expect marked(tab) == third_marks and not text_of(tab, ".hint").contains("freeze")
+  expect marked(tab) == third_night_marks and not text_of(tab, ".hint").contains("freeze")
   for (width, height) in [(1000, 900), (320, 568)] {
     tab.resize(width, height)
     warmths = tab.bounding_boxes(css(".egg text"))

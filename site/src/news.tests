@@ -1,8 +1,8 @@
 import test_tabs { becomes_true, css, wait }
 import ./rules/runner { Controls }
-import ./rules/season { charge, hold, unguarded }
 import ./testing/playing { hold_key, stand_up }
 import ./testing/readings { text_of }
+import ./testing/seasons { charge, hold, unguarded }
 import ./testing/tabs { start_season }
 
 fn headlines(events: [Event], game: Season) -> Text {

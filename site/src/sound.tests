@@ -1,5 +1,4 @@
-import ./rules/runner { Controls }
-import ./rules/season { Season }
+import ./testing/seasons { standing_season }
 
 // Notes that start together add up, and at more than 1 the sound distorts.
 fn opening_volume(events: [Event]) -> F64 {
@@ -7,9 +6,7 @@ fn opening_volume(events: [Event]) -> F64 {
 }
 
 test "twelve eggs that freeze in the same minute sound no louder than one" {
-  var game = Season(1), events = List<Event>()
-  _ = game.tick(Controls { run: true })
-  while not game.is_over() { events = game.tick(Controls {}) }
+  (_, events) = standing_season()
   expect events.size == 12
   expect opening_volume(events) == opening_volume([:lost(0)])
 }

@@ -1,11 +1,10 @@
 import test_tabs { BoundingBox, BrowserTab, TestColor, css, wait }
-import ../rules/kept { play_until }
 import ../rules/plane { along, distance, origin, point }
 import ../rules/runner { Controls, Going, Runner, tick_seconds }
-import ../rules/season { idle_until, time_on }
 import ../testing/canvas { panels_of, stage_of, tag_words }
 import ../testing/playing { hold_key, rush_the_ring, stand_up }
 import ../testing/readings { text_of }
+import ../testing/seasons { idle_until, play_until, third_night_tags, time_on }
 import ../testing/tabs { carry_on, start_on_phone, start_season }
 
 with test_tabs
@@ -97,8 +96,7 @@ test "on the smallest phone, either way up, all three lines of every tag are dra
     expect has_color(tab, BoundingBox { ..tag, y: tag.y + third, height: third }, cover_color)
   }
 
-  expect tag_words(tab)
-    == "freezes freezes safe safe frail safe safe freezes safe safe freezes freezes"
+  expect tag_words(tab) == third_night_tags
 }
 
 // Points all round a sign's rim, and along its tip.

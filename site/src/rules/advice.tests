@@ -1,10 +1,12 @@
-import ./autopilot { Autopilot }
-import ./runner { Controls }
-import ./season { idle_until, stand_with_trim, time_on }
 import ./plane
+import ./runner { Controls, Runner }
+import ./season { altered }
+import ./thief { Thief }
+import ../testing/autopilot { Autopilot, Skill }
+import ../testing/seasons { bare_sand, idle_until, stand_with_trim, third_night_hint, time_on }
 
 // The advice that's given over some days of play, without repeats.
-fn advice_over(days: Int, skill: autopilot.Skill) -> List<Advice> {
+fn advice_over(days: Int, skill: Skill) -> List<Advice> {
   var game = Season(1), pilot = Autopilot(skill), given = List<Advice>()
   while game.now < days * day {
     advice = advise(game)
@@ -47,8 +49,7 @@ test "from noon, the first egg to freeze is named, ahead of her empty belly" {
   expect advise(game) == :eat_now
   _ = game.tick(Controls {})
   expect advise(game).is_urgent()
-  expect advise(game).text()
-    == "Amber would freeze at 07:27, and 4 more by noon. Try another heading."
+  expect advise(game).text() == third_night_hint
 }
 
 test "as she trims her tail, she's told to turn, then to eat, and then nothing of freezing" {
@@ -93,10 +94,10 @@ test "the warning of frost lasts while she's in the center, and no longer" {
 test "the warnings of her speed and of the thief outrank that of frost" {
   doomed = idle_until(time_on(4, 6))
   expect advise(doomed) is :save_eggs(_, _)
-  expect advise(season.with_thief(doomed, 7)) == :chase_thief(7)
+  expect advise(altered(doomed, thief: Thief(7))) == :chase_thief(7)
 
   // She leaps the ring, and sails over the center.
-  var game = season.with_mother_at(doomed, plane.point(0.0, 400.0))
+  var game = altered(doomed, land: bare_sand, mother: Runner(plane.point(0.0, 400.0), 0))
   while not game.mother.is_in_center() {
     _ = game.tick(Controls { run: true, leap: game.mother.place.length() < 130.0 })
   }

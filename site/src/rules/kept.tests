@@ -1,31 +1,10 @@
-import ./autopilot { Autopilot, Skill }
-import ./runner { Controls }
 import ./calendar { season_length }
-import ./season { hold, idle_until, time_on }
 import ./record
-
-// The text that the browser would keep of a season in scrub 1.
-pub fn text_for(game: Season) -> Text { Kept { scrub_number: 1, season: game }.text() }
-
-// The idle season on Day 3 at 15:00, as it was kept by the game before there were plans.
-pub const before_plans: Str = embed "samples/before_plans.json"
-
-// A careless player's season in scrub 1, up to the first tick at which `is_done`.
-pub fn play_until(is_done: fn(Season) -> Bool) -> Season {
-  var game = Season(1), pilot = Autopilot(:careless)
-  while not is_done(game) {
-    if game.is_over() { panic("the season ended first") }
-    _ = game.tick(pilot.controls(game))
-  }
-
-  game
-}
-
-// She runs north until the cliffs stop her, and stays there until the thief is at work.
-pub fn with_thief_prying() -> Season {
-  var game = Season(1)
-  while game.thief?.errand != :prying(20) { _ = game.tick(Controls { run: game.now < 90 }) }
-  game
+import ./runner { Controls }
+import ../testing/autopilot { Autopilot, Skill }
+import ../testing/seasons {
+  after_waiting, before_plans, charge, hold, idle_until, play_until, text_for, time_on,
+  with_thief_prying, without_plans,
 }
 
 fn reloaded(number: Int, game: Season) -> Season {
@@ -83,7 +62,7 @@ test "a whole season is allowed after the clock has waited for minutes, hours or
 
 test "no wait, in any scrub, costs a season" (number: Int, minutes: u32) {
   set_time_limit(120s)
-  var game = season.after_waiting(number, minutes)
+  var game = after_waiting(number, minutes)
   _ = hold(edit game, Controls { run: true }, 300)
   expect json.encode(reloaded(number, game)) == json.encode(game)
 }
@@ -180,7 +159,7 @@ test "a season that play couldn't lead to is refused" {
 }
 
 test "after a long wait, one creature's age or bearing that doesn't fit it is still refused" {
-  var game = season.after_waiting(1, 60)
+  var game = after_waiting(1, 60)
   _ = game.tick(Controls { run: true })
   text = text_for(game)
   expect Kept.read(text) is not none
@@ -218,12 +197,6 @@ test "any figure that's far out of range is refused, and one that's only odd can
       expect record.entries(game).size == 12
     }
   }
-}
-
-// The text as it would have been before there were plans.
-pub fn without_plans(text: Str) -> Text {
-  (head, some(rest)) = text.cut_text(`"plans":`) else panic("it has no plans")
-  "{head}\"now\":{rest.cut_text(`"now":`).1 else panic("it has no clock")}"
 }
 
 test "the same controls give the very season that they gave before there were plans" {
@@ -269,9 +242,9 @@ test "an egg that's trampled just after 03:00 has struck was still waiting in th
   start = idle_until(time_on(1, 2))
   outcomes = List.filled_by(30, delay => {
     var game = copy start
-    _ = season.charge(edit game, from: 330)
+    _ = charge(edit game, from: 330)
     _ = hold(edit game, Controls { brake: true }, 40 + delay)
-    _ = season.charge(edit game, from: 330)
+    _ = charge(edit game, from: 330)
     (reloaded(1, game).plans[0].fates[0] is :waiting, game.clutch.eggs[0].fate)
   })
 

@@ -1,9 +1,11 @@
-import ./autopilot { Autopilot, Skill }
 import ./balance { Curl }
 import ./calendar { date, hour }
 import ./ring { Slot }
 import ./runner { Controls }
-import ./season { brooding_at, hold, idle_until, stand_with_trim, time_on }
+import ../testing/autopilot { Autopilot, Skill }
+import ../testing/seasons {
+  brooding_at, hold, idle_until, stand_with_trim, third_night_marks, time_on,
+}
 
 fn names_where(is_chosen: fn(Slot) -> Bool) -> Text {
   List
@@ -36,7 +38,7 @@ test "at noon the outlook turns to the coming night, and just the eggs that it d
   sit_until(edit game, time_on(3, 12))
   expect saying(game, "freezes") == "Amber Basil Haze Kit Loam" and saying(game, "frail") == "Ember"
   expect saying(game, "safe") == "Clay Dune Fern Grit Iris Jasper"
-  expect marked(game) == "Amber Basil Ember Haze Kit Loam"
+  expect marked(game) == third_night_marks
   sit_until(edit game, time_on(4, 12))
   expect names_where(slot => not game.clutch.eggs[slot].is_waiting()) == "Amber Basil Haze Kit Loam"
   expect game.clutch.eggs[0].fate == :lost(time_on(4, 7, minutes: 27), :chilled)

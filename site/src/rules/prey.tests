@@ -1,8 +1,7 @@
 import ./balance { full_curl }
 import ./plane { point }
 import ./runner { Controls, Going }
-
-const bare_sand = Scrub { boulders: [], thickets: [] }
+import ../testing/seasons { bare_sand }
 
 test "restocking replaces just what has been eaten" {
   var rng = random.new(1), all = List<Prey>()

@@ -1,6 +1,7 @@
-import ./autopilot { Autopilot, play_season }
 import ./runner { Controls }
-import ./season { Event, hold, idle_until, time_on }
+import ./season { Event }
+import ../testing/autopilot { Autopilot, Skill }
+import ../testing/seasons { hold, idle_captions, idle_until, play_season, standing_season, time_on }
 
 expect verdict(0) == "An empty nest" and verdict(4) == "A hard season"
 expect verdict(1) == "A hard season" and verdict(5) == "A fair brood"
@@ -8,10 +9,7 @@ expect verdict(8) == "A fair brood" and verdict(9) == "A fine brood"
 expect verdict(11) == "A fine brood" and verdict(12) == "A perfect season"
 
 test "a mother who sits facing north and never eats loses some to the cold, and some to the rains" {
-  var game = Season(1)
-  _ = game.tick(Controls { run: true })
-  while not game.is_over() { _ = game.tick(Controls { brake: true }) }
-  lines = entries(game)
+  lines = entries(idle_until(calendar.season_length))
   (amber, clay) = (lines[0], lines[2])
 
   // Amber is bare, and the third night falls to 9°. Clay is under a wing at a hungry 23°.
@@ -35,7 +33,7 @@ test "in a mixed season, just the hatched eggs are marked as hatched" {
 data Watch { warmths: List<Int>, covers: List<Int> = [], news: List<Event> = [] }
 
 // Plays a season, and reads every egg after each minute that it spends in the nest.
-fn watch_season(edit game: Season, skill: autopilot.Skill) -> List<Watch> {
+fn watch_season(edit game: Season, skill: Skill) -> List<Watch> {
   var pilot = Autopilot(skill)
   var watches = game.clutch.eggs.map(one => Watch { warmths: [one.warmth] })
   while not game.is_over() {
@@ -59,7 +57,7 @@ fn watch_season(edit game: Season, skill: autopilot.Skill) -> List<Watch> {
 test "each egg's figures, chart and news are what a watcher of that egg saw" {
   set_time_limit(120s)
   var game = Season(2)
-  watches = watch_season(edit game, each(autopilot.Skill.careless, :thoughtful))
+  watches = watch_season(edit game, each(Skill.careless, :thoughtful))
   for slot, line in entries(game) {
     (warmths, covers) = (watches[slot].warmths, watches[slot].covers)
     expect line.ended == covers.size
@@ -95,16 +93,11 @@ test "the returns are the trips off the mound that end with her sitting" (seed: 
 fn captions(game: Season) -> List<Text> { nights(game).map(night => night.caption) }
 
 test "each night's caption counts the covered eggs out of those that still waited" {
-  expect captions(idle_until(calendar.season_length)) == [
-    "Night 1: covered 6 of 12", "Night 2: covered 6 of 12", "Night 3: covered 6 of 12",
-    "Night 4: covered 6 of 7", "Night 5: covered 6 of 7", "Night 6: covered 6 of 6",
-  ]
+  expect captions(idle_until(calendar.season_length)) == idle_captions
 }
 
 test "a mother who only stands loses every egg at once, and was up on all three nights" {
-  var game = Season(1)
-  _ = game.tick(Controls { run: true })
-  while not game.is_over() { _ = game.tick(Controls {}) }
+  (game, _) = standing_season()
   expect game.clutch.eggs.all(one => one.fate == :lost(time_on(4, 7, minutes: 27), :chilled))
   expect captions(game) == ["Night 1: she was up", "Night 2: she was up", "Night 3: she was up"]
 }
@@ -129,7 +122,7 @@ test "a night's plan is of the minute that ends at 03:00, and of no other" {
 
 test "each plan has the cover that went into the eggs' diaries at 03:00, and their fates then" {
   set_time_limit(120s)
-  var game = Season(2), pilot = Autopilot(each(autopilot.Skill.careless, :thoughtful)), seen = 0
+  var game = Season(2), pilot = Autopilot(each(Skill.careless, :thoughtful)), seen = 0
   while not game.is_over() {
     (then, totals) = (game.now, game.diaries.map(diary => diary.cover_total))
     _ = game.tick(pilot.controls(game))

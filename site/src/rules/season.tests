@@ -1,70 +1,31 @@
 import ./clutch { Tally }
 import ./plane { along, point }
+import ../testing/autopilot { Skill }
+import ../testing/seasons { charge, hold, play_season, unguarded, with_mother }
 
-// Returns all that happened meanwhile.
-pub fn hold(edit season: Season, controls: Controls, ticks: Int) -> List<Event> {
-  var events = List<Event>()
-  for _ in 0..ticks { events.append(season.tick(controls)) }
-  events
-}
-
-fn with_mother(mother: Runner) -> Season {
+// Only this module can set a season's fields, so testing/seasons.tests sets them through this.
+pub fn altered(
+  game: Season,
+  land: Scrub? = none,
+  mother: Runner? = none,
+  belly: Belly? = none,
+  prey: List<Prey>? = none,
+  thief: Thief? = none,
+  clutch: Clutch? = none,
+  now: Minute? = none,
+  has_begun: Bool? = none,
+) -> Season {
   Season {
-    ..Season(1),
-    mother,
-    has_begun: true,
-    prey: [],
-    land: Scrub { boulders: [], thickets: [] },
+    ..game,
+    land: land else game.land,
+    mother: mother else game.mother,
+    belly: belly else game.belly,
+    prey: prey else game.prey,
+    thief: if thief is none { game.thief } else { thief },
+    clutch: clutch else game.clutch,
+    now: now else game.now,
+    has_begun: has_begun else game.has_begun,
   }
-}
-
-pub fn with_mother_at(season: Season, place: Point) -> Season {
-  Season { ..season, mother: Runner(place, 0), land: Scrub { boulders: [], thickets: [] } }
-}
-
-pub fn with_thief(season: Season, target: Slot) -> Season {
-  Season { ..season, thief: Thief(target) }
-}
-
-// A season whose clock has waited too long to play out. The prey wander for a minute, and then
-// take on the age and the turns that they'd gain in all the others at that rate.
-pub fn after_waiting(seed: Int, minutes: Int) -> Season {
-  var season = Season(seed)
-  before = copy season.prey
-  _ = hold(edit season, Controls {}, 60 * runner.ticks_per_second)
-  for i, was in before {
-    edit one = season.prey[i]
-    one.age = was.age + (one.age - was.age) * minutes
-    one.heading = was.heading + (one.heading - was.heading) * F64(minutes)
-  }
-
-  season
-}
-
-// The minute at which the clock shows this time, on a day or in the night that follows it.
-pub fn time_on(day_number: Int, hours: Int, minutes: Int = 0) -> Minute {
-  (day_number - 1) * day + (hours - 6).floor_mod(24) * hour + minutes
-}
-
-// She gets up, sits again at once, facing north with a straight tail, and never eats.
-pub fn idle_until(time: Minute) -> Season {
-  var season = Season(1)
-  _ = season.tick(Controls { run: true })
-  while season.now < time { _ = season.tick(Controls { brake: true }) }
-  season
-}
-
-// She gets up if she has to, and sends her tail this many nudges to the right, in ten minutes.
-pub fn stand_with_trim(edit season: Season, nudges: Int) {
-  _ = season.tick(Controls { run: season.mother.is_sitting() })
-  _ = hold(edit season, Controls { curl: 75 * nudges }, 39)
-}
-
-// She sits facing north, which wholly covers Clay. Every egg is unharmed, and at 33°.
-pub fn brooding_at(now: Minute, belly: Belly, percent_grown: Int) -> Season {
-  var season = Season { ..with_mother(Runner(plane.origin, 0, stance: :sitting)), now, belly }
-  season.clutch = clutch.all_grown_to(percent_grown)
-  season
 }
 
 test "the clock waits until she gets up, and then runs four times as fast while she sits" {
@@ -119,12 +80,6 @@ test "her heading decides which eggs warm, and standing over them warms none" {
     and south_west.clutch.eggs[0].warmth > 33 * celsius
 }
 
-// She runs straight in along a bearing. Amber lies at 19°, and Basil at 41°.
-pub fn charge(edit season: Season, bearing: Int = 19, from: Int = 400) -> List<Event> {
-  season.mother = Runner(along(F64(bearing), F64(from)), bearing + 180)
-  hold(edit season, Controls { run: true }, 100)
-}
-
 test "sprinting into the ring cracks an egg, and doing it again breaks it" {
   var season = with_mother(Runner(plane.origin, 0))
   expect charge(edit season) == [:cracked(0)]
@@ -175,17 +130,6 @@ test "a boulder stops a run, but not a leap" {
   expect leaper.tick(Controls { run: true, leap: true }) == [:leaped]
   expect hold(edit leaper, Controls { run: true }, 59) == [:landed]
   expect leaper.mother.place.y < 500.0
-}
-
-// It's the second morning, and she's standing far to the south.
-pub fn unguarded(seed: Int) -> Season {
-  Season {
-    ..Season(seed),
-    mother: Runner(point(0.0, 1100.0), 0),
-    has_begun: true,
-    prey: [],
-    now: day,
-  }
 }
 
 test "the thief takes one egg from the far side, if she stays away" {
@@ -245,4 +189,19 @@ test "whatever the player does, she stays in the basin and every egg is counted"
     expect tally.hatched + tally.waiting + tally.lost == 12
     expect season.mother.place.length() < scrub.radius
   }
+}
+
+fn hatched_in(seeds: [Int], skill: Skill) -> List<Int> {
+  seeds.map(seed => play_season(seed, skill).clutch.tally().hatched)
+}
+
+test "choosing each night's heading can hatch the whole clutch" {
+  set_time_limit(120s)
+  hatched = hatched_in([1, 2, 3, 4], :thoughtful)
+  expect hatched.max() == 12 and hatched.all(count => count >= 9)
+}
+
+test "coming home the same way each night loses at least a third of it" {
+  set_time_limit(120s)
+  expect hatched_in([1, 2, 3, 4], :careless).all(count => 3 <= count <= 8)
 }

@@ -1,9 +1,9 @@
 // The ways to play the page.
 import test_tabs { BrowserTab, css, wait }
-import ../rules/autopilot { Autopilot }
 import ../rules/balance { full_curl }
 import ../rules/runner { Controls }
 import ../rules/season { Season }
+import ./autopilot { Autopilot }
 
 pub fn hold_key(tab: BrowserTab, key: Str, time: Duration) {
   tab.key_down(key)

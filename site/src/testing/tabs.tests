@@ -1,8 +1,8 @@
 // The ways to open the page.
 import test_tabs { BrowserTab, css, open_blank_tab, wait }
 import ../keeping
-import ../rules/kept { text_for }
 import ../rules/season { Season }
+import ./seasons { text_for }
 
 // The nest is drawn at about twice its size in this window.
 const laptop = (1000, 660)

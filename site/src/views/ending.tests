@@ -1,12 +1,14 @@
 import test_tabs { BoundingBox, BrowserTab, becomes_true, css, role, wait }
-import ../rules/autopilot { play_season }
 import ../rules/calendar { day, season_length }
-import ../rules/kept { before_plans, text_for, without_plans }
 import ../rules/runner { Controls }
-import ../rules/season { Season, hold, idle_until }
+import ../rules/season { Season }
 import ../testing/canvas { tag_words }
 import ../testing/playing { play_beside, stand_up }
 import ../testing/readings { heading, season_in, text_of }
+import ../testing/seasons {
+  before_plans, hold, idle_captions, idle_until, play_season, shortest_season, standing_season,
+  text_for, third_night_hint, third_night_tags, without_plans,
+}
 import ../testing/tabs { carry_on, open_record, open_with_kept, start_on_phone, start_season }
 
 with test_tabs
@@ -52,11 +54,6 @@ fn check_record(tab: BrowserTab, played: Season) {
     expect points.contains(" 20,{(40.0 - F64(diary.hourly_warmth[20]) / 1000.0).round_to(1)} ")
   }
 }
-
-const idle_captions: List<Text> = [
-  "Night 1: covered 6 of 12", "Night 2: covered 6 of 12", "Night 3: covered 6 of 12",
-  "Night 4: covered 6 of 7", "Night 5: covered 6 of 7", "Night 6: covered 6 of 6",
-]
 
 // For each night's plan: its fans, and its covered, other waiting, hatched and lost eggs.
 fn plan_marks(tab: BrowserTab) -> List<List<Int>> {
@@ -202,9 +199,7 @@ test "the plans fit a phone, and push neither the twelve lines down nor the butt
 
 test "a mother who only stands has three plans, with no feathers on them" {
   set_time_limit(120s)
-  var played = Season(1)
-  _ = played.tick(Controls { run: true })
-  while not played.is_over() { _ = played.tick(Controls {}) }
+  (played, _) = standing_season()
   tab = open_record(text_for(played))
   expect text_of(tab, "figcaption")
     == "Night 1: she was up | Night 2: she was up | Night 3: she was up"
@@ -217,10 +212,8 @@ test "a season from before there were plans carries on, and its first nights are
   tab.click("Carry on")
   tab.resize(1000, 660, pixel_ratio: 2.0)
   wait(250ms)
-  expect tag_words(tab)
-    == "freezes freezes safe safe frail safe safe freezes safe safe freezes freezes"
-  expect text_of(tab, ".hint")
-    == "Amber would freeze at 07:27, and 4 more by noon. Try another heading."
+  expect tag_words(tab) == third_night_tags
+  expect text_of(tab, ".hint") == third_night_hint
   expect tab.count(css(".snowflake")) == 6
   tab.resize(320, 320)
   tab.click("Resume")
@@ -264,18 +257,6 @@ test "on a tablet, taps that go on after the season's end leave the record showi
   tab.tap("See the last record")
   tab.tap(button)
   expect text_of(tab, ".almanac h2") == "Day 1, 06:00"
-}
-
-// She tramples every egg before the first night, so the record has no plans.
-fn shortest_season() -> Season {
-  var game = Season(1)
-  _ = game.tick(Controls { run: true })
-  while game.clutch.waiting_slots().first() is some(slot) {
-    _ = season.charge(edit game, bearing: ring.bearing(slot).to_int_clamped(), from: 220)
-  }
-
-  expect game.plans.is_empty()
-  game
 }
 
 // A browser gives a tap to a control that it only just missed.

@@ -1,9 +1,9 @@
 // A player for tests, which plays whole seasons with the same controls that a person has.
-import ./calendar { day, hour }
-import ./plane { Point, along, bearing_of, distance, turn_between }
-import ./runner { Controls, Runner }
-import ./season { Season }
-import ./thief { Thief }
+import ../rules/calendar { day, hour }
+import ../rules/plane { Point, along, bearing_of, distance, turn_between }
+import ../rules/runner { Controls, Runner }
+import ../rules/season { Season }
+import ../rules/thief { Thief }
 
 type Plan = brooding | foraging | lining_up(heading: F64) | docking(heading: F64)
 
@@ -95,25 +95,4 @@ fn dock(mother: Runner) -> Controls {
     brake: mother.speed > 95.0 or not is_lined_up,
     turn: if mother.is_in_center() { 0 } else { key_for(turn) },
   }
-}
-
-pub fn play_season(seed: Int, skill: Skill) -> Season {
-  var game = Season(seed), pilot = Autopilot(skill)
-  while not game.is_over() { _ = game.tick(pilot.controls(game)) }
-  game
-}
-
-fn hatched_in(seeds: [Int], skill: Skill) -> List<Int> {
-  seeds.map(seed => play_season(seed, skill).clutch.tally().hatched)
-}
-
-test "choosing each night's heading can hatch the whole clutch" {
-  set_time_limit(120s)
-  hatched = hatched_in([1, 2, 3, 4], :thoughtful)
-  expect hatched.max() == 12 and hatched.all(count => count >= 9)
-}
-
-test "coming home the same way each night loses at least a third of it" {
-  set_time_limit(120s)
-  expect hatched_in([1, 2, 3, 4], :careless).all(count => 3 <= count <= 8)
 }
