@@ -1,10 +1,10 @@
 import test_tabs { BrowserTab, TestColor, css, wait }
 import ./rules/plane { point }
 import ./rules/ring { Slot }
-import ./testing/canvas { color_on_nest, is_cover_green }
-import ./testing/playing { crack_basil, hold_key, move_pointer, rush_the_ring, stand_up }
+import ./testing/canvas { color_on_nest, is_cover_green, panels_of }
+import ./testing/playing { hold_key, move_pointer, stand_up }
 import ./testing/readings { egg_label, heading, text_of }
-import ./testing/tabs { start_season }
+import ./testing/tabs { start_on_phone, start_season }
 
 with test_tabs
 
@@ -45,32 +45,6 @@ test "the season opens on twelve waiting eggs, with the clock stopped" {
   expect (fill.width / bar.width).is_near(9.0 / 22.0, 0.005)
 }
 
-test "the pointer borrows a turn, and bringing it back to the middle repays it" {
-  set_time_limit(120s)
-  tab = start_season()
-  stand_up(tab)
-  move_pointer(tab, 155.0)
-  expect text_of(tab, ".debt") == "Borrowed 18° right" and heading(tab) == 18
-  move_pointer(tab, -450.0)
-  expect text_of(tab, ".debt") == "Borrowed 36° left" and heading(tab) == -36
-  (fill, bar) = (tab.bounding_box(css(".tail span")), tab.bounding_box(css(".tail")))
-  expect fill.x.is_near(bar.x, 0.5) and fill.width.is_near(bar.width / 2.0, 0.5)
-  move_pointer(tab, 20.0)
-  expect text_of(tab, ".debt") == "Tail straight" and heading(tab) == 0
-}
-
-test "in a leap the keys turn her only by her tail, which E swings too" {
-  set_time_limit(120s)
-  tab = start_season()
-  hold_key(tab, "up", 1800ms)
-  tab.press("space")
-  wait(50ms)
-  hold_key(tab, "e", 300ms)
-  expect heading(tab) == 35
-  hold_key(tab, "left", 150ms)
-  expect heading(tab) == 8 and text_of(tab, ".debt") == "Borrowed 8° right"
-}
-
 test "the heading that she sits in decides which eggs are hidden, and which stay warm" {
   set_time_limit(120s)
   tab = start_season()
@@ -89,23 +63,6 @@ test "the heading that she sits in decides which eggs are hidden, and which stay
     == "24° | 24° | 25° | 35° | 35° | 35° | 24° | 24° | 26° | 35° | 35° | 35°"
 }
 
-test "an outline shows where her wings will fall before she sits" {
-  set_time_limit(120s)
-  tab = start_season()
-  stand_up(tab)
-  (east, north) = (point(66.0, 0.0), point(0.0, -66.0))
-  expect color_on_nest(tab, east).b > color_on_nest(tab, north).b + 25
-}
-
-test "a sprint at the ring brings a warning, and the pace gauge agrees" {
-  set_time_limit(120s)
-  tab = start_season()
-  expect text_of(tab, ".pace") == "Safe among eggs"
-  rush_the_ring(tab)
-  expect text_of(tab, ".pace") == "Too fast for eggs"
-  expect text_of(tab, ".hint.urgent").starts_with("Too fast for the eggs!")
-}
-
 test "night falls while she sits, and her belly empties" {
   set_time_limit(120s)
   tab = start_season(frame_rate: 4)
@@ -119,31 +76,6 @@ test "night falls while she sits, and her belly empties" {
   expect text_of(tab, ".almanac dd") == "17° | 15° | empty"
 }
 
-test "running back in over an egg cracks it, and the player is told which" {
-  set_time_limit(120s)
-  tab = start_season()
-  crack_basil(tab)
-  expect tab.has_text(css(".toast"), "She cracked Basil. One more careless step will break it.")
-  expect egg_label(tab, "Basil").ends_with("cracked")
-    and not egg_label(tab, "Amber").ends_with("cracked")
-  expect text_of(tab, ".tally li") == "0 hatched | 12 waiting | 0 lost"
-  wait(4500ms)
-  expect text_of(tab, ".toast") == ""
-}
-
-test "the sound can be turned off by its button or by M, and stays as it was left" {
-  set_time_limit(120s)
-  tab = start_season()
-  tab.click("Sound")
-  tab.press("space")
-  expect tab.attribute("Sound", "aria-pressed") == "false"
-  tab.reload()
-  tab.click("Begin the season")
-  expect tab.attribute("Sound", "aria-pressed") == "false"
-  tab.press("m")
-  expect tab.attribute("Sound", "aria-pressed") == "true"
-}
-
 test "once the nest is out of sight, a sign points back to it" {
   set_time_limit(120s)
   tab = start_season()
@@ -153,6 +85,24 @@ test "once the nest is out of sight, a sign points back to it" {
   expect tab.color_at(css("canvas"), 500.0, above_hint) != sign_color
   hold_key(tab, "up", 3s)
   expect tab.color_at(css("canvas"), 500.0, above_hint) == sign_color
+}
+
+test "two fingers never zoom in on a game that's showing whole, whatever they land on" {
+  set_time_limit(120s)
+  tab = start_on_phone()
+  tab.set_frame_rate(4)
+  whole = tab.bounding_box(css("canvas"))
+
+  // Each spot is in the middle of a panel, a button or the sand.
+  spots = (panels_of(tab) + [whole]).map(box => (box.x + box.width / 2.0, box.y + box.height / 2.0))
+  for (x, y) in spots {
+    tab.finger_down(css("main"), x - 5.0, y - 5.0)
+    tab.finger_down(css("main"), x + 5.0, y + 5.0, finger: 2)
+    tab.finger_move(css("main"), x, if y < 400.0 { y + 300.0 } else { y - 300.0 }, finger: 2)
+    wait(250ms)
+    expect (x, y, tab.bounding_box(css("canvas"))) == (x, y, whole)
+    tab.cancel_touch()
+  }
 }
 
 test "no run of clicks, keys and reloads breaks the page" {

@@ -5,6 +5,74 @@ import ./testing/tabs { start_on_phone, start_season }
 
 with test_tabs
 
+test "the pointer borrows a turn, and bringing it back to the middle repays it" {
+  set_time_limit(120s)
+  tab = start_season()
+  stand_up(tab)
+  move_pointer(tab, 155.0)
+  expect text_of(tab, ".debt") == "Borrowed 18° right" and heading(tab) == 18
+  move_pointer(tab, -450.0)
+  expect text_of(tab, ".debt") == "Borrowed 36° left" and heading(tab) == -36
+  (fill, bar) = (tab.bounding_box(css(".tail span")), tab.bounding_box(css(".tail")))
+  expect fill.x.is_near(bar.x, 0.5) and fill.width.is_near(bar.width / 2.0, 0.5)
+  move_pointer(tab, 20.0)
+  expect text_of(tab, ".debt") == "Tail straight" and heading(tab) == 0
+}
+
+test "a finger swings her tail by how far it's dragged, until it lifts" {
+  set_time_limit(120s)
+  tab = start_on_phone()
+  tab.tap("Run")
+  tab.finger_down(css("canvas"), 300.0, 400.0)
+  wait(500ms)
+  expect text_of(tab, ".debt") == "Tail straight"
+  tab.finger_move(css("canvas"), 235.0, 400.0)
+  wait(1s)
+  expect text_of(tab, ".debt") == "Borrowed 18° left"
+  tab.finger_up()
+  wait(1s)
+  expect text_of(tab, ".debt") == "Tail straight"
+}
+
+test "a thumb that misses a pad doesn't take her tail from the finger that has it" {
+  set_time_limit(120s)
+  tab = start_on_phone()
+  tab.tap("Run")
+  tab.finger_down(css("canvas"), 300.0, 400.0)
+  tab.finger_move(css("canvas"), 235.0, 400.0)
+  tab.finger_down(css("canvas"), 160.0, 720.0, finger: 2)
+  tab.finger_up(finger: 2)
+  wait(1s)
+  expect text_of(tab, ".debt") == "Borrowed 18° left"
+}
+
+test "a finger that only rests on the sand never changes the tail, whenever it comes and goes" {
+  set_time_limit(120s)
+  tab = start_on_phone()
+  tab.set_frame_rate(4)
+  tab.tap("Run")
+
+  // The other finger lands, drags twice and lifts. This is the debt after each of those steps.
+  debts = ["Tail straight", "Borrowed 18° left", "Borrowed 36° right", "Tail straight"]
+  for lands in 0..4 {
+    for lifts in lands..4 {
+      for step, debt in debts {
+        if step == lands { tab.finger_down(css("canvas"), 50.0, 500.0, finger: 2) }
+        match step {
+          0 => tab.finger_down(css("canvas"), 200.0, 400.0)
+          1 => tab.finger_move(css("canvas"), 135.0, 400.0)
+          2 => tab.finger_move(css("canvas"), 330.0, 400.0)
+          else => tab.finger_up()
+        }
+
+        if step == lifts { tab.finger_up(finger: 2) }
+        wait(750ms)
+        expect (lands, lifts, text_of(tab, ".debt")) == (lands, lifts, debt)
+      }
+    }
+  }
+}
+
 type Control = key(name: Text) | pad(label: Text) | pointer | finger
 
 fn take_hold(tab: BrowserTab, control: Control) {
@@ -60,6 +128,44 @@ test "a pause makes no difference to her, whether a control is held through it o
   expect kept != dropped
   expect outcome(control, true, false) == kept
   expect outcome(control, true, true) == dropped
+}
+
+test "a turn that she has borrowed is still there after a pause" {
+  set_time_limit(120s)
+  tab = start_season()
+  stand_up(tab)
+  move_pointer(tab, 155.0)
+  tab.press("p")
+  tab.press("p")
+  wait(1s)
+  expect text_of(tab, ".debt") == "Borrowed 18° right"
+}
+
+test "a brake that's held through a pause goes on braking" {
+  set_time_limit(120s)
+  tab = start_season()
+  hold_key(tab, "up", 2s)
+  tab.key_down("down")
+  wait(50ms)
+  tab.press("p")
+  tab.press("p")
+  wait(400ms)
+  expect text_of(tab, ".pace") == "Safe among eggs"
+}
+
+test "leaving the tab pauses the game, and forgets a key that was held" {
+  set_time_limit(120s)
+  tab = start_season()
+  tab.key_down("up")
+  wait(2s)
+  expect text_of(tab, ".pace") == "Too fast for eggs"
+  tab.hide()
+  wait(1m)
+  tab.show()
+  expect text_of(tab, ".almanac h2") == "Day 1, 06:30"
+  tab.click("Resume")
+  wait(2s)
+  expect text_of(tab, ".pace") == "Safe among eggs"
 }
 
 // Presses these keys, and says what she has borrowed once her tail has settled.
@@ -159,13 +265,4 @@ test "a trim ends as she leaves the mound, and one that's made outside lasts unt
   expect text_of(tab, ".debt") == "Borrowed 3° left"
   wait(1s)
   expect debt_after(tab, "") == "Tail straight"
-}
-
-test "the title and the pause menu list Z and C" {
-  set_time_limit(120s)
-  tab = start_season()
-  tab.press("p")
-  expect tab.has_text(css(".for-keys"), "Z and C trim it by 3°")
-  tab.reload()
-  expect tab.has_text(css(".for-keys"), "Z and C trim it by 3°")
 }

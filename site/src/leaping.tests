@@ -1,5 +1,5 @@
 // Steering in a leap, as it's played on the page.
-import test_tabs { BrowserTab, css, open_tab, wait }
+import test_tabs { BrowserTab, wait }
 import ./rules/egg { warmed }
 import ./rules/ring
 import ./rules/runner { Controls }
@@ -85,6 +85,18 @@ test "with both keys pressed in a leap, she lands facing due north" {
   wait(500ms)
   mother = season_in(tab).mother
   expect not mother.is_airborne() and mother.balance.heading == 0
+}
+
+test "in a leap the keys turn her only by her tail, which E swings too" {
+  set_time_limit(120s)
+  tab = start_season()
+  hold_key(tab, "up", 1800ms)
+  tab.press("space")
+  wait(50ms)
+  hold_key(tab, "e", 300ms)
+  expect heading(tab) == 35
+  hold_key(tab, "left", 150ms)
+  expect heading(tab) == 8 and text_of(tab, ".debt") == "Borrowed 8° right"
 }
 
 test "she leaps on the spot, turns, and lands sitting on Ember, by the keys or by the buttons" {
@@ -203,13 +215,4 @@ test "leaving the window lets go of a key that has the tail" {
   tab.press("p")
   wait(1s)
   expect heading(tab) == 0
-}
-
-test "the title and the pause menu say that the keys steer in a leap too" {
-  set_time_limit(120s)
-  tab = open_tab("/")
-  expect tab.is_visible(css(".title dd", text: "Steer, in a leap too"))
-  tab.click("Begin the season")
-  tab.press("p")
-  expect tab.is_visible(css(".pause dd", text: "Steer, in a leap too"))
 }

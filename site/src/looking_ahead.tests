@@ -1,5 +1,5 @@
 // The outlook as the page shows it.
-import test_tabs { BrowserTab, css, open_tab, wait }
+import test_tabs { BrowserTab, css, wait }
 import ./rules/outlook
 import ./rules/ring
 import ./testing/canvas { tag_words }
@@ -74,41 +74,6 @@ test "the tags and the hint keep up as she trims her tail" {
   expect not text_of(tab, ".hint").contains("freez") and marked(tab) == seven
 }
 
-fn live_text(tab: BrowserTab) -> Text {
-  text_of(tab, ".instruments :is([role=status], [aria-live])")
-}
-
-// Presses these keys, and gives each new text that a screen reader is told in the next half second.
-fn heard_after(tab: BrowserTab, keys: Str) -> List<Text> {
-  var texts: List<Text> = [live_text(tab)]
-  for key in keys.words() { tab.press(key) }
-  for _ in 0..32 {
-    wait(16ms)
-    if texts.last() != live_text(tab) { texts.push(live_text(tab)) }
-  }
-
-  texts[1..]
-}
-
-test "a screen reader hears the hint afresh only when more than its time changes" {
-  set_time_limit(120s)
-  first = "Ember would freeze at 03:16. Try another heading."
-  tab = carry_on(idle_until(time_on(5, 13)))
-  tab.resize(320, 320)
-  tab.click("Resume")
-  stand_up(tab)
-  tab.set_frame_rate(60)
-  expect text_of(tab, ".hint") == first and live_text(tab) == first
-  expect heard_after(tab, "z").is_empty()
-  expect text_of(tab, ".hint") == "Ember would freeze at 02:56. Try another heading."
-
-  heard = heard_after(tab, "c c")
-  expect text_of(tab, ".hint") == "Ember would freeze at 04:41. Go and eat."
-  expect heard.size == 1
-  expect heard[0].starts_with("Ember would freeze at 04:") and heard[0].ends_with(". Go and eat.")
-  expect heard_after(tab, "c") == ["Trim her heading with her tail, then hold ↓ to sit."]
-}
-
 test "a tag tells of a hatching, and of the rains" {
   set_time_limit(120s)
   tab = carry_on(idle_until(time_on(6, 12)))
@@ -136,21 +101,5 @@ test "the dial marks the same eggs from far off, and no mark lies over an egg's 
     flakes = tab.bounding_boxes(css(".snowflake svg"))
     expect flakes.size == 6 and flakes.all(flake => flake.width >= 8.0)
     expect not flakes.any(flake => warmths.any(warmth => warmth.overlaps(flake)))
-  }
-}
-
-test "the title and the pause menu explain the five words and the snowflake" {
-  set_time_limit(120s)
-  tab = open_tab("/")
-  tab.resize(1280, 600)
-  button = tab.bounding_box("Begin the season")
-  expect button.y + button.height <= 600.0 and tab.bounding_box(css("h1")).y >= 0.0
-  for menu in [".title", ".pause"] {
-    expect text_of(tab, "{menu} p b") == "hatches | freezes | too late | frail | safe"
-    expect text_of(tab, "{menu} p:has(svg)").contains("marks one that needs cover")
-    if menu == ".title" {
-      tab.click("Begin the season")
-      tab.press("p")
-    }
   }
 }

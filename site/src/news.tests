@@ -1,7 +1,7 @@
 import test_tabs { becomes_true, css, wait }
 import ./rules/runner { Controls }
-import ./testing/playing { hold_key, stand_up }
-import ./testing/readings { text_of }
+import ./testing/playing { crack_basil, hold_key, stand_up }
+import ./testing/readings { egg_label, text_of }
 import ./testing/seasons { charge, hold, unguarded }
 import ./testing/tabs { start_season }
 
@@ -30,6 +30,18 @@ expect headlines([:hatched(2), :thief_fled, :hatched(3), :hatched(0)], Season(1)
   == "Clay, Dune and Amber have hatched! The thief has fled."
 
 expect bulletin([Item { topic: :hatched }, Item { topic: :chilled }]).0 == :error
+
+test "running back in over an egg cracks it, and the player is told which" with test_tabs {
+  set_time_limit(120s)
+  tab = start_season()
+  crack_basil(tab)
+  expect tab.has_text(css(".toast"), "She cracked Basil. One more careless step will break it.")
+  expect egg_label(tab, "Basil").ends_with("cracked")
+    and not egg_label(tab, "Amber").ends_with("cracked")
+  expect text_of(tab, ".tally li") == "0 hatched | 12 waiting | 0 lost"
+  wait(4500ms)
+  expect text_of(tab, ".toast") == ""
+}
 
 test "the news of a clutch that freezes all at once doesn't bury the screen" with test_tabs {
   set_time_limit(10m)

@@ -1,4 +1,6 @@
+import test_tabs
 import ./testing/seasons { standing_season }
+import ./testing/tabs { start_season }
 
 // Notes that start together add up, and at more than 1 the sound distorts.
 fn opening_volume(events: [Event]) -> F64 {
@@ -15,4 +17,17 @@ test "whatever happens together, each tune is heard, and no note is doubled" (ev
   notes = notes_for(events)
   expect events.all(event => tune(event).all(note => notes.count(other => other == note) == 1))
   expect notes.all(note => events.any(event => tune(event).has(note)))
+}
+
+test "the sound can be turned off by its button or by M, and stays as it was left" with test_tabs {
+  set_time_limit(120s)
+  tab = start_season()
+  tab.click("Sound")
+  tab.press("space")
+  expect tab.attribute("Sound", "aria-pressed") == "false"
+  tab.reload()
+  tab.click("Begin the season")
+  expect tab.attribute("Sound", "aria-pressed") == "false"
+  tab.press("m")
+  expect tab.attribute("Sound", "aria-pressed") == "true"
 }

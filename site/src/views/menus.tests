@@ -5,6 +5,40 @@ import ../testing/tabs { start_season }
 
 with test_tabs
 
+test "the title and the pause menu list Z and C" {
+  set_time_limit(120s)
+  tab = start_season()
+  tab.press("p")
+  expect tab.has_text(css(".for-keys"), "Z and C trim it by 3°")
+  tab.reload()
+  expect tab.has_text(css(".for-keys"), "Z and C trim it by 3°")
+}
+
+test "the title and the pause menu say that the keys steer in a leap too" {
+  set_time_limit(120s)
+  tab = open_tab("/")
+  expect tab.is_visible(css(".title dd", text: "Steer, in a leap too"))
+  tab.click("Begin the season")
+  tab.press("p")
+  expect tab.is_visible(css(".pause dd", text: "Steer, in a leap too"))
+}
+
+test "the title and the pause menu explain the five words and the snowflake" {
+  set_time_limit(120s)
+  tab = open_tab("/")
+  tab.resize(1280, 600)
+  button = tab.bounding_box("Begin the season")
+  expect button.y + button.height <= 600.0 and tab.bounding_box(css("h1")).y >= 0.0
+  for menu in [".title", ".pause"] {
+    expect text_of(tab, "{menu} p b") == "hatches | freezes | too late | frail | safe"
+    expect text_of(tab, "{menu} p:has(svg)").contains("marks one that needs cover")
+    if menu == ".title" {
+      tab.click("Begin the season")
+      tab.press("p")
+    }
+  }
+}
+
 test "the keys don't move her until the season has begun, and Space begins it" {
   set_time_limit(120s)
   tab = open_tab("/")
@@ -65,44 +99,6 @@ test "a key flips the same switch, or none, whether or not the game is paused" {
       expect (modifier, key, flips[1]) == (modifier, key, flips[0])
     }
   }
-}
-
-test "a turn that she has borrowed is still there after a pause" {
-  set_time_limit(120s)
-  tab = start_season()
-  stand_up(tab)
-  move_pointer(tab, 155.0)
-  tab.press("p")
-  tab.press("p")
-  wait(1s)
-  expect text_of(tab, ".debt") == "Borrowed 18° right"
-}
-
-test "a brake that's held through a pause goes on braking" {
-  set_time_limit(120s)
-  tab = start_season()
-  hold_key(tab, "up", 2s)
-  tab.key_down("down")
-  wait(50ms)
-  tab.press("p")
-  tab.press("p")
-  wait(400ms)
-  expect text_of(tab, ".pace") == "Safe among eggs"
-}
-
-test "leaving the tab pauses the game, and forgets a key that was held" {
-  set_time_limit(120s)
-  tab = start_season()
-  tab.key_down("up")
-  wait(2s)
-  expect text_of(tab, ".pace") == "Too fast for eggs"
-  tab.hide()
-  wait(1m)
-  tab.show()
-  expect text_of(tab, ".almanac h2") == "Day 1, 06:30"
-  tab.click("Resume")
-  wait(2s)
-  expect text_of(tab, ".pace") == "Safe among eggs"
 }
 
 test "after the Pause button has been used, Space doesn't press it again" {

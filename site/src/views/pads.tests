@@ -1,5 +1,4 @@
 import test_tabs { css, wait }
-import ../testing/canvas { panels_of }
 import ../testing/readings { heading, text_of }
 import ../testing/tabs { start_on_phone, start_season }
 
@@ -76,78 +75,6 @@ test "one thumb runs while the other steers, and neither swings her tail" {
   tab.cancel_touch()
   wait(2s)
   expect text_of(tab, ".pace") == "Safe among eggs"
-}
-
-test "a finger swings her tail by how far it's dragged, until it lifts" {
-  set_time_limit(120s)
-  tab = start_on_phone()
-  tab.tap("Run")
-  tab.finger_down(css("canvas"), 300.0, 400.0)
-  wait(500ms)
-  expect text_of(tab, ".debt") == "Tail straight"
-  tab.finger_move(css("canvas"), 235.0, 400.0)
-  wait(1s)
-  expect text_of(tab, ".debt") == "Borrowed 18° left"
-  tab.finger_up()
-  wait(1s)
-  expect text_of(tab, ".debt") == "Tail straight"
-}
-
-test "a thumb that misses a pad doesn't take her tail from the finger that has it" {
-  set_time_limit(120s)
-  tab = start_on_phone()
-  tab.tap("Run")
-  tab.finger_down(css("canvas"), 300.0, 400.0)
-  tab.finger_move(css("canvas"), 235.0, 400.0)
-  tab.finger_down(css("canvas"), 160.0, 720.0, finger: 2)
-  tab.finger_up(finger: 2)
-  wait(1s)
-  expect text_of(tab, ".debt") == "Borrowed 18° left"
-}
-
-test "a finger that only rests on the sand never changes the tail, whenever it comes and goes" {
-  set_time_limit(120s)
-  tab = start_on_phone()
-  tab.set_frame_rate(4)
-  tab.tap("Run")
-
-  // The other finger lands, drags twice and lifts. This is the debt after each of those steps.
-  debts = ["Tail straight", "Borrowed 18° left", "Borrowed 36° right", "Tail straight"]
-  for lands in 0..4 {
-    for lifts in lands..4 {
-      for step, debt in debts {
-        if step == lands { tab.finger_down(css("canvas"), 50.0, 500.0, finger: 2) }
-        match step {
-          0 => tab.finger_down(css("canvas"), 200.0, 400.0)
-          1 => tab.finger_move(css("canvas"), 135.0, 400.0)
-          2 => tab.finger_move(css("canvas"), 330.0, 400.0)
-          else => tab.finger_up()
-        }
-
-        if step == lifts { tab.finger_up(finger: 2) }
-        wait(750ms)
-        expect (lands, lifts, text_of(tab, ".debt")) == (lands, lifts, debt)
-      }
-    }
-  }
-}
-
-test "two fingers never zoom in on a game that's showing whole, whatever they land on" {
-  set_time_limit(120s)
-  tab = start_on_phone()
-  tab.set_frame_rate(4)
-  whole = tab.bounding_box(css("canvas"))
-
-  // Each spot is in the middle of a panel, a button or the sand.
-  spots = (panels_of(tab) + [whole]).map(box => (box.x + box.width / 2.0, box.y + box.height / 2.0))
-  for (x, y) in spots {
-    tab.finger_down(css("main"), x - 5.0, y - 5.0)
-    tab.finger_down(css("main"), x + 5.0, y + 5.0, finger: 2)
-    tab.finger_move(css("main"), x, if y < 400.0 { y + 300.0 } else { y - 300.0 }, finger: 2)
-    wait(250ms)
-    expect (x, y, tab.bounding_box(css("canvas"))) == (x, y, whole)
-    tab.cancel_touch()
-  }
 }
 
 test "in a low window, Pause isn't under a pad" {
