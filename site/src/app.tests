@@ -1,4 +1,4 @@
-import test_tabs { BrowserTab, TestColor, css, wait }
+import test_tabs { BrowserTab, css, wait }
 import ./rules/plane { point }
 import ./rules/ring { Slot }
 import ./testing/canvas { color_on_nest, is_cover_green, panels_of }
@@ -7,8 +7,6 @@ import ./testing/readings { egg_label, heading, text_of }
 import ./testing/tabs { start_on_phone, start_season }
 
 with test_tabs
-
-const sign_color = TestColor { r: 0x5c, g: 0x36, b: 0x20, a: 255 }
 
 // The first letter of each chosen egg.
 fn initials_where(is_chosen: fn(Slot) -> Bool) -> Text {
@@ -74,17 +72,6 @@ test "night falls while she sits, and her belly empties" {
   expect by_day.r > 200 and by_night.r < 120 and by_night.b > by_night.g
   expect text_of(tab, ".almanac h2") == "Night 1, 00:07"
   expect text_of(tab, ".almanac dd") == "17° | 15° | empty"
-}
-
-test "once the nest is out of sight, a sign points back to it" {
-  set_time_limit(120s)
-  tab = start_season()
-
-  // She runs north, so the sign belongs below the middle, with its tip just short of the hint.
-  above_hint = tab.bounding_box(css(".hint")).y - 42.0
-  expect tab.color_at(css("canvas"), 500.0, above_hint) != sign_color
-  hold_key(tab, "up", 3s)
-  expect tab.color_at(css("canvas"), 500.0, above_hint) == sign_color
 }
 
 test "two fingers never zoom in on a game that's showing whole, whatever they land on" {

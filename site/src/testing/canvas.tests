@@ -27,6 +27,24 @@ pub fn color_on_nest(tab: BrowserTab, place: Point) -> TestColor {
   tab.color_at(css("canvas"), spot.x, spot.y)
 }
 
+// Whether the canvas has this color anywhere in a box, whatever lies over it.
+pub fn has_color(tab: BrowserTab, box: BoundingBox, color: TestColor) -> Bool {
+  for down in 0..box.height.to_int_clamped() by 3 {
+    for across in 0..box.width.to_int_clamped() by 2 {
+      if tab.color_at(css("canvas"), box.x + F64(across), box.y + F64(down)) == color {
+        return true
+      }
+    }
+  }
+
+  false
+}
+
+// Whether a panel lies over this color.
+pub fn hides(tab: BrowserTab, panel: Str, color: TestColor) -> Bool {
+  has_color(tab, tab.bounding_box(css(panel)), color)
+}
+
 // The colors along the middle of one of a tag's lines, which are -1, 0 and 1 from the top.
 fn colors_on_tag(tab: BrowserTab, slot: Slot, line: F64) -> List<TestColor> {
   tag = guides.tag_for(slot, Camera {}.frame(stage_of(tab)))
