@@ -1,10 +1,12 @@
 import test_tabs { BrowserTab, css, wait }
 import ./rules/plane { point }
 import ./rules/ring { Slot }
+import ./rules/runner { Controls }
 import ./testing/canvas { color_on_nest, is_cover_green, panels_of }
 import ./testing/playing { hold_key, move_pointer, stand_up }
-import ./testing/readings { egg_label, heading, text_of }
-import ./testing/tabs { start_on_phone, start_season }
+import ./testing/readings { egg_label, heading, season_in, text_of }
+import ./testing/seasons { text_for }
+import ./testing/tabs { open_record, start_on_phone, start_season }
 
 with test_tabs
 
@@ -59,6 +61,24 @@ test "the heading that she sits in decides which eggs are hidden, and which stay
   // From 30.5°, two hours have taken each egg 65% of the way to 38°, or to the air's 20°.
   expect text_of(tab, ".egg text")
     == "24° | 24° | 25° | 35° | 35° | 35° | 24° | 24° | 26° | 35° | 35° | 35°"
+}
+
+test "exactly half covered counts as covered on the tag, in the hint and in the record" {
+  set_time_limit(120s)
+  kit = 10
+  (pixels, cover, is_green, count) = each((81.0, 50, true, 7), (80.0, 49, false, 6))
+  tab = start_season()
+  stand_up(tab)
+  move_pointer(tab, pixels)
+  hold_key(tab, "down", 100ms)
+  var game = season_in(tab)
+  expect game.covers()[kit] == cover and is_cover_green(tab, kit) == is_green
+  expect text_of(tab, ".hint").starts_with("She’s covering {count} of 12 eggs.")
+  tab.close()
+
+  while not game.is_over() { _ = game.tick(Controls {}) }
+  record = open_record(text_for(game))
+  expect record.texts(css("figcaption"))[0] == "Night 1: covered {count} of 12"
 }
 
 test "night falls while she sits, and her belly empties" {

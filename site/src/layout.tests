@@ -17,6 +17,18 @@ import ./testing/tabs { carry_on, start_on_phone, start_season }
 
 with test_tabs
 
+test "the dial is compact on just the screens that count as small" {
+  set_time_limit(120s)
+  tab = start_season(frame_rate: 4)
+  for (width, height, dial_width) in [
+    (999, 899, 176.0), (700, 900, 176.0), (1280, 520, 176.0), (1000, 899, 256.0), (999, 900, 256.0),
+    (701, 900, 256.0), (1280, 521, 256.0),
+  ] {
+    tab.resize(width, height)
+    expect (width, height, tab.bounding_box(css(".dial")).width) == (width, height, dial_width)
+  }
+}
+
 test "on a small phone, nothing covers her belly or her pace" {
   set_time_limit(120s)
   (width, height, gauge, neighbor) =

@@ -197,6 +197,24 @@ test "the plans fit a phone, and push neither the twelve lines down nor the butt
   expect not tab.bounding_boxes(css("tbody tr")).any(line => line.overlaps(button))
 }
 
+test "sorting by When puts the eggs in the order that they ended, and ties in the ring's" {
+  set_time_limit(120s)
+  tab = open_record(text_for(idle_until(season_length)))
+  tab.click("When")
+  expect column(tab, 1).join(" ")
+    == "Amber Basil Loam Kit Haze Ember Clay Dune Fern Grit Iris Jasper"
+}
+
+test "the record fills a window under 1200 pixels wide, and leaves a wider one's left to the nest" {
+  set_time_limit(120s)
+  tab = open_record(text_for(idle_until(season_length)))
+  for (width, left) in [(1199, 0.0), (1200, 432.0)] {
+    tab.resize(width, 800)
+    expect tab.bounding_box(css(".ending"))
+      == BoundingBox { x: left, y: 0.0, width: F64(width) - left, height: 800.0 }
+  }
+}
+
 test "a mother who only stands has three plans, with no feathers on them" {
   set_time_limit(120s)
   (played, _) = standing_season()

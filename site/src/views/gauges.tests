@@ -1,5 +1,5 @@
-import test_tabs { BrowserTab, wait }
-import ../testing/playing { rush_the_ring, stand_up }
+import test_tabs { BrowserTab, css, wait }
+import ../testing/playing { hold_key, rush_the_ring, stand_up }
 import ../testing/readings { text_of }
 import ../testing/seasons { idle_until, time_on }
 import ../testing/tabs { carry_on, start_season }
@@ -13,6 +13,32 @@ test "a sprint at the ring brings a warning, and the pace gauge agrees" {
   rush_the_ring(tab)
   expect text_of(tab, ".pace") == "Too fast for eggs"
   expect text_of(tab, ".hint.urgent").starts_with("Too fast for the eggs!")
+}
+
+test "her belly is rounded up to whole hours, and marked as low under four" {
+  set_time_limit(120s)
+  (hours, minutes, figure, is_low) =
+    each((11, 0, "4 h", false), (11, 1, "4 h", true), (14, 59, "1 h", true), (15, 0, "empty", true))
+  tab = carry_on(idle_until(time_on(1, hours, minutes: minutes)))
+  expect tab.texts(css(".almanac dd")).last() == figure
+  expect text_of(tab, ".low dd") == (if is_low { figure } else { "" })
+  expect (tab.count(css(".belly.low")) == 1) == is_low
+}
+
+test "the three tips on foraging take turns, a day each" {
+  set_time_limit(120s)
+  first = "Run over seeds and beetles to fill her belly. Steer with ← and →."
+  (day_number, hours, tip) = each(
+    (1, 7, first),
+    (2, 7, "Lizards dodge. Swing her tail to turn faster than her feet can."),
+    (3, 7, "Leap for dragonflies, and over thickets and boulders."),
+    (4, 10, first),
+  )
+
+  tab = carry_on(idle_until(time_on(day_number, hours)))
+  tab.click("Resume")
+  hold_key(tab, "up", 2s)
+  expect text_of(tab, ".hint") == tip
 }
 
 fn live_text(tab: BrowserTab) -> Text {

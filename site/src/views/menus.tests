@@ -1,7 +1,8 @@
 import test_tabs { css, open_tab, role, wait }
 import ../testing/playing { crack_basil, hold_key, move_pointer, stand_up }
 import ../testing/readings { is_muted, is_paused, switches, text_of }
-import ../testing/tabs { start_season }
+import ../testing/seasons { idle_until }
+import ../testing/tabs { carry_on, start_on_phone, start_season }
 
 with test_tabs
 
@@ -39,6 +40,17 @@ test "the title and the pause menu explain the five words and the snowflake" {
   }
 }
 
+test "the pause menu tells a touch screen of the buttons, and any other of the keys" {
+  set_time_limit(120s)
+  has_touch = each(true, false)
+  tab = if has_touch { start_on_phone() } else { start_season() }
+  tab.press("p")
+  shown = tab.screen()
+  touch_line = "Use the buttons for the keys, and drag across the sand to swing her tail."
+  expect shown.contains(touch_line) == has_touch
+  expect shown.contains("W A S D work too.") != has_touch
+}
+
 test "the keys don't move her until the season has begun, and Space begins it" {
   set_time_limit(120s)
   tab = open_tab("/")
@@ -73,6 +85,20 @@ test "holding the key that paused the game doesn't resume it" {
     wait(50ms)
     expect is_paused(tab)
   }
+}
+
+test "a season that's over can't be paused, and goes on to its record" {
+  set_time_limit(120s)
+  tab = carry_on(idle_until(calendar.season_length - 10))
+  tab.click("Resume")
+  wait(500ms)
+  expect text_of(tab, ".hint") == "The season is over."
+  tab.press("p")
+  expect not is_paused(tab)
+  tab.click("Pause")
+  expect not is_paused(tab)
+  wait(2s)
+  expect tab.is_visible(role(:region, "Hatching record"))
 }
 
 test "M mutes the game while it's paused, as the menu says" {
