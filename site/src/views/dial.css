@@ -23,10 +23,3 @@ text { fill: #2b1814; font-size: 13px; font-weight: 700; text-anchor: middle; do
 .tally { display: flex; justify-content: space-between; gap: 0.4rem; margin: 0.5rem 0 0; padding: 0; list-style: none; font-size: 0.8rem; color: var(--faint) }
 .tally li { margin: 0 }
 .tally b { font-size: 1.15rem; color: var(--ink) }
-
-@media (max-width: 700px), (max-height: 520px), (max-width: 999px) and (max-height: 899px) {
-  .dial { width: var(--corner-width) }
-  text { font-size: 15px; letter-spacing: -1px }
-  .tally { margin-top: 0.2rem; font-size: 0.65rem; text-align: center }
-  .tally b { display: block; font-size: 0.95rem; line-height: 1.1 }
-}

@@ -44,21 +44,6 @@ figcaption { margin-top: 0.25rem; font-size: 0.75rem; line-height: 1.25; text-al
 
 @media (max-width: 40rem) { .nights { grid-template-columns: repeat(3, minmax(0, 7rem)) } }
 
-/* Where the twelve lines fit the window, the plans don't push the buttons out of it. */
-@media (min-width: 769px) and (min-height: 700px) {
-  footer { position: sticky; bottom: -1.25rem; margin-block: -0.6rem; padding-block: 0.6rem; background: #2b1814 }
-}
-
-/* Thumbs may still be tapping where the pads were. So on a touch screen that's tall enough to reach
-   the record's end, the buttons go under the heading. On any other, they have to be scrolled to. */
-@media (any-pointer: coarse) and (hover: none) {
-  footer { position: static; margin-block: 0; padding-block: 0 }
-
-  @media (width > 48rem) and (min-height: 40rem), (min-height: 68rem) {
-    header, footer { order: -1 }
-  }
-}
-
 /* Here the table draws a card for each egg. Its name, fate and time take one line, and its figures
    and chart another. */
 @media (max-width: 48rem) {

@@ -24,21 +24,3 @@ i { position: absolute; inset-block: -3px; width: 3px; margin-left: -1.5px; bord
 
 .footing { display: grid; grid-template-columns: 1fr 1fr; gap: 1.25rem; width: 22rem; padding-top: 0.45rem }
 .footing p { margin: 0 0 0.3rem; font-size: 0.8rem; text-align: center; white-space: nowrap }
-
-@media (max-width: 700px), (max-height: 520px), (max-width: 999px) and (max-height: 899px) {
-  .almanac { width: var(--corner-width); gap: 0.4rem }
-  h2 { font-size: 1rem }
-  dt { font-size: 0.65rem }
-  dd { font-size: 0.95rem }
-  .hint { font-size: 0.8rem; line-height: 1rem; padding-block: 0.3rem }
-  .footing { width: 18rem; gap: 0.75rem }
-  .footing p { font-size: 0.7rem }
-}
-
-@media (max-height: 520px) and (min-width: 560px) {
-  .hint { grid-area: hint; place-self: start center }
-  .footing { grid-area: bottom; justify-self: center; width: 15.5rem; padding-block: 0.2rem 0.4rem }
-}
-
-/* A wide tablet has its pads beside the gauges. */
-@media (min-height: 521px) and (min-width: 860px) { .footing { grid-area: 2 / 1 } }

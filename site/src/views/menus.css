@@ -46,12 +46,9 @@ dd { margin: 0 }
 dl ~ p, ol ~ p { margin: 0.7rem 0 0; font-size: 0.8rem; color: var(--faint) }
 p :global(svg) { color: #6fe3ff }
 kbd { padding: 0.1rem 0.45rem; border: 0; border-radius: 0.3rem; background: var(--ink); color: #2b1814; font: 600 0.8rem/1.4 var(--font-sans) }
-.for-touch { display: none }
 
-@media (any-pointer: coarse) and (hover: none) {
-  .for-keys { display: none }
-  .for-touch { display: block }
-}
+/* On a touch screen, style.css shows this line in place of the one for the keys. */
+.for-touch { display: none }
 
 .pause { width: min(44rem, 100vw - 2rem); max-width: none; background: #2b1814; color: var(--ink) }
 .pause header { display: flex; flex-wrap: wrap; align-items: center; gap: 0.5rem }
