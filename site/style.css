@@ -11,7 +11,9 @@
   --warm: #ffc861;
   --good: #7fdca4;
   --alarm: #ff9384;
-  --panel: rgb(43 24 20 / 0.86);
+  --frost: #6fe3ff;
+  --earth: #2b1814;
+  --panel: rgb(43 24 20 / 0.86);  /* That is the earth, with the canvas showing through. */
 }
 
 body { margin: 0; overflow: hidden }
@@ -57,7 +59,7 @@ h1, h2 { font-family: var(--font-heading) }
 /* The pointer is busy with her tail, so it mustn't hold a toast open by passing over it. */
 .toasts, .toast { pointer-events: none }
 .toasts { --toasts-inset: 1rem 0 auto; margin-inline: auto; width: fit-content; max-width: 22rem }
-.toast { padding: 0.5rem 1rem; border: 0; background: #2b1814; color: var(--ink) }
+.toast { padding: 0.5rem 1rem; border: 0; background: var(--earth); color: var(--ink) }
 .toast[data-kind=success] { background: #17603a }
 .toast :is(button, kbd) { display: none }
 
@@ -146,6 +148,6 @@ h1, h2 { font-family: var(--font-heading) }
 @media not all and (any-pointer: coarse) and (hover: none) {
   /* Where the record's twelve lines fit the window, the plans don't push its buttons out of it. */
   @media (min-width: 769px) and (min-height: 700px) {
-    .ending > footer { position: sticky; bottom: -1.25rem; margin-block: -0.6rem; padding-block: 0.6rem; background: #2b1814 }
+    .ending > footer { position: sticky; bottom: -1.25rem; margin-block: -0.6rem; padding-block: 0.6rem; background: var(--earth) }
   }
 }

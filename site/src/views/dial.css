@@ -5,17 +5,17 @@ svg { display: block; width: 100%; border-radius: 50%; background: rgb(255 220 1
 .feathers.sitting { fill: rgb(122 134 230 / 0.55); stroke-dasharray: none }
 .beak { fill: #f2c14e }
 
-text { fill: #2b1814; font-size: 13px; font-weight: 700; text-anchor: middle; dominant-baseline: central }
-.track { fill: #2b1814; stroke: #5c4a44; stroke-width: 4 }
+text { fill: var(--earth); font-size: 13px; font-weight: 700; text-anchor: middle; dominant-baseline: central }
+.track { fill: var(--earth); stroke: #5c4a44; stroke-width: 4 }
 .growth { fill: none; stroke: var(--good); stroke-width: 4; rotate: -90deg }
-.waiting { fill: #2b1814; stroke: var(--ink); stroke-width: 4 }
+.waiting { fill: var(--earth); stroke: var(--ink); stroke-width: 4 }
 .waiting.covered { fill: var(--ink) }
 .hatched { fill: var(--good) }
 .lost { fill: #7c726d }
-.mark { fill: none; stroke: #2b1814; stroke-width: 3; stroke-linecap: round; stroke-linejoin: round }
+.mark { fill: none; stroke: var(--earth); stroke-width: 3; stroke-linecap: round; stroke-linejoin: round }
 .frail .shell { stroke: #f0301e; stroke-width: 4; animation: shiver 0.8s infinite alternate }
-.snowflake { color: #6fe3ff }
-.snowflake circle { fill: #2b1814 }
+.snowflake { color: var(--frost) }
+.snowflake circle { fill: var(--earth) }
 
 @keyframes shiver { to { opacity: 0.6 } }
 @media (prefers-reduced-motion) { .frail .shell { animation: none } }

@@ -8,7 +8,7 @@
   gap: 0.9rem;
   padding: 1.25rem clamp(1rem, 2.5vw, 4rem);
   overflow: auto;
-  background: #2b1814;
+  background: var(--earth);
   animation: arrive 0.5s;
   --border: #4d352d;
   --muted: transparent;

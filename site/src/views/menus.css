@@ -44,13 +44,13 @@ dl { display: grid; grid-template-columns: auto 1fr; gap: 0.45rem 0.8rem; margin
 dt { display: flex; gap: 0.2rem; align-items: start; justify-content: end }
 dd { margin: 0 }
 dl ~ p, ol ~ p { margin: 0.7rem 0 0; font-size: 0.8rem; color: var(--faint) }
-p :global(svg) { color: #6fe3ff }
-kbd { padding: 0.1rem 0.45rem; border: 0; border-radius: 0.3rem; background: var(--ink); color: #2b1814; font: 600 0.8rem/1.4 var(--font-sans) }
+p :global(svg) { color: var(--frost) }
+kbd { padding: 0.1rem 0.45rem; border: 0; border-radius: 0.3rem; background: var(--ink); color: var(--earth); font: 600 0.8rem/1.4 var(--font-sans) }
 
 /* On a touch screen, style.css shows this line in place of the one for the keys. */
 .for-touch { display: none }
 
-.pause { width: min(44rem, 100vw - 2rem); max-width: none; background: #2b1814; color: var(--ink) }
+.pause { width: min(44rem, 100vw - 2rem); max-width: none; background: var(--earth); color: var(--ink) }
 .pause header { display: flex; flex-wrap: wrap; align-items: center; gap: 0.5rem }
 .pause h1 { margin: 0 auto 0 0 }
 .both { display: grid; grid-template-columns: repeat(auto-fit, minmax(15rem, 1fr)); gap: 1.5rem 2rem; margin-top: 1rem }
