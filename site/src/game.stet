@@ -162,9 +162,9 @@ fn advance(seconds: F64) {
 // A season is kept as she first gets up, as it ends, and every second in between.
 fn play_tick() -> List<Event> {
   if @season.is_over() { return [] }
-  (had_begun, was_on_mound) = (@season.has_begun, @season.mother.is_on_mound())
-  events = @season.tick(input.take_controls(@season.mother))
-  if was_on_mound and not @season.mother.is_on_mound() { input.end_trim() }
+  (had_begun, mother) = (@season.has_begun, copy @season.mother)
+  events = @season.tick(input.take_controls(mother))
+  input.note_step(mother, @season.mother)
   if @season.has_begun { @unkept_ticks += 1 }
   if not had_begun or @season.is_over() or @unkept_ticks >= ticks_per_second { keep_season() }
   events

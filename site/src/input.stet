@@ -1,4 +1,9 @@
 // Turns keys, the pointer and fingers into the controls that the rules take.
+//
+// Several of them can ask for her tail at once, and the first of these that applies has it:
+// 1. A steering key that was pressed in a leap, until it's let go. rules/steering.stet has that.
+// 2. Q or E, while it's down. A press also drops the aim, so that the tail straightens afterward.
+// 3. The aim, which is wherever the pointer, a finger's drag or a trim last sent the tail.
 import ./rules/balance { Curl, Side, full_curl, nudged }
 import ./rules/runner { Controls, Runner, Turn }
 import ./rules/steering { Steering }
@@ -17,7 +22,7 @@ table move_for(code: Str) -> Move? {
   else                   => none
 }
 
-table nudge_for(code: Str) -> Side? {
+table trim_for(code: Str) -> Side? {
   "KeyZ" => -1
   "KeyC" => 1
   else   => none
@@ -31,6 +36,17 @@ const finger_travel = 130.0
 // How far across the screen a finger came down, and where it is now.
 data Drag { from: F64, to: F64 }
 
+// Where the tail goes when no key has it, and what sent it there. Each replaces the one before, so
+// the tail never goes back to an earlier aim.
+type Aim = straight | pointed(Curl) | dragged(Curl) | trimmed(Curl)
+
+fn Aim.curl(self) -> Curl {
+  match self {
+    :straight => 0
+    :pointed(curl) | :dragged(curl) | :trimmed(curl) => curl
+  }
+}
+
 // Moves are listed by what's holding them down, since two keys can hold the same one.
 var held = Map<Text, Move>()
 
@@ -38,11 +54,7 @@ var held = Map<Text, Move>()
 var tapped = Set<Move>()
 
 var steering = Steering()
-
-var pointer_curl: Curl = 0
-
-// Where Z and C have sent the tail, until something else takes it over.
-var trim: Curl? = none
+var aim = Aim.straight
 
 // Each finger that's on the sand, by its id.
 var drags = Map<Int, Drag>()
@@ -54,7 +66,7 @@ pub fn hold(holder: Str, move: Move, mother: Runner, is_repeat: Bool = false) {
 
   @held[holder] = move
   @tapped.add(move)
-  if move is :curl_left | :curl_right { (@pointer_curl, @trim) = (0, none) }
+  if move is :curl_left | :curl_right { @aim = :straight }
 }
 
 pub fn release(holder: Str) {
@@ -67,14 +79,13 @@ pub fn let_go() {
   @held = Map()
   @tapped = Set()
   @steering = Steering()
-  @pointer_curl = 0
-  @trim = none
+  @aim = :straight
   @drags = Map()
 }
 
 pub fn press_key(event: KeyEvent, mother: Runner) {
   if event.ctrl or event.meta or event.alt { return }
-  if nudge_for(event.code) is some(side) and not mother.is_sitting() { return nudge(side) }
+  if trim_for(event.code) is some(side) { return trim(side, mother) }
   move = move_for(event.code) else return
   event.prevent_default()
   if not (event.repeat and move == :leap) {
@@ -82,15 +93,16 @@ pub fn press_key(event: KeyEvent, mother: Runner) {
   }
 }
 
-// Q, E and a key that steered her in a leap have the tail for as long as they're held.
-fn nudge(side: Side) {
-  if @steering.side != 0 or @held.any((_, move) => move is :curl_left | :curl_right) { return }
-  @trim = nudged(@trim else @pointer_curl, side)
+// A trim starts from the aim. It does nothing while she sits, or while a key has the tail.
+fn trim(side: Side, mother: Runner) {
+  is_curl_held = @held.any((_, move) => move is :curl_left | :curl_right)
+  if mother.is_sitting() or @steering.side != 0 or is_curl_held { return }
+  @aim = :trimmed(nudged(@aim.curl(), side))
 }
 
-// The tail straightens, rather than going back to where the pointer had it before the trim.
-pub fn end_trim() {
-  if @trim is not none { (@pointer_curl, @trim) = (0, none) }
+// A tick has moved her. A trim ends as she leaves the mound.
+pub fn note_step(before: Runner, after: Runner) {
+  if @aim is :trimmed(_) and before.is_on_mound() and not after.is_on_mound() { @aim = :straight }
 }
 
 // A mouse or a pen swings the tail by how far it is from the middle of the screen.
@@ -98,13 +110,12 @@ pub fn point_tail(event: PointerEvent) {
   if event.touch { return }
   offset = event.x - event.width / 2.0
   travel = min(pointer_travel, event.width * 0.35)
-  @pointer_curl = curl_for(max(offset.abs() - pointer_slack, 0.0).copysign(offset) / travel)
-  @trim = none
+  @aim = :pointed(curl_for(max(offset.abs() - pointer_slack, 0.0).copysign(offset) / travel))
 }
 
-// On its way to a menu's button, it isn't swinging the tail.
+// On its way to a menu's button, it isn't swinging the tail. A trim lasts through the pause.
 pub fn point_at_menu(event: PointerEvent) {
-  if not event.touch { @pointer_curl = 0 }
+  if not event.touch and @aim is not :trimmed(_) { @aim = :straight }
 }
 
 // A finger swings it by how far it has been dragged.
@@ -114,18 +125,20 @@ pub fn grab_tail(event: PointerEvent) {
 
 pub fn drag_tail(event: PointerEvent) {
   if not @drags.has(event.id) { return }
-  if event.x != @drags[event.id].to { @trim = none }
+  has_moved = event.x != @drags[event.id].to
   @drags[event.id].to = event.x
-  follow_fingers()
+  follow_fingers(has_moved)
 }
 
 pub fn drop_tail(event: PointerEvent) {
-  if @drags.swap_remove(event.id) is not none { follow_fingers() }
+  if @drags.swap_remove(event.id) is not none { follow_fingers(false) }
 }
 
-// The drags add up, so a thumb that only rests on the sand makes no difference.
-fn follow_fingers() {
-  @pointer_curl = curl_for(@drags.values().sum(drag => drag.to - drag.from) / finger_travel)
+// The drags add up, so a thumb that only rests on the sand makes no difference. It takes a move
+// across the screen to end a trim.
+fn follow_fingers(has_moved: Bool) {
+  if @aim is :trimmed(_) and not has_moved { return }
+  @aim = :dragged(curl_for(@drags.values().sum(drag => drag.to - drag.from) / finger_travel))
 }
 
 fn curl_for(share: F64) -> Curl {
@@ -140,11 +153,7 @@ pub fn take_controls(mother: Runner) -> Controls {
     brake: is_down(:brake),
     leap: @tapped.has(:leap),
     turn: axis(:left, :right),
-    curl: if is_curling {
-      axis(:curl_left, :curl_right) * full_curl
-    } else {
-      @trim else @pointer_curl
-    },
+    curl: if is_curling { axis(:curl_left, :curl_right) * full_curl } else { @aim.curl() },
   }
 
   if @tapped.size > 0 { @tapped = Set() }
