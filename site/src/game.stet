@@ -9,10 +9,10 @@ import ./draw/stage { Stage }
 import ./input
 import ./keeping
 import ./news
-import ./rules/kept { Kept }
 import ./rules/plane { Point, point }
-import ./rules/runner { tick_seconds, ticks_per_second }
+import ./rules/runner { tick_seconds }
 import ./rules/season { Event, Season }
+import ./rules/snapshot { Snapshot }
 import ./sound
 
 // A hidden tab gets no frames, so a long gap between two counts as a short one.
@@ -36,9 +36,6 @@ pub live best = storage.slot("best", 0)
 // Time that has passed, and that the rules have yet to spend on ticks.
 var unspent_seconds = 0.0
 
-// How many ticks this tab has played since it last kept its season.
-var unkept_ticks = 0
-
 pub fn play() {
   @phase = :playing
   @unspent_seconds = 0.0  // It isn't kept, so a pause drops it just as a reload does.
@@ -51,14 +48,7 @@ pub fn take_focus() { Window.focus("game") }
 pub fn pause() {
   if @phase != :playing or @season.is_over() { return }
   @phase = :paused
-  keep_season()
-}
-
-// A tab that hasn't been played since mustn't write over another that has.
-fn keep_season() {
-  if @unkept_ticks == 0 { return }
-  @unkept_ticks = 0
-  keeping.keep(Kept { scrub_number: @scrub_number, season: @season })
+  keeping.catch_up(@scrub_number, @season)
 }
 
 pub fn toggle_pause() {
@@ -93,7 +83,7 @@ pub fn start_in(number: Int) {
 }
 
 // Opens a kept season paused, or at its record if it's over.
-pub fn go_back_to(kept: Kept) {
+pub fn go_back_to(kept: Snapshot) {
   keeping.adopt()
   open(kept.scrub_number, kept.season)
   @phase = if @season.is_over() { :ended } else { :paused }
@@ -159,14 +149,12 @@ fn advance(seconds: F64) {
   sound.play(to_sound)
 }
 
-// A season is kept as she first gets up, as it ends, and every second in between.
 fn play_tick() -> List<Event> {
   if @season.is_over() { return [] }
   (had_begun, mother) = (@season.has_begun, copy @season.mother)
   events = @season.tick(input.take_controls(mother))
   input.note_step(mother, @season.mother)
-  if @season.has_begun { @unkept_ticks += 1 }
-  if not had_begun or @season.is_over() or @unkept_ticks >= ticks_per_second { keep_season() }
+  keeping.note_tick(@scrub_number, @season, had_begun)
   events
 }
 

@@ -1,41 +1,59 @@
-// The one season that the browser keeps, for all its tabs.
+// The one season that the browser keeps for all its tabs: when it's written, and whose it is.
 import page
-import ./rules/kept { Kept }
+import ./rules/runner { ticks_per_second }
+import ./rules/season { Season }
+import ./rules/snapshot { Snapshot }
 
 pub const key = "season"
 
 // A browser that's killed can lose a minute of what's in any other area.
 const area = page.StorageArea.unsent
 
-// Two tabs can play the very same season, so it takes a count of the keeps to tell theirs apart.
+// Two tabs can play the very same season, so it takes a count of the writes to tell theirs apart.
 const count_key = "keeps"
 
-data Keep { text: Text?, count: Int }
+// Tells one write from any other.
+data Stamp { text: Text?, count: Int }
 
-// What was kept when this tab last kept a season or carried one on.
-var own_keep: Keep? = none
+// The write that this tab last made, or carried on from.
+var own_stamp: Stamp? = none
 
-pub type Found = nothing | unreadable | readable(Kept)
+// How many ticks this tab has played since it last wrote its season.
+var unwritten_ticks = 0
+
+pub type Found = nothing | unreadable | readable(Snapshot)
 
 pub fn find() -> Found {
   text = Storage.get(area, key) else return :nothing
-  :readable(Kept.read(text) else return :unreadable)
+  :readable(Snapshot.read(text) else return :unreadable)
 }
 
-fn last_keep() -> Keep {
-  Keep { text: Storage.get(area, key), count: Storage.get(:local, count_key)?.to_int() else 0 }
+// A tick has been played. A season is written as she first gets up, as it ends, and every second in
+// between.
+pub fn note_tick(scrub_number: Int, game: Season, had_begun: Bool) {
+  if not game.has_begun { return }
+  @unwritten_ticks += 1
+  is_due = not had_begun or game.is_over() or @unwritten_ticks >= ticks_per_second
+  if is_due { catch_up(scrub_number, game) }
 }
 
-// Makes the kept season this tab's own, until another tab is played.
-pub fn adopt() { @own_keep = last_keep() }
-
-// If storage is full, whatever was last kept stays, and the game goes on.
-pub fn keep(kept: Kept) {
-  if not Storage.set(area, key, kept.text()) { return }
-  _ = Storage.set(:local, count_key, "{last_keep().count +% 1}")
+// Writes the season, unless this tab hasn't been played since it last did, for another may have
+// been. If storage is full, whatever was last kept stays, and the game goes on.
+pub fn catch_up(scrub_number: Int, game: Season) {
+  if @unwritten_ticks == 0 { return }
+  @unwritten_ticks = 0
+  if not Storage.set(area, key, Snapshot { scrub_number, season: game }.text()) { return }
+  _ = Storage.set(:local, count_key, "{latest_stamp().count +% 1}")
   adopt()
 }
 
+// Makes the kept season this tab's own, until another tab is played.
+pub fn adopt() { @own_stamp = latest_stamp() }
+
 pub fn forget_own() {
-  if @own_keep == last_keep() { _ = Storage.set(area, key, none) }
+  if @own_stamp == latest_stamp() { _ = Storage.set(area, key, none) }
+}
+
+fn latest_stamp() -> Stamp {
+  Stamp { text: Storage.get(area, key), count: Storage.get(:local, count_key)?.to_int() else 0 }
 }

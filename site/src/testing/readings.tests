@@ -1,8 +1,8 @@
 // Reads the page's panels, its record and the season that it has kept.
 import test_tabs { BrowserTab, css, role }
 import ../keeping
-import ../rules/kept { Kept }
 import ../rules/season { Season }
+import ../rules/snapshot { Snapshot }
 
 pub fn text_of(tab: BrowserTab, selector: Str) -> Text { tab.texts(css(selector)).join(" | ") }
 
@@ -33,7 +33,7 @@ pub fn switches(tab: BrowserTab) -> Switches {
 }
 
 pub fn kept_in(tab: BrowserTab) -> Season {
-  Kept.read(tab.stored(:unsent, keeping.key) else "")?.season else panic("no season is kept")
+  Snapshot.read(tab.stored(:unsent, keeping.key) else "")?.season else panic("no season is kept")
 }
 
 // A pause keeps the season as it stands, and makes no difference to her.

@@ -2,12 +2,12 @@
 // they take a seed.
 import ../rules/calendar { Minute, day, hour }
 import ../rules/clutch
-import ../rules/kept { Kept }
 import ../rules/plane { along, origin, point }
 import ../rules/ring
 import ../rules/runner { Controls, Runner, ticks_per_second }
 import ../rules/scrub { Scrub }
 import ../rules/season { Belly, Event, Season, altered }
+import ../rules/snapshot { Snapshot }
 import ./autopilot { Autopilot, Skill }
 
 // The minute at which the clock shows this time, on a day or in the night that follows it.
@@ -134,7 +134,7 @@ pub fn after_waiting(seed: Int, minutes: Int) -> Season {
 }
 
 // The text that the browser would keep of a season.
-pub fn text_for(game: Season) -> Text { Kept { scrub_number: 1, season: game }.text() }
+pub fn text_for(game: Season) -> Text { Snapshot { scrub_number: 1, season: game }.text() }
 
 // The sitting season on Day 3 at 15:00, as it was kept by the game before there were plans.
 pub const before_plans: Str = embed "before_plans.json"

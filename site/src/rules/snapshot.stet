@@ -1,4 +1,4 @@
-// A season as text, for the browser to keep.
+// A season as text, for the browser to keep. keeping.stet decides when.
 //
 // The text may have been damaged or edited. Reading it checks the ranges and the claims of every
 // type in a season, and the functions here check what play keeps true besides.
@@ -17,8 +17,8 @@ import ./thief { Thief }
 import ./plane
 import ./scrub
 
-pub data Kept { scrub_number: Int, season: Season }
-Kept is Json { is_saved = true }
+pub data Snapshot { scrub_number: Int, season: Season }
+Snapshot is Json { is_saved = true }
 
 // Bearings aren't wrapped at 360°, but nothing can turn this far in a season.
 const furthest_bearing = 1_000_000.0
@@ -26,12 +26,12 @@ const furthest_bearing = 1_000_000.0
 // In ticks. No wait comes near it, and it leaves an age room to go on counting.
 const billion_years = 1_000_000_000 * 365 * 24 * 60 * 60 * runner.ticks_per_second
 
-pub fn Kept.text(self) -> Text { json.encode(self) }
+pub fn Snapshot.text(self) -> Text { json.encode(self) }
 
 // Gives none unless the text is a season that has begun, and that the rules allow.
-pub fn Kept.read(text: Str) -> Kept? {
-  kept = try json.try_decode<Kept>(text)
-  if is_allowed(kept.season, Season(kept.scrub_number)) { kept } else { none }
+pub fn Snapshot.read(text: Str) -> Snapshot? {
+  snapshot = try json.try_decode<Snapshot>(text)
+  if is_allowed(snapshot.season, Season(snapshot.scrub_number)) { snapshot } else { none }
 }
 
 // Being written and read gives her no turn and no spin, and changes no egg. The prover can't say so

@@ -8,9 +8,10 @@ import ../testing/seasons {
 }
 
 fn reloaded(number: Int, game: Season) -> Season {
-  kept = Kept.read(Kept { scrub_number: number, season: game }.text()) else panic("it was refused")
-  expect kept.scrub_number == number
-  kept.season
+  snapshot = Snapshot.read(Snapshot { scrub_number: number, season: game }.text())
+    else panic("it was refused")
+  expect snapshot.scrub_number == number
+  snapshot.season
 }
 
 test "a whole season is allowed at every tick, and goes the same way however often it's reloaded" {
@@ -92,10 +93,10 @@ test "a season is allowed while the thief steals an egg, and after she has tramp
 }
 
 test "a season that hasn't begun isn't kept, and nor is part of one" (share: u8) {
-  expect Kept.read(text_for(Season(1))) is none
+  expect Snapshot.read(text_for(Season(1))) is none
   text = text_for(play_until(game => game.has_begun))
-  expect Kept.read(text) is not none
-  expect Kept.read(text.first_bytes(text.size * Int(share) / 256)) is none
+  expect Snapshot.read(text) is not none
+  expect Snapshot.read(text.first_bytes(text.size * Int(share) / 256)) is none
 }
 
 // Puts `value` in place of the number or the word that follows the first `before`.
@@ -108,7 +109,7 @@ fn forged(text: Str, before: Str, value: Str) -> Text {
 test "a season that play couldn't lead to is refused" {
   set_time_limit(120s)
   text = text_for(with_thief_prying())
-  expect Kept.read(forged(text, `"stance":`, `{"leaping":34}`)) is not none
+  expect Snapshot.read(forged(text, `"stance":`, `{"leaping":34}`)) is not none
   for (before, value) in [
     (`"scrub_number":`, "2"),
     (`"radius":`, "1"),
@@ -151,21 +152,22 @@ test "a season that play couldn't lead to is refused" {
     (`"last_raid_day":`, "0"),
     (`"last_raid_day":`, "4"),
   ] {
-    expect (before, value, Kept.read(forged(text, before, value)) is none) == (before, value, true)
+    expect (before, value, Snapshot.read(forged(text, before, value)) is none)
+      == (before, value, true)
   }
 
   // A generator of all zeros would never find a spot for the morning's prey.
-  expect Kept.read(text.cut_text(`"rng":`).0 + `"rng":[0,0,0,0]}}`) is none
+  expect Snapshot.read(text.cut_text(`"rng":`).0 + `"rng":[0,0,0,0]}}`) is none
 }
 
 test "after a long wait, one creature's age or bearing that doesn't fit it is still refused" {
   var game = after_waiting(1, 60)
   _ = game.tick(Controls { run: true })
   text = text_for(game)
-  expect Kept.read(text) is not none
+  expect Snapshot.read(text) is not none
   (head, some(rest)) = text.cut_text(`"beetle"`) else panic("it has no beetle")
   for (before, value) in [(`"age":`, "500"), (`"age":`, "300000"), (`"heading":`, "3000000")] {
-    is_refused = Kept.read("{head}\"beetle\"{forged(rest, before, value)}") is none
+    is_refused = Snapshot.read("{head}\"beetle\"{forged(rest, before, value)}") is none
     expect (before, value, is_refused) == (before, value, true)
   }
 }
@@ -188,11 +190,11 @@ test "any figure that's far out of range is refused, and one that's only odd can
   expect names.size > 30
   for name in names.keys() + [`"now":`, `"meals":`, `"returns":`, `"last_raid_day":`] {
     for value in ["9223372036854775807", "-9223372036854775808", "1e300", "null"] {
-      expect (name, value, Kept.read(forged(text, name, value)) is none) == (name, value, true)
+      expect (name, value, Snapshot.read(forged(text, name, value)) is none) == (name, value, true)
     }
 
     for value in ["-1", "0"] {
-      var game = Kept.read(forged(text, name, value))?.season else continue
+      var game = Snapshot.read(forged(text, name, value))?.season else continue
       _ = hold(edit game, Controls { run: true, leap: true, turn: 1 }, 40)
       expect record.entries(game).size == 12
     }
@@ -205,7 +207,7 @@ test "the same controls give the very season that they gave before there were pl
 
 test "a season from before there were plans carries on, and can be kept again at any hour" {
   set_time_limit(120s)
-  var game = Kept.read(before_plans)?.season else panic("it was refused")
+  var game = Snapshot.read(before_plans)?.season else panic("it was refused")
   expect game.plans.is_empty()
   while not game.is_over() {
     _ = hold(edit game, Controls {}, hour)
@@ -218,7 +220,7 @@ test "a season from before there were plans carries on, and can be kept again at
 
 test "plans that play couldn't lead to are refused" {
   text = text_for(idle_until(time_on(5, 12)))
-  expect Kept.read(forged(text, `"pose":{"place":{"x":`, "21")) is not none
+  expect Snapshot.read(forged(text, `"pose":{"place":{"x":`, "21")) is not none
   (head, some(rest)) = text.cut_text(`"plans":`) else panic("it has no plans")
   for (before, value) in [
     (`"night":`, "0"),
@@ -232,7 +234,7 @@ test "plans that play couldn't lead to are refused" {
     (`"fates":[`, `"waiting","waiting"`),
     (`"fates":[{"lost":[`, "100"),
   ] {
-    is_refused = Kept.read("{head}\"plans\":{forged(rest, before, value)}") is none
+    is_refused = Snapshot.read("{head}\"plans\":{forged(rest, before, value)}") is none
     expect (before, value, is_refused) == (before, value, true)
   }
 }
