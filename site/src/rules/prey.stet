@@ -20,11 +20,18 @@ const dart_ticks = 36
 const rest_ticks = 50
 pub const fright_ticks = dart_ticks + rest_ticks
 
-// Each begins at a different age, below this, so that they don't wander in step.
-pub const age_spread = 1000
+// A creature weaves from side to side as it ages, and after seven weaves it begins again.
+const wander_ticks = 1000
 
-// In degrees. It's a turn away from the clearing and one away from a boulder, in the same tick.
-pub const sharpest_turn = 10.0
+// Each starts out at a different age within that cycle, so that they don't wander in step.
+pub const age_spread = wander_ticks
+
+// How many degrees one turns in a tick, away from the clearing or from a boulder or the cliffs.
+const clearing_turn = 4.0
+const obstacle_turn = 6.0
+
+// It can do both in the same tick. Weaving takes the place of the first, and is gentler.
+pub const sharpest_turn = clearing_turn + obstacle_turn
 
 // `fright` counts down through a lizard's dart, and then through the rest that it needs afterward.
 pub data Prey { kind: Kind, place: Point, heading: F64, age: Int = 0, fright: Int = 0 }
@@ -60,7 +67,7 @@ pub fn Prey.tick(edit self, hunter: Runner, land: Scrub) {
   @place += along(@heading, @pace() * tick_seconds)
   if land.push_on(@place, 12.0) is some(push) {
     @place += push
-    @turn_toward(bearing_of(push), 6.0)
+    @turn_toward(bearing_of(push), obstacle_turn)
   }
 }
 
@@ -78,9 +85,9 @@ fn Prey.dodge(edit self, hunter: Runner) {
 // Nothing wanders into the clearing, so no meal comes to the nest by itself.
 fn Prey.wander(edit self) {
   if @place.length() < @kind.nearest {
-    @turn_toward(bearing_of(@place), 4.0)
+    @turn_toward(bearing_of(@place), clearing_turn)
   } else {
-    @heading += (F64(@age % 1000) * 0.044).sin() * 1.6 + 0.25
+    @heading += (F64(@age % wander_ticks) * 0.044).sin() * 1.6 + 0.25
   }
 }
 

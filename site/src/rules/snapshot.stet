@@ -56,15 +56,16 @@ fn is_allowed(game: Season, start: Season) -> Bool {
     })
 }
 
-fn is_in_scrub(place: plane.Point, heading: F64) -> Bool {
-  place.length() <= scrub.radius and heading.abs() < furthest_bearing
-}
+fn is_in_scrub(place: plane.Point) -> Bool { place.length() <= scrub.radius }
+
+fn is_possible_bearing(bearing: F64) -> Bool { bearing.abs() < furthest_bearing }
 
 fn is_possible_mother(mother: Runner) -> Bool {
   // Sliding along a boulder can round her speed up by a hair.
   0.0 <= mother.speed < runner.sprint_speed + 0.001
-    and is_in_scrub(mother.place, mother.heading())
-    and mother.course.abs() < furthest_bearing
+    and is_in_scrub(mother.place)
+    and is_possible_bearing(mother.heading())
+    and is_possible_bearing(mother.course)
     and match mother.stance {
       :sitting => mother.speed == 0.0 and mother.balance.spin == 0
       :standing => true
@@ -84,9 +85,9 @@ fn has_possible_meals(game: Season, start: Season) -> Bool {
 
 // The prey go on aging and turning while the clock waits, so the season's length limits neither.
 fn is_possible_prey(one: Prey) -> Bool {
-  one.place.length() <= scrub.radius
+  is_in_scrub(one.place)
     and 0 <= one.age < billion_years
-    and one.heading.abs() < max(furthest_bearing, F64(one.age) * prey.sharpest_turn)
+    and (is_possible_bearing(one.heading) or one.heading.abs() < F64(one.age) * prey.sharpest_turn)
     and 0 <= one.fright <= prey.fright_ticks
 }
 
@@ -100,10 +101,13 @@ fn has_possible_thief(game: Season) -> Bool {
   has_raided =
     thief.raid_days.has(game.last_raid_day) and game.last_raid_day <= day_number(game.now)
   raider = game.thief else return has_raided or game.last_raid_day == 0
-  has_raided and is_in_scrub(raider.place, raider.heading) and match raider.errand {
-    :prying(ticks) => 0 <= ticks <= thief.prying_ticks
-    else => true
-  }
+  has_raided
+    and is_in_scrub(raider.place)
+    and is_possible_bearing(raider.heading)
+    and match raider.errand {
+      :prying(ticks) => 0 <= ticks <= thief.prying_ticks
+      else => true
+    }
 }
 
 // There's a plan of every night so far, apart from those before plans were first kept.
@@ -123,7 +127,7 @@ fn is_possible_plan(plan: Plan, clutch: Clutch) -> Bool {
 // A full curl bends her by 81°, or a hair more once both bearings are rounded.
 fn is_possible_seat(pose: Pose) -> Bool {
   pose.place.length() <= ring.center_radius
-    and pose.heading.abs() < furthest_bearing
+    and is_possible_bearing(pose.heading)
     and (pose.heading - pose.tail_heading).abs() < 81.001
 }
 
