@@ -100,7 +100,7 @@ fn draw_name_tag(pen: Pen, tag: Tag, slot: Slot, one: Egg, cover: Cover, ahead: 
     if cover == 0 { "bare" } else { "{cover}%" },
     tag.place,
     small,
-    if cover < 50 { "#ffa596" } else { "#c8f7cf" },
+    if egg.is_covered(cover) { "#c8f7cf" } else { "#ffa596" },
   )
   label(pen, outlook.word_for(ahead), tag.place + line, small, ink_for(ahead))
 }

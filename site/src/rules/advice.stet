@@ -1,5 +1,6 @@
 // The one thing that the player most needs to be told just now.
 import ./calendar { Minute, day, hour }
+import ./egg { is_covered }
 import ./outlook { Outlook, Outlooks }
 import ./ring { Slot, laid }
 import ./season { Season }
@@ -128,5 +129,5 @@ fn advise_sitter(game: Season) -> Advice {
   if game.is_hungry() { return :eat_now }
   if 3 * hour <= game.now % day < 10 * hour and game.belly < 14 * hour { return :eat_while_warm }
   (covers, waiting) = (game.covers(), game.clutch.waiting_slots())
-  :brood(waiting.count(slot => covers[slot] >= 50), waiting.size)
+  :brood(waiting.count(slot => is_covered(covers[slot])), waiting.size)
 }

@@ -5,6 +5,9 @@ import ./calendar { Minute, Warmth, celsius, hour }
 // How much of an egg is under feathers, as a percentage.
 pub type Cover = Int where 0 <= it <= 100
 
+// The tags, the hint and the record all count an egg as covered from half way.
+pub fn is_covered(cover: Cover) -> Bool { cover >= 50 }
+
 // A chick grows by each degree above the first of these, and is harmed by each below the second.
 pub const growing_warmth = 24 * celsius
 pub const chilling_warmth = 18 * celsius
@@ -50,6 +53,14 @@ pub fn Egg.new(growth: Int) -> Egg {
 }
 
 pub fn Egg.is_waiting(self) -> Bool { @fate is :waiting }
+
+// The minute at which it hatched or was lost, or `now` if it's still waiting.
+pub fn Egg.waited_until(self, now: Minute) -> Minute {
+  match @fate {
+    :hatched(at) | :lost(at, _) => at
+    :waiting => now
+  }
+}
 
 pub fn Egg.condition(self) -> Condition {
   // The page colors an egg by this, so it has to change at the same two points as the chick does.

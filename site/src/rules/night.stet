@@ -1,6 +1,6 @@
 // The ring as it stood on one night, once 03:00 had struck.
 import json { Json }
-import ./egg { Cover, Fate }
+import ./egg { Fate, is_covered }
 import ./feathers { Covers, Pose }
 import ./ring { laid }
 
@@ -14,8 +14,6 @@ pub Plan is Json
 pub fn Plan.covers(self) -> Covers {
   if @pose is some(pose) { pose.covers() } else { feathers.uncovered }
 }
-
-pub fn is_covered(cover: Cover) -> Bool { cover >= 50 }
 
 // How many of the waiting eggs were at least half covered.
 pub fn Plan.covered(self) -> Int {

@@ -66,10 +66,7 @@ fn entry(slot: Slot, one: Egg, diary: Diary, now: Minute) -> Entry {
     name: ring.names[slot],
     outcome: outcome(one.fate),
     is_hatched: one.fate is :hatched(_),
-    ended: match one.fate {
-      :hatched(at) | :lost(at, _) => at
-      :waiting => now
-    },
+    ended: one.waited_until(now),
     grown: one.percent_grown(),
     cover: diary.average_cover(),
     coldest: whole_degrees(diary.coldest),

@@ -142,11 +142,7 @@ fn fate_as_of(fate: Fate, minute: Int) -> Fate {
 
 // An egg's diary has every minute that it has waited, and it can only change so much in each.
 fn is_possible_egg(one: Egg, as_laid: Egg, diary: Diary, now: Minute) -> Bool {
-  minutes = match one.fate {
-    :hatched(at) | :lost(at, _) => at
-    :waiting => now
-  }
-
+  minutes = one.waited_until(now)
   minutes <= now
     and diary.minutes == minutes
     and diary.hourly_warmth.size == minutes / hour + 1

@@ -37,7 +37,7 @@ pub view NightPlan(plan: Plan) {
     for slot in 0..laid {
       <g transform={moved_to(ring.place(slot) * scale)}>
         if plan.fates[slot] is :waiting {
-          <circle class="waiting" class.covered={night.is_covered(@covers[slot])} r="13"/>
+          <circle class="waiting" class.covered={egg.is_covered(@covers[slot])} r="13"/>
         } else {
           <Outcome fate={plan.fates[slot]}/>
         }
