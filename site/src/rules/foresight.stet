@@ -2,6 +2,7 @@
 import ./calendar { Minute, celsius, next_noon, season_length }
 import ./egg { Climate, Cover, Egg }
 import ./outlook { Outlook, as_shown, needs_cover }
+import ./promises { season_after_tick }
 import ./ring { Slot }
 import ./runner { Controls }
 import ./season { Belly, Season }
@@ -45,12 +46,6 @@ spec fn outcome(one: Egg) -> Outlook? {
   }
 }
 
-pub fn after_tick(game: Season, controls: Controls) -> Season {
-  var later = game
-  _ = later.tick(controls)
-  later
-}
-
 // Whether a tick leaves her sitting with the cover that an egg's tag showed, and she doesn't eat.
 // No thief can take the egg then, but the prover can't do the geometry that says so.
 spec fn sits_as_shown(game: Season, next: Season, slot: Slot) -> Bool {
@@ -64,7 +59,7 @@ spec fn sits_as_shown(game: Season, next: Season, slot: Slot) -> Bool {
 // and it speaks of the same noon. Once that noon comes, or the egg stops waiting, it has met just
 // what the tag said.
 pub proof fn outlook_holds(game: Season, controls: Controls, slot: Slot) {
-  spec next = after_tick(game, controls)
+  spec next = season_after_tick(game, controls)
   spec one = next.clutch.eggs[slot]
 
   require game.has_begun and game.clutch.eggs[slot].fate is :waiting

@@ -12,6 +12,19 @@ import ./ring { Slot, laid }
 import ./runner { Controls, Going, Runner, Turn }
 import ./season { Season }
 
+// A tick edits in place, so a proof that compares two outcomes takes each from a copy.
+pub fn season_after_tick(game: Season, controls: Controls) -> Season {
+  var later = game
+  _ = later.tick(controls)
+  later
+}
+
+fn runner_after_tick(mother: Runner, controls: Controls, going: Going) -> Runner {
+  var later = mother
+  later.tick(controls, going)
+  later
+}
+
 pub spec fn has_an_egg_waiting(game: Season) -> Bool {
   any one in game.clutch.eggs { one.fate is :waiting }
 }
@@ -52,17 +65,11 @@ pub spec fn keeps_no_borrowed_turn(before: Runner, after: Runner, steering: Turn
 // Whatever keys are held, where she sends her tail makes no difference to the turn that she keeps,
 // or to her spin if she stays up.
 pub proof fn tail_earns_no_turn(mother: Runner, controls: Controls, going: Going, curl: Curl) {
-  spec one = after_tick(mother, controls, going)
-  spec other = after_tick(mother, Controls { ..controls, curl }, going)
+  spec one = runner_after_tick(mother, controls, going)
+  spec other = runner_after_tick(mother, Controls { ..controls, curl }, going)
 
   claim unborrowed_heading(one.balance) == unborrowed_heading(other.balance)
   claim one.is_sitting() or other.is_sitting() or one.balance.spin == other.balance.spin
-}
-
-fn after_tick(mother: Runner, controls: Controls, going: Going) -> Runner {
-  var moved = mother
-  moved.tick(controls, going)
-  moved
 }
 
 // The clock starts when she first gets up, and never stalls or skips afterward. A tick is a minute

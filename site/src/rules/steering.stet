@@ -1,7 +1,7 @@
 // Steering in a leap. She has nothing to push against there, so a key that's pressed in midair
 // swings her tail, and the turn is borrowed like any other.
 import ./balance { Side, degree, full_curl }
-import ./foresight { after_tick }
+import ./promises { season_after_tick }
 import ./runner { Controls, Runner, Turn }
 import ./season { Season }
 
@@ -98,7 +98,7 @@ pub proof fn never_swings_back(game: Season, controls: Controls, side: Side) {
   require side * controls.turn >= 0 and side * before.spin >= 0
 
   spec has_room = not game.mother.is_sitting() and side * before.borrowed() <= 24 * degree
-  claim if after_tick(game, controls) returns next {
+  claim if season_after_tick(game, controls) returns next {
     after = next.mother.balance
     side * after.spin >= 0
       and side * (after.heading - before.heading) >= (if has_room { 3 * degree } else { 0 })
@@ -118,15 +118,18 @@ pub proof fn lands_on_same_spot(one: Season, other: Season, controls: Controls, 
   require not one.is_over() and not other.is_over() and identical(one.land, other.land)
   require one.mother.is_airborne() and fly_together(one.mother, other.mother)
 
-  claim if after_tick(one, controls) returns next and after_tick(other, others) returns other_next {
+  claim if season_after_tick(one, controls) returns next
+      and season_after_tick(other, others) returns other_next {
     next.mother.stance == other_next.mother.stance
   }
 
-  claim if after_tick(one, controls) returns next and after_tick(other, others) returns other_next {
+  claim if season_after_tick(one, controls) returns next
+      and season_after_tick(other, others) returns other_next {
     identical(next.mother.place, other_next.mother.place)
   }
 
-  claim if after_tick(one, controls) returns next and after_tick(other, others) returns other_next {
+  claim if season_after_tick(one, controls) returns next
+      and season_after_tick(other, others) returns other_next {
     not next.mother.is_airborne() or fly_together(next.mother, other_next.mother)
   }
 }
