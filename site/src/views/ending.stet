@@ -5,7 +5,8 @@ import ../rules/calendar { Warmth, celsius, hour, season_length }
 import ../rules/egg
 import ../rules/record { Entry }
 import ../rules/ring { laid }
-import ./dial { Count, NightPlan }
+import ./count { Count }
+import ./night_plan { NightPlan }
 
 pub view Ending() {
   live tally = game.season.clutch.tally()
