@@ -6,7 +6,7 @@ import ./testing/canvas { color_on_nest, is_cover_green, panels_of }
 import ./testing/playing { hold_key, move_pointer, stand_up }
 import ./testing/readings { egg_label, heading, season_in, text_of }
 import ./testing/seasons { text_for }
-import ./testing/tabs { open_record, start_on_phone, start_season }
+import ./testing/tabs { new_tab, open_record, start_on_phone, start_season }
 
 with test_tabs
 
@@ -24,6 +24,31 @@ fn initials_where(is_chosen: fn(Slot) -> Bool) -> Text {
 fn is_in_sight(tab: BrowserTab, slot: Slot) -> Bool {
   color = color_on_nest(tab, ring.place(slot))
   color.g > color.r + 20 and color.g > color.b
+}
+
+// The record that a tab's season ends in if no more keys are pressed. It's quicker to play the rest
+// out without the page.
+fn record_after_waiting(tab: BrowserTab) -> BrowserTab {
+  var game = season_in(tab)
+  tab.close()
+  while not game.is_over() { _ = game.tick(Controls {}) }
+  open_record(text_for(game))
+}
+
+test "README.md's example goes as it says" {
+  set_time_limit(120s)
+  tab = new_tab()
+  tab.visit("/?scrub=1")
+  tab.press("enter")
+  expect text_of(tab, ".almanac h2") == "Day 1, 06:00"
+  stand_up(tab)
+  for _ in 0..3 { tab.press("c") }
+  wait(1s)
+  expect text_of(tab, ".debt") == "Borrowed 9° right"
+  tab.press("down")
+  wait(250ms)
+  expect tab.count(css(".feathers.sitting")) == 1
+  expect text_of(record_after_waiting(tab), "h1") == "An empty nest"
 }
 
 test "the season opens on twelve waiting eggs, with the clock stopped" {
@@ -71,14 +96,9 @@ test "exactly half covered counts as covered on the tag, in the hint and in the 
   stand_up(tab)
   move_pointer(tab, pixels)
   hold_key(tab, "down", 100ms)
-  var game = season_in(tab)
-  expect game.covers()[kit] == cover and is_cover_green(tab, kit) == is_green
+  expect season_in(tab).covers()[kit] == cover and is_cover_green(tab, kit) == is_green
   expect text_of(tab, ".hint").starts_with("She’s covering {count} of 12 eggs.")
-  tab.close()
-
-  while not game.is_over() { _ = game.tick(Controls {}) }
-  record = open_record(text_for(game))
-  expect record.texts(css("figcaption"))[0] == "Night 1: covered {count} of 12"
+  expect record_after_waiting(tab).texts(css("figcaption"))[0] == "Night 1: covered {count} of 12"
 }
 
 test "night falls while she sits, and her belly empties" {
