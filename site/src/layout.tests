@@ -4,7 +4,7 @@ import ./draw/camera { Camera, Frame }
 import ./draw/guides
 import ./draw/signposts
 import ./draw/stage { Stage }
-import ./rules/plane { along, distance, point }
+import ./rules/plane { Point, along, distance, point }
 import ./rules/runner { Controls, Going, Runner, tick_seconds }
 import ./testing/canvas { panels_of, stage_of }
 import ./testing/overlaps {
@@ -38,6 +38,13 @@ test "on a small phone, nothing covers her belly or her pace" {
   expect not tab.bounding_box(css(gauge)).overlaps(tab.bounding_box(css(neighbor)))
 }
 
+// Each panel is wholly on the screen, and none overlaps another.
+fn check_apart(panels: [BoundingBox], screen: Point) {
+  for i, panel in panels {
+    expect (screen, i, is_clear(panel, panels[..i], screen)) == (screen, i, true)
+  }
+}
+
 test "on phones and tablets, either way up, the panels and buttons fit and keep apart" {
   set_time_limit(120s)
   tab = start_on_phone()
@@ -58,14 +65,7 @@ test "on phones and tablets, either way up, the panels and buttons fit and keep 
   ] {
     for (width, height) in [(short, long), (long, short)] {
       tab.resize(width, height)
-      boxes = panels_of(tab)
-      for i, box in boxes {
-        is_on_screen =
-          0.0 <= box.x <= F64(width) - box.width and 0.0 <= box.y <= F64(height) - box.height
-        is_clear = not boxes[..i].any(other => other.overlaps(box))
-        expect (width, height, is_on_screen, is_clear) == (width, height, true, true)
-      }
-
+      check_apart(panels_of(tab), point(F64(width), F64(height)))
       expect not tab.overflows_horizontally(css(".instruments .panel, .footing p"))
       expect tab.bounding_boxes(css(".pads button")).all(box => box.width >= 44.0)
     }
@@ -173,10 +173,7 @@ test "on every screen, the tags and the signs are whole, and clear of all else" 
     tab.resize(width, height)
     (screen, stage) = (point(F64(width), F64(height)), stage_of(tab))
     panels = panels_of(tab)
-    for i, panel in panels {
-      expect (screen, i, is_clear(panel, panels[..i], screen)) == (screen, i, true)
-    }
-
+    check_apart(panels, screen)
     for camera in cameras {
       expect (screen, faults_in_center(camera.frame(stage), panels)) == (screen, [])
     }
